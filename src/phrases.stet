@@ -1,0 +1,52 @@
+// Takes apart the English phrases of the town file and the route sheets. Keywords are given in
+// lower case and match in any case, and the text is expected to be from `lines`.
+
+pub data Line { number: Int, text: Text }
+
+// Returns the lines that aren't blank or comments, with one space between their words.
+pub fn lines(file: Str) -> List<Line> {
+  var found = List<Line>()
+  for index, line in file.trim_prefix("\u{feff}").lines() {
+    text = line.replace("\u{a0}", " ").words().list().join(" ")
+    if text.is_empty() or text.starts_with("#") { continue }
+    found.push(Line { number: index + 1, text })
+  }
+
+  found
+}
+
+// Returns what follows `keywords`, if the text starts with them as whole words.
+pub fn after(text: Str, keywords: Str) -> Text? {
+  if not text.lower_ascii().starts_with("{keywords} ") { return none }
+  text[keywords.size + 1..]
+}
+
+// Returns what's on each side of the first `keyword` that has words on both sides.
+pub fn around(text: Str, keyword: Str) -> (Text, Text)? {
+  at = try text.lower_ascii().find_bytes(" {keyword} ")
+  (text[..at], text[at + keyword.size + 2..])
+}
+
+pub fn clauses(text: Str) -> List<Text> { text.split(',').map(clause => copy clause.trim()) }
+
+// Joins the choices as in "a, b or c".
+pub fn either(choices: [Text]) -> Text {
+  require not choices.is_empty()
+
+  last = choices.size - 1
+  if last == 0 { choices[0] } else { "{choices[..last].join(", ")} or {choices[last]}" }
+}
+
+// Why a phrase was refused, for whoever wrote it.
+pub data Unreadable { why: Text }
+
+test "comments and blank lines are skipped, and the rest keep their numbers" {
+  expect lines("\u{feff}# note\r\n\r\n  a \t b\u{a0}c\r\n") == [Line { number: 3, text: "a b c" }]
+}
+
+test "keywords are whole words in any case" {
+  expect after("Truck Big", "truck") == "Big"
+  expect after("Trucking Lane", "truck") is none
+  expect around("Toll Road TO Stop to Shop", "to") is some(("Toll Road", "Stop to Shop"))
+  expect around("Toll Road to", "to") is none
+}

@@ -1,0 +1,160 @@
+// Turns "odd numbers from First Avenue to the bridge" into the house numbers that it covers.
+import ./names { Name }
+import ./phrases { Unreadable }
+
+pub type HouseNumber = Int where it >= 0
+
+pub type Side = odd | even
+
+pub fn side_of(number: HouseNumber) -> Side {
+  if number % 2 == 1 { :odd } else { :even }
+}
+
+pub type Sides = only(Side) | both
+
+pub fn Sides.has(self, side: Side) -> Bool { self == :both or self == :only(side) }
+
+// A place between houses. On each side, the numbers from this one up lie past it. The sides differ
+// where one has more houses than the other.
+pub data Boundary { odd: HouseNumber, even: HouseNumber }
+
+pub fn Boundary.on(self, side: Side) -> HouseNumber {
+  match side {
+    :odd => @odd
+    :even => @even
+  }
+}
+
+pub fn Boundary.is_at_or_before(self, other: Boundary) -> Bool {
+  @odd <= other.odd and @even <= other.even
+}
+
+// A cross street, or a landmark such as a bridge.
+pub data Crossing { name: Name, boundary: Boundary }
+
+// One end of a stretch. A house at an end is part of the stretch.
+pub type End = street_start | street_end | house(HouseNumber) | crossing(Boundary)
+
+fn End.is_at_or_before(self, other: End) -> Bool {
+  match (self, other) {
+    (:street_start, _) | (_, :street_end) => true
+    (:street_end, _) | (_, :street_start) => false
+    (:house(a), :house(b)) => a <= b
+    (:house(a), :crossing(b)) => a < b.on(side_of(a))
+    (:crossing(a), :house(b)) => a.on(side_of(b)) <= b
+    (:crossing(a), :crossing(b)) => a.is_at_or_before(b)
+  }
+}
+
+pub data Stretch { sides: Sides, low: End, high: End }
+
+// The ends may come in either order, since a truck can drive either way.
+pub fn between(sides: Sides, a: End, b: End) -> Stretch {
+  if a.is_at_or_before(b) {
+    Stretch { sides, low: a, high: b }
+  } else {
+    Stretch { sides, low: b, high: a }
+  }
+}
+
+// The numbers from `first` to `last`, including both.
+pub data Span { first: HouseNumber, last: HouseNumber }
+
+// Returns the numbers that the stretch passes along one side, whichever sides it's for.
+pub fn Stretch.along(self, side: Side) -> Span? {
+  first: HouseNumber = match @low {
+    :street_start => 0
+    :street_end => return none
+    :house(number) => number
+    :crossing(boundary) => boundary.on(side)
+  }
+
+  last = match @high {
+    :street_start => return none
+    :street_end => Int.max_value()
+    :house(number) => number
+    :crossing(boundary) => boundary.on(side) - 1
+  }
+
+  if first > last { return none }
+  Span { first, last }
+}
+
+pub fn Stretch.covers(self, number: HouseNumber) -> Bool {
+  // A stretch for one side never covers a home on the other.
+  claim if result and @sides == :only(:odd) { number % 2 == 1 }
+  claim if result and @sides == :only(:even) { number % 2 == 0 }
+
+  side = side_of(number)
+  @sides.has(side) and @along(side) is some(span) and span.first <= number <= span.last
+}
+
+// Two stretches that meet at a crossing cover each home of the whole once between them, whichever
+// way each is driven.
+pub proof fn meet_exactly(a: Boundary, b: Boundary, c: Boundary, sides: Sides, home: HouseNumber) {
+  require a.is_at_or_before(b), b.is_at_or_before(c)
+
+  spec first = between(sides, :crossing(a), :crossing(b)).covers(home)
+  spec second = between(sides, :crossing(c), :crossing(b)).covers(home)
+  claim not (first and second)
+  claim (first or second)
+    == (sides.has(side_of(home)) and a.on(side_of(home)) <= home < c.on(side_of(home)))
+}
+
+// The ends of a stretch as they were written, before they're looked up on a street.
+pub data Range { from: Text, to: Text }
+
+// Takes "from A to B" or "between A and B" off the end of a phrase. With neither, the range is the
+// whole street.
+pub fn split_range(phrase: Str) -> (Text, Range) {
+  for (opening, middle) in [("from", "to"), ("between", "and")] {
+    (before, ends) = phrases.around(phrase, opening) else continue
+    (from, to) = phrases.around(ends, middle)
+      else fail Unreadable { why: "expected \"{opening} … {middle} …\"" }
+    return (before, Range { from, to })
+  }
+
+  (phrase, Range { from: "the start", to: "the end" })
+}
+
+pub fn read_sides(words: Str) -> Sides? {
+  match words.lower_ascii().trim_prefix("the ") {
+    "odd" | "odds" | "odd numbers" | "odd side" => :only(:odd)
+    "even" | "evens" | "even numbers" | "even side" => :only(:even)
+    "all" | "all numbers" | "both sides" => :both
+    else => none
+  }
+}
+
+pub fn read_house_number(digits: Str) -> HouseNumber? {
+  HouseNumber.of(try digits.parse_digits(10))
+}
+
+// Why the end of a range couldn't be found on a street.
+pub type LostEnd = unknown(written: Text) | ambiguous(written: Text, candidates: List<Text>)
+
+pub fn LostEnd.explain(self, street: Name) -> Text {
+  match self {
+    :unknown(written) => "\"{written}\" doesn't cross {street.text}"
+    :ambiguous(written, candidates) =>
+      "\"{written}\" on {street.text} could be {phrases.either(candidates)}"
+  }
+}
+
+pub fn Range.locate(self, sides: Sides, crossings: [Crossing]) -> Stretch {
+  between(sides, find_end(@from, crossings), find_end(@to, crossings))
+}
+
+fn find_end(written: Str, crossings: [Crossing]) -> End {
+  if read_house_number(written) is some(number) { return :house(number) }
+  keyword = written.lower_ascii()
+  if keyword.trim_prefix("the ") == "start" { return :street_start }
+  if keyword.trim_prefix("the ") == "end" { return :street_end }
+
+  name = names.read(written) else fail LostEnd.unknown(written)
+  match names.find(name, crossings.map(crossing => crossing.name)) {
+    :one(at) => :crossing(crossings[at].boundary)
+    :several(found) => fail LostEnd.ambiguous(written, found.map(at => crossings[at].name.text))
+    :nothing => fail LostEnd.unknown(written)
+  }
+}
