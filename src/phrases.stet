@@ -40,6 +40,18 @@ pub fn either(choices: [Text]) -> Text {
 // Why a phrase was refused, for whoever wrote it.
 pub data Unreadable { why: Text }
 
+pub data Mistake { line_number: Int, why: Text }
+
+pub fn Unreadable.at(self, line_number: Int) -> Mistake { Mistake { line_number, why: @why } }
+
+// A file is refused with all of its mistakes, in order, so that they can be mended in one go.
+pub data BadFile { mistakes: List<Mistake> }
+
+pub fn refuse_any(mistakes: [Mistake]) {
+  if mistakes.is_empty() { return }
+  fail BadFile { mistakes: mistakes.sorted_by(mistake => mistake.line_number) }
+}
+
 test "comments and blank lines are skipped, and the rest keep their numbers" {
   expect lines("\u{feff}# note\r\n\r\n  a \t b\u{a0}c\r\n") == [Line { number: 3, text: "a b c" }]
 }

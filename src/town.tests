@@ -1,0 +1,61 @@
+const start: Str = "collect trash every week\ntruck Big: 26 t\nstreet Mill Street\n"
+
+fn mistakes_in(file: Str) -> List<Text> {
+  _ = read(file) catch bad {
+    return bad.mistakes.map(mistake => "{mistake.line_number}: {mistake.why}")
+  }
+
+  []
+}
+
+test "a town is read, and a limit may come before its crossings" {
+  town = read("""
+    Collect Recycling every other week
+    street Mill Street
+      limit 7.5 t on the odd side from the bridge to the end
+      Stop at Joe's at 100
+      the bridge at 128 even, 141 odd
+    street Oak Lane
+    truck Big One: 26 t
+    """)
+  expect town.promises == [Promise { service: :recycling, due: 2 }]
+  expect town.find_truck("big one") == 0
+  expect town.street_names().map(name => name.text) == ["Mill Street", "Oak Lane"]
+
+  mill = town.streets[0]
+  bridge = Boundary { odd: 141, even: 128 }
+  expect mill.crossings.map(crossing => crossing.name.text) == ["Stop at Joe's", "the bridge"]
+  expect mill.crossings[1].boundary == bridge
+  expect mill.limits.map(limit => limit.stretch)
+    == [Stretch { sides: :only(:odd), low: :crossing(bridge), high: :street_end }]
+}
+
+test "crossings have to be in order on both sides" {
+  expect mistakes_in("{start}A Road at 10\nB Road at 11 odd, 8 even")
+    == ["5: B Road comes after A Road, but has a lower number"]
+  expect mistakes_in("{start}A Road at 10\nB Road at 10") == []
+}
+
+test "streets that share a name each need a district" {
+  expect mistakes_in("{start}street Mill St (Docks)")
+    == ["3: Mill Street can't be told from another street: give each a district in brackets"]
+  expect mistakes_in("{start}street Mill St").size == 2
+  expect mistakes_in("{start}street Oak Rd (Docks)\nstreet Oak Rd (Hill)\nstreet Mill") == []
+}
+
+test "a limit that can't be applied is a mistake" {
+  expect mistakes_in("{start}limit 2 m wide")
+    == ["4: this limits width, which truck Big doesn't give"]
+  expect mistakes_in("{start}limit 2 t from 1 to the ford")
+    == ["4: \"the ford\" doesn't cross Mill Street"]
+}
+
+test "every mistake is listed, in order" {
+  found = mistakes_in("{start}limit 2 m high\ntruck big: 2 t\ncollect trash weekly\nA Road at ten")
+  expect found.map(mistake => copy mistake[..1]) == ["4", "5", "6", "7"]
+}
+
+test "a town has to collect something, and a crossing needs a street" {
+  expect mistakes_in("") == ["1: expected a line such as \"collect trash every week\""]
+  expect mistakes_in(each("collect glass weekly", "collect trash week B", "A Road at 1")).size == 1
+}
