@@ -1,0 +1,93 @@
+// The address list: a CSV file with a row for each home.
+import csv
+import unicode
+import ./names { Name }
+import ./phrases { BadFile, Mistake }
+import ./stretches { HouseNumber, Side }
+
+// 12A has the number 12 and the suffix "A". Ranges go by the number alone.
+pub data Home { number: HouseNumber, suffix: Text = "" }
+
+pub fn Home.label(self) -> Text { "{@number}{@suffix}" }
+
+// The homes on one side of a street, in order.
+pub data Frontage { street: Size, side: Side, homes: List<Home> }
+
+// Returns the sides that have homes, in the order of `streets`, or fails with the file's mistakes.
+pub fn read(file: Str, streets: [Name]) -> List<Frontage> {
+  by_street = read_rows(file, streets) catch csv.ParseError(e) {
+    fail BadFile { mistakes: [Mistake { line_number: e.line, why: "{e.kind.message()}" }] }
+  }
+
+  var frontages = List<Frontage>()
+  for street, all_homes in by_street {
+    for side in Side.all {
+      var homes = all_homes.filter(home => stretches.side_of(home.number) == side)
+      homes.sort_by(home => (home.number, home.suffix[..]))
+      if not homes.is_empty() { frontages.push(Frontage { street, side, homes }) }
+    }
+  }
+
+  frontages
+}
+
+fn read_rows(file: Str, streets: [Name]) -> List<List<Home>> {
+  var rows = csv.named_reader(file, csv.guess_separator(file))
+  rows.rename_columns(name => name.trim().lower_ascii())
+  (some(number_column), some(street_column)) = (
+    rows.names.find("number"),
+    rows.names.find("street"),
+  ) else fail whole_file("expected columns called number and street")
+
+  var by_street = List.filled(streets.size, List<Home>()), mistakes = List<Mistake>()
+  var spellings = Map<Text, Size?>()  // Each spelling is looked up, and reported, just once.
+  while rows.next() {
+    if rows.row.all(cell => cell.is_blank()) { continue }  // Spreadsheets leave such rows.
+    number = unicode.trim(rows.row[number_column])
+    written = unicode.trim(rows.row[street_column])
+    if not spellings.has(written) {
+      spellings[written] = find_street(written, streets) catch e {
+        mistakes.push(e.at(rows.line))
+        none
+      }
+    }
+
+    home = read_home(number) else {
+      why = "\"{number}\" isn't a house number such as 12, 12A or 12 1/2"
+      mistakes.push(Mistake { line_number: rows.line, why })
+      continue
+    }
+
+    if spellings[written] is some(street) { by_street[street].push(home) }
+  }
+
+  phrases.refuse_any(mistakes)
+  if by_street.all(homes => homes.is_empty()) { fail whole_file("there are no addresses") }
+  by_street
+}
+
+fn whole_file(why: Str) -> BadFile { BadFile { mistakes: [Mistake { line_number: 1, why }] } }
+
+// An address has to spell its street out. If "Main Street" were taken for North Main Street, a
+// street that's missing from the town file would look as if it were served.
+fn find_street(written: Str, streets: [Name]) -> Size? {
+  name = names.read(written) else fail phrases.Unreadable { why: "the street is missing" }
+  why = match names.find(name, streets) {
+    :one(at) if name.spells_out(streets[at]) => return at
+    :several(found) => "could be {phrases.either(found.map(at => streets[at].text))}"
+    :one(_) | :nothing => "isn't a street in the town file"
+  }
+
+  fail phrases.Unreadable { why: "\"{written}\" {why}" }
+}
+
+// A form such as 12-14 is refused, since it may be one home or several, and on either side.
+fn read_home(text: Str) -> Home? {
+  end = text.bytes.find_where(byte => not byte.is_digit()) else text.size
+  number = try stretches.read_house_number(text[..end])
+  rest = text[end..]
+  if rest == " 1/2" or rest.trim() == "½" { return Home { number, suffix: "½" } }
+  letters = rest.trim().trim_prefix("-")
+  if not letters.bytes.all(byte => byte.is_letter()) { return none }
+  Home { number, suffix: letters.upper_ascii() }
+}

@@ -1,0 +1,47 @@
+// Describes each side that has homes, or else each mistake.
+fn summary(file: Str) -> List<Text> {
+  streets = [
+    "Mill Street",
+    "North Oak Lane",
+    "High Street (Docks)",
+    "High Street (Hill)",
+  ].filter_map(text => names.read(text))
+  frontages = read(file, streets) catch bad {
+    return bad.mistakes.map(mistake => "{mistake.line_number}: {mistake.why}")
+  }
+
+  frontages.map(row => "{row.street} {row.side.name}: {row.homes.map(h => h.label()).join(" ")}")
+}
+
+test "homes are sorted along each side" {
+  file =
+    "number,street\n10,Mill St\n3,N Oak Ln\n2b,mill street\n9,Mill St\n2,Mill St\n2 1/2,Mill St"
+  expect summary(file) == ["0 odd: 9", "0 even: 2 2B 2½ 10", "1 odd: 3"]
+}
+
+test "rows with one address are homes in one building" {
+  expect summary("number,unit,street\n1,A,Mill St\n1,B,Mill St") == ["0 odd: 1 1"]
+}
+
+test "a spreadsheet's export is read" {
+  expect summary("\u{feff}Owner; Street ;NUMBER\r\nAnn;High St (Hill); 7 \r\n;;\r\n")
+    == ["3 odd: 7"]
+}
+
+test "no row is dropped or guessed at" {
+  file = "number,street\n1,High St\n3,High St\n5,Oak Lane\n12-14,Mill St\n7,\n,Mill St"
+  expect summary(file) == [
+    `2: "High St" could be High Street (Docks) or High Street (Hill)`,
+    `4: "Oak Lane" isn't a street in the town file`,
+    `5: "12-14" isn't a house number such as 12, 12A or 12 1/2`,
+    "6: the street is missing",
+    `7: "" isn't a house number such as 12, 12A or 12 1/2`,
+  ]
+}
+
+test "a file that isn't an address list is refused" {
+  expect summary(each("", "house,road\n1,Mill St"))
+    == ["1: expected columns called number and street"]
+  expect summary("number,street\n") == ["1: there are no addresses"]
+  expect summary("number,street\n1,\"Mill") == ["2: a quote isn't closed"]
+}
