@@ -1,0 +1,129 @@
+// Route sheets: a heading for each route, and below it a line for each stretch that it serves.
+import ./names { Name }
+import ./phrases { Mistake, Unreadable }
+import ./schedule { Schedule, Timing }
+import ./stretches { Range, Sides }
+import ./town { Service, Town }
+
+pub table Day | title: Str {
+  monday      | "Monday"
+  tuesday     | "Tuesday"
+  wednesday   | "Wednesday"
+  thursday    | "Thursday"
+  friday      | "Friday"
+  saturday    | "Saturday"
+  sunday      | "Sunday"
+}
+
+// `truck` is a position in the town's trucks.
+pub data Route { name: Text, service: Service, day: Day, truck: Size, timing: Timing }
+
+pub data RouteLine {
+  source: Text,  // the file and the line number, as in "north.txt:12"
+  text: Text,
+  route: Route,
+  sides: Sides,
+  street: Name,
+  range: Range,
+  schedule: Schedule,
+  is_start_assumed: Bool,  // It isn't weekly, and neither it nor its route says when it starts.
+}
+
+// What the next line of a sheet comes under.
+type Heading = missing | unreadable | route(Route)
+
+// Fails with every mistake in the sheet. Its streets aren't looked up yet.
+pub fn read(file_name: Str, file: Str, town: Town) -> List<RouteLine> {
+  var lines = List<RouteLine>(), mistakes = List<Mistake>(), heading: Heading = :missing
+  for line in phrases.lines(file) {
+    {
+      if line.text.cut(':') is (name, some(details)) {
+        heading = :unreadable
+        heading = :route(read_route(name.trim(), details, town))
+      } else {
+        match heading {
+          :route(route) => lines.push(read_line("{file_name}:{line.number}", line.text, route))
+          :unreadable => {}  // The sheet is already refused for that heading.
+          :missing => fail Unreadable { why: "expected a heading such as {heading_example}" }
+        }
+      }
+    } catch e {
+      mistakes.push(e.at(line.number))
+    }
+  }
+
+  phrases.refuse_any(mistakes)
+  lines
+}
+
+const heading_example: Str = "\"Route 1: trash, Monday, truck Big\""
+
+fn read_route(name: Str, details: Str, town: Town) -> Route {
+  var services = List<Service>(), days = List<Day>(), trucks = List<Size>()
+  var timings = List<Timing>()
+  for clause in phrases.clauses(details) {
+    word = clause.lower_ascii()
+    if Service.from_name(word) is some(service) {
+      if not town.collects(service) {
+        fail Unreadable { why: "the town file doesn't say how often to collect {service.name}" }
+      }
+
+      services.push(service)
+    } else if Day.from_name(word.trim_suffix("s")) is some(day) {
+      days.push(day)
+    } else if phrases.after(clause, "truck") is some(truck) {
+      trucks.push(town.find_truck(truck)
+        else fail Unreadable { why: "the town file has no truck {truck}" })
+    } else {
+      timings.push(schedule.read_timing(clause) else fail Unreadable {
+        why: "\"{clause}\" isn't a service, a day, a truck or a choice of weeks",
+      })
+    }
+  }
+
+  if name.is_empty() or services.size != 1 or days.size != 1 or trucks.size != 1 {
+    fail Unreadable {
+      why: "expected a name and one service, day and truck, as in {heading_example}",
+    }
+  }
+
+  if timings.size > 1 { fail Unreadable { why: "the route's weeks are given twice" } }
+  timing = timings.first() else Timing { period: 1 }
+  Route { name, service: services[0], day: days[0], truck: trucks[0], timing }
+}
+
+// Reads "odd numbers on Mill Street from First Avenue to the bridge, every other week", of which
+// only the street is required.
+fn read_line(source: Str, text: Str, route: Route) -> RouteLine {
+  (place, weeks) = text.trim_suffix(".").cut(',')
+  timing = if weeks is some(phrase) { read_weeks(phrase.trim()) } else { route.timing }
+  (sides_and_street, range) = stretches.split_range(place.trim())
+  (sides, street) = split_sides(sides_and_street)
+  RouteLine {
+    source,
+    text,
+    route,
+    sides,
+    street: names.read(street) else fail Unreadable { why: "expected a street" },
+    range,
+    schedule: timing.within(route.timing.within(schedule.weekly)),
+    is_start_assumed: timing.period > 1 and timing.start is none and route.timing.start is none,
+  }
+}
+
+fn read_weeks(phrase: Str) -> Timing {
+  schedule.read_timing(phrase) else fail Unreadable {
+    why: "\"{phrase}\" isn't a choice of weeks such as \"every other week starting week 2\"",
+  }
+}
+
+fn split_sides(phrase: Str) -> (Sides, Text) {
+  for keyword in ["on", "of"] {
+    if phrases.around(phrase, keyword) is some((before, street))
+        and stretches.read_sides(before) is some(sides) {
+      return (sides, street)
+    }
+  }
+
+  (:both, phrase)
+}

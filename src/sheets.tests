@@ -1,0 +1,71 @@
+fn read_sheet(file: Str) -> List<RouteLine> {
+  read("sheet", file, town.read("collect trash weekly\ntruck Big: 26 t\ntruck Mini: 3 t"))
+}
+
+fn mistakes_in(file: Str) -> List<Text> {
+  _ = read_sheet(file) catch bad {
+    return bad.mistakes.map(mistake => "{mistake.line_number}: {mistake.why}")
+  }
+
+  []
+}
+
+const heading: Str = "Route 1: trash, Monday, truck Big"
+
+test "the spec's line is read" {
+  text = "odd numbers on Mill Street from First Avenue to the bridge, every other week"
+  line = read_sheet("North loop: Fridays, truck mini, Trash\n\n  {text}")[0]
+  expect line.source == "sheet:3" and line.text == text
+  expect line.route == Route {
+    name: "North loop",
+    service: :trash,
+    day: :friday,
+    truck: 1,
+    timing: Timing { period: 1 },
+  }
+
+  expect line.sides == :only(:odd) and line.street.text == "Mill Street"
+  expect line.range == Range { from: "First Avenue", to: "the bridge" }
+  expect line.schedule == Schedule { period: 2, start: 0 } and line.is_start_assumed
+}
+
+test "a street alone is all of it, even if its name has a keyword" {
+  lines = read_sheet("{heading}\nAvenue of the Elms\nthe even side of Stow on the Wold Rd.")
+  expect lines.map(line => (line.sides, line.street.text))
+    == [(:both, "Avenue of the Elms"), (:only(:even), "Stow on the Wold Rd")]
+  expect lines[0].range == Range { from: "the start", to: "the end" }
+  expect lines[0].schedule == schedule.weekly and not lines[0].is_start_assumed
+}
+
+test "a line follows its route's weeks unless it gives its own" {
+  lines = read_sheet("{heading}, week B\nA St\nA St, every other week\nA St, week A\nA St, weekly")
+  expect lines.map(line => (line.schedule.period, line.schedule.start))
+    == [(2, 1), (2, 1), (2, 0), (1, 0)]
+  expect not lines.any(line => line.is_start_assumed)
+}
+
+test "a heading that's incomplete or names what the town lacks is refused" {
+  expect mistakes_in("R: trash, Monday, truck Huge\nA St") == ["1: the town file has no truck Huge"]
+  expect mistakes_in("R: recycling, Monday, truck Big")
+    == ["1: the town file doesn't say how often to collect recycling"]
+  bad = each(
+    "R: trash, Monday",
+    "{heading}, Friday",
+    "{heading}, week A, week B",
+    "R: glass",
+    "A St",
+  )
+  expect mistakes_in(bad).size == 1
+}
+
+test "a heading that lost its colon doesn't join the route above" {
+  expect mistakes_in("{heading}\nRoute 2 trash, Friday, truck Big\nA St").size == 1
+}
+
+test "each line that can't be read is listed" {
+  expect mistakes_in("{heading}\nA St, every othr week\nA St\nA St from B St\n, weekly") == [
+    `2: "every othr week" isn't a choice of weeks such as "every other week starting week 2"`,
+    `4: expected "from … to …"`,
+    "5: expected a street",
+  ]
+}
