@@ -1,0 +1,76 @@
+// Puts each route line on its street, or says why that can't be done.
+import ./names { Name }
+import ./sheets { RouteLine }
+import ./stretches { HouseNumber, LostEnd, Stretch }
+import ./town { Service, Town }
+
+// A route line whose place on its street is known.
+pub data Pass { line: RouteLine, stretch: Stretch }
+
+pub fn Pass.serves(self, service: Service, number: HouseNumber) -> Bool {
+  @line.route.service == service and @stretch.covers(number)
+}
+
+// Streets are given by their positions in the town.
+pub type Doubt =
+  | ambiguous_street(candidates: List<Size>)
+  | unknown_street
+  | lost_end(street: Size, lost: LostEnd)
+
+// A route line that serves nobody, since there's no telling which homes it means.
+pub data Unplaced { line: RouteLine, doubt: Doubt }
+
+pub data Plan {
+  passes: List<List<Pass>>,  // for each street, in the order of the sheets
+  unplaced: List<Unplaced>,
+}
+
+pub fn make(town: Town, lines: [RouteLine]) -> Plan {
+  claim result.passes.size == town.streets.size
+
+  // A line serves a street only if its name finds that street and no other.
+  claim every street, passes in result.passes {
+    every pass in passes {
+      names.find(pass.line.street, town.street_names()) == :one(street)
+    }
+  }
+
+  // Every line with an ambiguous street is raised.
+  claim every line in lines {
+    if names.find(line.street, town.street_names()) is :several(candidates) {
+      result.unplaced.has(Unplaced { line, doubt: :ambiguous_street(candidates) })
+    }
+  }
+
+  street_names = town.street_names()
+  var passes = List.filled(town.streets.size, List<Pass>()), unplaced = List<Unplaced>()
+  for line in lines {
+    match names.find(line.street, street_names) {
+      :several(candidates) => unplaced.push(Unplaced { line, doubt: :ambiguous_street(candidates) })
+      :nothing => unplaced.push(Unplaced { line, doubt: :unknown_street })
+      :one(street) => {
+        stretch = line.range.locate(line.sides, town.streets[street].crossings) catch lost {
+          unplaced.push(Unplaced { line, doubt: :lost_end(street, lost) })
+          continue
+        }
+
+        passes[street].push(Pass { line, stretch })
+      }
+    }
+  }
+
+  Plan { passes, unplaced }
+}
+
+// Returns the number of weeks after which all of the visits repeat.
+pub fn Plan.cycle(self) -> Int {
+  var weeks = 1
+  for passes in @passes {
+    for pass in passes {
+      period = pass.line.schedule.period
+      weeks = weeks * period / weeks.gcd(period)
+    }
+  }
+
+  weeks
+}
