@@ -11,7 +11,27 @@ pub data Home { number: HouseNumber, suffix: Text = "" }
 pub fn Home.label(self) -> Text { "{@number}{@suffix}" }
 
 // The homes on one side of a street, in order.
-pub data Frontage { street: Size, side: Side, homes: List<Home> }
+pub type Frontage {
+  pub readonly street: Size,
+  pub readonly side: Side,
+  pub readonly homes: List<Home>,
+}
+  claim every home in @homes { stretches.side_of(home.number) == @side }
+  claim every j in 0..@homes.size {
+    every i in 0..j { @homes[i].number <= @homes[j].number }
+  }
+
+pub fn Frontage.new(street: Size, side: Side, street_homes: [Home]) -> Frontage {
+  // No home on this side is lost.
+  claim every home in street_homes {
+    if stretches.side_of(home.number) == side { result.homes.has(home) }
+  }
+
+  var homes = street_homes.filter(home => stretches.side_of(home.number) == side)
+  homes.sort_by(home => home.suffix[..])
+  homes.sort_by(home => home.number)  // This is stable, so 12A stays ahead of 12B.
+  Frontage { street, side, homes }
+}
 
 // Returns the sides that have homes, in the order of `streets`, or fails with the file's mistakes.
 pub fn read(file: Str, streets: [Name]) -> List<Frontage> {
@@ -20,11 +40,10 @@ pub fn read(file: Str, streets: [Name]) -> List<Frontage> {
   }
 
   var frontages = List<Frontage>()
-  for street, all_homes in by_street {
+  for street, homes in by_street {
     for side in Side.all {
-      var homes = all_homes.filter(home => stretches.side_of(home.number) == side)
-      homes.sort_by(home => (home.number, home.suffix[..]))
-      if not homes.is_empty() { frontages.push(Frontage { street, side, homes }) }
+      frontage = Frontage(street, side, homes)
+      if not frontage.homes.is_empty() { frontages.push(frontage) }
     }
   }
 
