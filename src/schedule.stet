@@ -23,6 +23,14 @@ pub fn visits_in(schedules: [Schedule], week: Int) -> Int {
 // For each week of the full cycle, whether something happens in it.
 pub type Weeks = [Bool; full_cycle]
 
+pub fn Schedule.comes_in_any(self, weeks: Weeks) -> Bool {
+  for week, is_chosen in weeks {
+    if is_chosen and @comes_in(week) { return true }
+  }
+
+  false
+}
+
 pub fn weeks_with_at_least(visits: Int, schedules: [Schedule]) -> Weeks {
   claim every week in 0..full_cycle { result[week] == (visits_in(schedules, week) >= visits) }
 
@@ -33,6 +41,8 @@ pub fn weeks_with_at_least(visits: Int, schedules: [Schedule]) -> Weeks {
 
 // Returns whether `due` weeks in a row ever pass with no visit, counting across the cycle's end.
 pub fn has_gap(visited: Weeks, due: Period) -> Bool {
+  claim result == any first in 0..full_cycle { is_gap(visited, first, due) }
+
   for first in 0..full_cycle {
     var is_visited = false
     for week in first..first + due {
@@ -43,6 +53,18 @@ pub fn has_gap(visited: Weeks, due: Period) -> Bool {
   }
 
   false
+}
+
+pub spec fn happens_in(weeks: Weeks, week: Int) -> Bool { weeks[week.floor_mod(full_cycle)] }
+
+pub spec fn is_gap(visited: Weeks, first: Int, length: Int) -> Bool {
+  every later in 0..length { not happens_in(visited, first + later) }
+}
+
+pub proof fn gaps_repeat(visited: Weeks, first: Int, due: Period) {
+  claim is_gap(visited, first, due) == is_gap(visited, first.floor_mod(full_cycle), due) by {
+    cases due
+  }
 }
 
 pub table describe_period(period: Period) -> Str {

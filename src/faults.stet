@@ -1,0 +1,135 @@
+// The three things that can go wrong for a home. Each rule is given the passes along its street.
+import ./plan { Pass }
+import ./schedule { Schedule, Weeks, full_cycle }
+import ./stretches { HouseNumber }
+import ./town { Limit, Promise, Service }
+import ./trucks { Truck }
+
+// Passes and limits are given by their positions on the street.
+pub type Fault =
+  | skipped(visited: Weeks)
+  | served_twice(weeks: Weeks, passes: List<Size>)
+  | unsuitable_truck(breaches: List<Breach>)
+
+pub data Breach { pass: Size, limit: Size }
+
+// How many trucks come for this home's trash, or its recycling, in one week.
+spec fn visits(passes: [Pass], service: Service, number: HouseNumber, week: Int) -> Int {
+  passes.count(
+    pass => pass.line.route.service == service
+      and pass.stretch.covers(number)
+      and (week - pass.line.schedule.start) % pass.line.schedule.period == 0
+  )
+}
+
+proof fn visits_repeat(passes: [Pass], service: Service, number: HouseNumber, week: Int) {
+  claim visits(passes, service, number, week)
+    == visits(passes, service, number, week.floor_mod(full_cycle))
+}
+
+fn weeks_with_at_least(count: Int, passes: [Pass], service: Service, number: HouseNumber) -> Weeks {
+  claim every week: Int {
+    schedule.happens_in(result, week) == (visits(passes, service, number, week) >= count)
+  }
+
+  prove every week: Int {
+    visits(passes, service, number, week)
+      == visits(passes, service, number, week.floor_mod(full_cycle))
+  } by {
+    visits_repeat(passes, service, number, week)
+  }
+
+  schedules = passes.filter(pass => pass.serves(service, number)).map(pass => pass.line.schedule)
+  schedule.weeks_with_at_least(count, schedules)
+}
+
+// Whether nothing comes for as long as the promise allows, counting from week `first`.
+spec fn is_let_down(passes: [Pass], promise: Promise, number: HouseNumber, first: Int) -> Bool {
+  every later in 0..promise.due { visits(passes, promise.service, number, first + later) == 0 }
+}
+
+// One cycle's gaps stand for those of all time.
+proof fn gaps_let_down(visited: Weeks, passes: [Pass], promise: Promise, number: HouseNumber) {
+  require every week: Int {
+    schedule.happens_in(visited, week) == (visits(passes, promise.service, number, week) >= 1)
+  }
+
+  claim (any first in 0..full_cycle { schedule.is_gap(visited, first, promise.due) })
+    == any first: Size { is_let_down(passes, promise, number, first) }
+
+  prove every first: Size {
+    is_let_down(passes, promise, number, first) == schedule.is_gap(visited, first, promise.due)
+  }
+
+  prove every first: Size {
+    schedule.is_gap(visited, first, promise.due)
+      == schedule.is_gap(visited, first.floor_mod(full_cycle), promise.due)
+  } by {
+    schedule.gaps_repeat(visited, first, promise.due)
+  }
+}
+
+pub fn skipped(passes: [Pass], promise: Promise, number: HouseNumber) -> Fault? {
+  claim (result is not none) == any first: Size { is_let_down(passes, promise, number, first) }
+
+  visited = weeks_with_at_least(1, passes, promise.service, number)
+  proof gaps_let_down(visited, passes, promise, number)
+  if not schedule.has_gap(visited, promise.due) { return none }
+  :skipped(visited)
+}
+
+pub fn served_twice(passes: [Pass], service: Service, number: HouseNumber) -> Fault? {
+  claim (result is not none) == any week: Int { visits(passes, service, number, week) >= 2 }
+
+  weeks = weeks_with_at_least(2, passes, service, number)
+  if not weeks.has(true) { return none }
+
+  var clashing = List<Size>()
+  for at, pass in passes {
+    if pass.serves(service, number) and pass.line.schedule.comes_in_any(weeks) { clashing.push(at) }
+  }
+
+  :served_twice(weeks, clashing)
+}
+
+// A home with one line in week A and another in week B is never called served twice or skipped.
+pub proof fn alternating_weeks_are_fine(a: Pass, b: Pass, promise: Promise, number: HouseNumber) {
+  require a.line.schedule == Schedule { period: 2, start: 0 }
+  require b.line.schedule == Schedule { period: 2, start: 1 }
+
+  claim served_twice([a, b], promise.service, number) is none
+  claim if a.serves(promise.service, number) and b.serves(promise.service, number) {
+    skipped([a, b], promise, number) is none
+  }
+}
+
+pub fn unsuitable_truck(
+  passes: [Pass],
+  limits: [Limit],
+  trucks: [Truck],
+  service: Service,
+  number: HouseNumber,
+) -> Fault? {
+  require every pass in passes { pass.line.route.truck < trucks.size }
+
+  claim (result is none) == every pass in passes {
+    every limit in limits {
+      if pass.serves(service, number) and limit.stretch.covers(number) {
+        not trucks[pass.line.route.truck].exceeds(limit.most)
+      }
+    }
+  }
+
+  var breaches = List<Breach>()
+  for limit_at, limit in limits {
+    if not limit.stretch.covers(number) { continue }
+    for pass_at, pass in passes {
+      if pass.serves(service, number) and trucks[pass.line.route.truck].exceeds(limit.most) {
+        breaches.push(Breach { pass: pass_at, limit: limit_at })
+      }
+    }
+  }
+
+  if breaches.is_empty() { return none }
+  :unsuitable_truck(breaches)
+}

@@ -1,0 +1,71 @@
+import ./sheets
+
+fn sample() -> town.Town {
+  town.read("""
+    collect trash weekly
+    collect recycling every other week
+    truck Big: 26 t, 2.5 m wide
+    truck Mini: 7.5 t, 2 m wide
+    street Mill Street
+      limit 7.5 t from 11 to 20
+      limit 2 m wide on the odd side from 15 to 30
+    """)
+}
+
+// Each line is given with its route's service and truck.
+fn passes_of(lines: [(Str, Str)]) -> List<Pass> {
+  sheet = lines.map(((route, line)) => "R: Monday, {route}\n{line}").join("\n")
+  plan.make(sample(), sheets.read("sheet", sheet, sample())).passes[0]
+}
+
+fn trash_in(weeks: [Str]) -> List<Pass> {
+  lines = weeks.map(phrase => "Mill Street, {phrase}")
+  passes_of(lines.map(line => ("trash, truck Mini", line[..])))
+}
+
+fn is_skipped(weeks: [Str], due: schedule.Period) -> Bool {
+  skipped(trash_in(weeks), Promise { service: :trash, due }, 1) is not none
+}
+
+test "a home is skipped if it ever waits longer than it's promised" {
+  expect is_skipped([], 4)
+  expect is_skipped(["week A"], 1)
+  expect not is_skipped(["week A"], 2)
+  expect not is_skipped(["week A", "week B"], 1)
+
+  // That's as many visits as every other week gives, but with two weeks in a row missed.
+  expect is_skipped(["every fourth week", "every fourth week starting week 2"], 2)
+}
+
+test "only visits in the same week are duplicates" {
+  expect served_twice(trash_in(["week A", "week B"]), :trash, 1) is none
+  expect served_twice(trash_in(["week B", "every fourth week"]), :trash, 1) is none
+  expect served_twice(trash_in(["week A", "week B", "every 4 weeks starting week 4"]), :trash, 1)
+      is some(:served_twice(weeks, clashing))
+    and schedule.describe_weeks(weeks) == "in week 4 of every 4"
+    and clashing == [1, 2]
+}
+
+test "services and sides don't affect each other" {
+  passes = passes_of([
+    ("trash, truck Mini", "odd numbers on Mill Street"),
+    ("recycling, truck Mini", "Mill Street"),
+  ])
+  expect served_twice(passes, each(Service.all), each(1, 2)) is none
+  expect skipped(passes, Promise { service: :trash, due: 1 }, 1) is none
+  expect skipped(passes, Promise { service: :trash, due: 1 }, 2) is not none
+}
+
+fn limits_broken(truck: Str, number: HouseNumber) -> List<Size> {
+  passes = passes_of([("trash, truck {truck}", "Mill Street")])
+  fault = unsuitable_truck(passes, sample().streets[0].limits, sample().trucks, :trash, number)
+  if fault is some(:unsuitable_truck(breaches)) { breaches.map(breach => breach.limit) } else { [] }
+}
+
+test "a truck is held to each limit that covers the home" {
+  expect limits_broken("Big", each(10, 22, 31)) == []
+  expect limits_broken("Big", each(11, 20)) == [0]
+  expect limits_broken("Big", 15) == [0, 1]
+  expect limits_broken("Big", 21) == [1]
+  expect limits_broken("Mini", 15) == []
+}
