@@ -1,0 +1,122 @@
+// Writes what was found, for the person who keeps the route sheets.
+import ./faults { Breach, Fault }
+import ./phrases
+import ./plan { Pass, Unplaced }
+import ./schedule { Weeks }
+import ./sheets { RouteLine }
+import ./survey { Finding, Survey }
+import ./town { Service, Street, Town }
+
+pub fn lines(survey: Survey, findings: [Finding]) -> List<Text> {
+  var out = List<Text>()
+  if not survey.plan.unplaced.is_empty() {
+    out.push("Route lines that couldn't be placed, and so serve nobody")
+    for unplaced in survey.plan.unplaced {
+      out.push("  {cite(unplaced.line)}")
+      out.push("    {explain_doubt(unplaced, survey.town)}")
+    }
+
+    out.push("")
+  }
+
+  for on_street in findings.chunks_by(finding => survey.frontages[finding.frontage].street) {
+    out.push(survey.town.streets[survey.frontages[on_street[0].frontage].street].name.text)
+    for finding in on_street { out += describe(finding, survey) }
+    out.push("")
+  }
+
+  out + summary(survey, findings)
+}
+
+pub fn cite(line: RouteLine) -> Text {
+  assumed = if line.is_start_assumed { ", assumed to start in week 1" } else { "" }
+  "{line.source} ({line.route.name}, {line.route.day.title}{assumed}): {line.text}"
+}
+
+pub fn explain_doubt(unplaced: Unplaced, town: Town) -> Text {
+  written = unplaced.line.street.text
+  match unplaced.doubt {
+    :ambiguous_street(candidates) => {
+      choices = phrases.either(candidates.map(street => town.streets[street].name.text))
+      "\"{written}\" is ambiguous: it could be {choices}"
+    }
+    :unknown_street => "there's no street called \"{written}\""
+    :lost_end(street, lost) => lost.explain(town.streets[street].name)
+  }
+}
+
+fn describe(finding: Finding, survey: Survey) -> List<Text> {
+  frontage = survey.frontages[finding.frontage]
+  street = survey.town.streets[frontage.street]
+  passes = survey.plan.passes[frontage.street]
+  (problem, details) = match finding.run.verdict {
+    :skipped(visited) => (describe_gap(visited, finding.service, survey.town), List<Text>())
+    :served_twice(weeks, clashing) => (
+      "SERVED TWICE, {finding.service.name} comes more than once {schedule.describe_weeks(weeks)}",
+      clashing.map(at => cite(passes[at].line)),
+    )
+    :unsuitable_truck(breaches) => (
+      "UNSUITABLE TRUCK for {finding.service.name}",
+      describe_breaches(breaches, passes, street, survey.town),
+    )
+  }
+
+  var out: List<Text> = ["  {finding.run.describe(frontage)}: {problem}"]
+  for detail in details { out.push("    {detail}") }
+  out
+}
+
+fn describe_gap(visited: Weeks, service: Service, town: Town) -> Text {
+  if not visited.has(true) { return "SKIPPED, {service.name} is never collected" }
+
+  promise = town.promises.first_where(promise => promise.service == service)
+    else panic("only a promised service is checked")
+  due = schedule.describe_period(promise.due)
+  "SKIPPED, {service.name} is due {due} but comes only {schedule.describe_weeks(visited)}"
+}
+
+fn describe_breaches(breaches: [Breach], passes: [Pass], street: Street, town: Town) -> List<Text> {
+  var out = List<Text>()
+  for by_pass in breaches.sorted_by(breach => breach.pass).chunks_by(breach => breach.pass) {
+    line = passes[by_pass[0].pass].line
+    truck = town.trucks[line.route.truck]
+    out.push(cite(line))
+    for breach in by_pass {
+      limit = street.limits[breach.limit]
+      size = truck.measure(limit.most.dimension) else panic("it's over the limit in that dimension")
+      out.push(
+        "  truck {truck.name} is {size.text}, but the limit is {limit.most.text}"
+          + " (town file, line {limit.line_number})"
+      )
+    }
+  }
+
+  out
+}
+
+fn summary(survey: Survey, findings: [Finding]) -> List<Text> {
+  services = survey.town.promises.map(promise => promise.service.name).join(" and ")
+  homes = survey.home_count().with_noun("home", "homes")
+  checked = "Checked {services} for {homes} over a {survey.plan.cycle()}-week cycle."
+  if findings.is_empty() and survey.plan.unplaced.is_empty() { return [checked, "No faults."] }
+
+  skipped = count_homes(findings, fault => fault is :skipped(_))
+  twice = count_homes(findings, fault => fault is :served_twice(_, _))
+  unsuitable = count_homes(findings, fault => fault is :unsuitable_truck(_))
+  [
+    checked,
+    "Homes skipped: {skipped}. Served twice: {twice}. Sent an unsuitable truck: {unsuitable}.",
+    "Route lines not placed: {survey.plan.unplaced.size}.",
+  ]
+}
+
+// A home counts once, even if it has the fault for both trash and recycling.
+fn count_homes(findings: [Finding], is_counted: fn(Fault) -> Bool) -> Int {
+  var homes = Set<(Size, Size)>()
+  for finding in findings {
+    if not is_counted(finding.run.verdict) { continue }
+    for home in finding.run.first..=finding.run.last { _ = homes.add((finding.frontage, home)) }
+  }
+
+  homes.size
+}
