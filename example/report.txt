@@ -2,7 +2,7 @@ Route lines that couldn't be placed, and so serve nobody
   routes.txt:11 (Route 2, Thursday): both sides of Mill
     "Mill" is ambiguous: it could be Mill Street or Mill Lane
   routes.txt:20 (Route 4, Tuesday): Coper Alley
-    there's no street called "Coper Alley"
+    there's no street called "Coper Alley"; perhaps Cooper Alley
 
 Mill Street
   odd 101-109 (4 homes): SKIPPED, trash is due every week but comes only in week 1 of every 2

@@ -6,6 +6,7 @@ import ./schedule { Weeks }
 import ./sheets { RouteLine }
 import ./survey { Finding, Survey }
 import ./town { Service, Street, Town }
+import ./typos
 
 pub fn lines(survey: Survey, findings: [Finding]) -> List<Text> {
   var out = List<Text>()
@@ -40,7 +41,23 @@ pub fn explain_doubt(unplaced: Unplaced, town: Town) -> Text {
       choices = phrases.either(candidates.map(street => town.streets[street].name.text))
       "\"{written}\" is ambiguous: it could be {choices}"
     }
-    :unknown_street => "there's no street called \"{written}\""
+    :unknown_street => {
+      similar = town.streets.filter_map(street => {
+        if typos.resembles(unplaced.line.street, street.name) {
+          some(street.name.text)
+        } else {
+          none
+        }
+      })
+
+      guess = if similar.is_empty() {
+        ""
+      } else {
+        "; perhaps {phrases.either(similar.first_items(3))}"
+      }
+
+      "there's no street called \"{written}\"{guess}"
+    }
     :lost_end(street, lost) => lost.explain(town.streets[street].name)
   }
 }
