@@ -1,5 +1,7 @@
 // Writes what was found, for the person who keeps the route sheets.
+import ./addresses { Frontage }
 import ./faults { Breach, Fault }
+import ./nearest { Suspect }
 import ./phrases
 import ./plan { Pass, Unplaced }
 import ./schedule { Weeks }
@@ -21,8 +23,10 @@ pub fn lines(survey: Survey, findings: [Finding]) -> List<Text> {
   }
 
   for on_street in findings.chunks_by(finding => survey.frontages[finding.frontage].street) {
-    out.push(survey.town.streets[survey.frontages[on_street[0].frontage].street].name.text)
-    for finding in on_street { out += describe(finding, survey) }
+    street = survey.frontages[on_street[0].frontage].street
+    suspects = nearest.suspects(survey, street)
+    out.push(survey.town.streets[street].name.text)
+    for finding in on_street { out += describe(finding, suspects, survey) }
     out.push("")
   }
 
@@ -62,12 +66,15 @@ pub fn explain_doubt(unplaced: Unplaced, town: Town) -> Text {
   }
 }
 
-fn describe(finding: Finding, survey: Survey) -> List<Text> {
+fn describe(finding: Finding, suspects: [Suspect], survey: Survey) -> List<Text> {
   frontage = survey.frontages[finding.frontage]
   street = survey.town.streets[frontage.street]
   passes = survey.plan.passes[frontage.street]
   (problem, details) = match finding.run.verdict {
-    :skipped(visited) => (describe_gap(visited, finding.service, survey.town), List<Text>())
+    :skipped(visited) => (
+      describe_gap(visited, finding.service, survey.town),
+      describe_hints(finding, suspects, frontage),
+    )
     :served_twice(weeks, clashing) => (
       "SERVED TWICE, {finding.service.name} comes more than once {schedule.describe_weeks(weeks)}",
       clashing.map(at => cite(passes[at].line)),
@@ -90,6 +97,12 @@ fn describe_gap(visited: Weeks, service: Service, town: Town) -> Text {
     else panic("only a promised service is checked")
   due = schedule.describe_period(promise.due)
   "SKIPPED, {service.name} is due {due} but comes only {schedule.describe_weeks(visited)}"
+}
+
+fn describe_hints(finding: Finding, suspects: [Suspect], frontage: Frontage) -> List<Text> {
+  hints = nearest.hints(suspects, finding.service, frontage, finding.run)
+  if hints.is_empty() { return ["no {finding.service.name} line comes near"] }
+  hints.flat_map(hint => [cite(hint.line), "  {hint.explain()}"])
 }
 
 fn describe_breaches(breaches: [Breach], passes: [Pass], street: Street, town: Town) -> List<Text> {
