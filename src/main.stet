@@ -3,12 +3,14 @@ import cli
 import io
 import printf
 import ./addresses
+import ./calendar
+import ./names
 import ./phrases { BadFile }
 import ./plan
 import ./report
 import ./sheets { RouteLine }
 import ./survey { Survey }
-import ./town
+import ./town { Town }
 
 // Checks garbage route sheets against the address list.
 data Options { command: Command }
@@ -16,10 +18,17 @@ data Options { command: Command }
 type Command =
   // list the homes that are skipped, served twice or sent an unsuitable truck
   | check(town: cli.File, addresses: cli.File, sheets: Sheets)
+  // list each home's visits, week by week
+  | visits(town: cli.File, addresses: cli.File, sheets: Sheets, VisitOptions)
+
+data VisitOptions {
+  street: Text?,  // list only this street
+}
 
 type Sheets = List<cli.File> where it.size > 0
 
 Options is cli.Cli { command as "COMMAND" }
+VisitOptions is cli.Cli { street as "--street NAME" }
 
 const exit_faults: u8 = 1
 const exit_bad_input: u8 = 2
@@ -70,7 +79,23 @@ fn run(command: Command) -> Outcome {
         exit_code: if is_clean { 0 } else { exit_faults },
       }
     }
+    :visits(town_file, address_file, sheet_files, options) => {
+      survey = read_survey(town_file, address_file, sheet_files)
+      street = options.street.map(name => choose_street(name, survey.town))
+      Outcome { lines: calendar.lines(survey, street), exit_code: 0 }
+    }
   }
+}
+
+fn choose_street(written: Str, the_town: Town) -> Size {
+  known = the_town.street_names()
+  why = match names.read(written).map(name => names.find(name, known)) {
+    some(:one(street)) => return street
+    some(:several(found)) => "could be {phrases.either(found.map(at => known[at].text))}"
+    some(:nothing) | none => "isn't a street in the town file"
+  }
+
+  fail BadInput { messages: ["--street \"{written}\" {why}"] }
 }
 
 // The lines quote the input files, which mustn't be able to control the terminal.

@@ -57,6 +57,56 @@ test "mistakes in the files are listed together, and nothing is reported" with s
   })
 }
 
+test "a street's visits are listed for each week of the cycle" with scenarios {
+  with_example(() => {
+    write_file(
+      "routes.txt",
+      """
+        Green: recycling, Friday, truck Mini, week B
+          Cooper Alley from 1 to 3
+          Cooper Alley from 4 to 5
+        Gray: trash, Monday, truck Mini
+          odds on Cooper Alley
+        """,
+    )
+    stdout = """
+      Cooper Alley
+        odd 1-5 (3 homes)
+          week 1: trash on Monday (Gray)
+          week 2: trash on Monday (Gray), recycling on Friday (Green)
+        odd 7 (1 home)
+          week 1: trash on Monday (Gray)
+          week 2: trash on Monday (Gray)
+        even 2 (1 home)
+          week 1: nothing
+          week 2: recycling on Friday (Green)
+        even 6 (1 home)
+          week 1: nothing
+          week 2: nothing
+
+      The visits repeat after 2 weeks.
+
+      """
+    expect run_command("visits {files} --street cooper") == CommandResult { stdout }
+  })
+}
+
+test "visits lists every street and the lines left out, and doesn't guess" with scenarios {
+  with_example(() => {
+    all = run_command("visits {files}").stdout
+    expect all.contains("\"Mill\" is ambiguous")
+    expect all.contains(
+      "Mill Lane\n  odd 1-3 (2 homes)\n    week 1: recycling on Tuesday (Route 3)\n"
+    )
+    expect run_command("visits {files} --street Mill") == CommandResult {
+      exit_code: 2,
+      stderr: "--street \"Mill\" could be Mill Street or Mill Lane\n",
+    }
+
+    expect run_command("visits {files} --street Elm").exit_code == 2
+  })
+}
+
 test "a check needs a sheet" with scenarios {
   with_example(() => {
     expect run_command("check town.txt addresses.csv").exit_code == 2

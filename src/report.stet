@@ -11,17 +11,7 @@ import ./town { Service, Street, Town }
 import ./typos
 
 pub fn lines(survey: Survey, findings: [Finding]) -> List<Text> {
-  var out = List<Text>()
-  if not survey.plan.unplaced.is_empty() {
-    out.push("Route lines that couldn't be placed, and so serve nobody")
-    for unplaced in survey.plan.unplaced {
-      out.push("  {cite(unplaced.line)}")
-      out.push("    {explain_doubt(unplaced, survey.town)}")
-    }
-
-    out.push("")
-  }
-
+  var out = unplaced_lines(survey)
   for on_street in findings.chunks_by(finding => survey.frontages[finding.frontage].street) {
     street = survey.frontages[on_street[0].frontage].street
     suspects = nearest.suspects(survey, street)
@@ -33,12 +23,25 @@ pub fn lines(survey: Survey, findings: [Finding]) -> List<Text> {
   out + summary(survey, findings)
 }
 
-pub fn cite(line: RouteLine) -> Text {
+pub fn unplaced_lines(survey: Survey) -> List<Text> {
+  if survey.plan.unplaced.is_empty() { return [] }
+
+  var out: List<Text> = ["Route lines that couldn't be placed, and so serve nobody"]
+  for unplaced in survey.plan.unplaced {
+    out.push("  {cite(unplaced.line)}")
+    out.push("    {explain_doubt(unplaced, survey.town)}")
+  }
+
+  out.push("")
+  out
+}
+
+fn cite(line: RouteLine) -> Text {
   assumed = if line.is_start_assumed { ", assumed to start in week 1" } else { "" }
   "{line.source} ({line.route.name}, {line.route.day.title}{assumed}): {line.text}"
 }
 
-pub fn explain_doubt(unplaced: Unplaced, town: Town) -> Text {
+fn explain_doubt(unplaced: Unplaced, town: Town) -> Text {
   written = unplaced.line.street.text
   match unplaced.doubt {
     :ambiguous_street(candidates) => {

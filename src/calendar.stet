@@ -1,0 +1,59 @@
+// Lists each home's visits, week by week.
+import ./plan { Pass }
+import ./report
+import ./runs
+import ./schedule { Schedule }
+import ./sheets { Day }
+import ./stretches { HouseNumber }
+import ./survey { Survey }
+import ./town { Service }
+
+// This leaves out which line it came from, so that homes with the same visits share a run.
+data Visit { day: Day, service: Service, route: Text, schedule: Schedule }
+
+// Lists one street, or all of them.
+pub fn lines(survey: Survey, only_street: Size?) -> List<Text> {
+  cycle = survey.plan.cycle()
+  var out = report.unplaced_lines(survey)
+  for sides in survey.frontages.chunks_by(frontage => frontage.street) {
+    street = sides[0].street
+    if only_street is some(wanted) and wanted != street { continue }
+    out.push(survey.town.streets[street].name.text)
+    for frontage in sides {
+      for run in runs.of(frontage, number => some(visits_to(number, survey.plan.passes[street]))) {
+        out.push("  {run.describe(frontage)}")
+        for week in 0..cycle {
+          out.push("    week {week + 1}: {describe_week(run.verdict, week)}")
+        }
+      }
+    }
+
+    out.push("")
+  }
+
+  out.push("The visits repeat after {cycle.with_noun("week", "weeks")}.")
+  out
+}
+
+fn visits_to(number: HouseNumber, passes: [Pass]) -> List<Visit> {
+  var visits = List<Visit>()
+  for pass in passes {
+    if not pass.stretch.covers(number) { continue }
+    route = pass.line.route
+    visits.push(Visit {
+      day: route.day,
+      service: route.service,
+      route: route.name,
+      schedule: pass.line.schedule,
+    })
+  }
+
+  visits.sort_by(visit => (Int(visit.day), Int(visit.service), visit.route[..]))
+  visits
+}
+
+fn describe_week(visits: [Visit], week: Int) -> Text {
+  coming = visits.filter(visit => visit.schedule.comes_in(week))
+  if coming.is_empty() { return "nothing" }
+  coming.map(visit => "{visit.service.name} on {visit.day.title} ({visit.route})").join(", ")
+}
