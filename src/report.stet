@@ -133,13 +133,13 @@ fn summary(survey: Survey, findings: [Finding]) -> List<Text> {
   checked = "Checked {services} for {homes} over a {survey.plan.cycle()}-week cycle."
   if findings.is_empty() and survey.plan.unplaced.is_empty() { return [checked, "No faults."] }
 
-  skipped = count_homes(findings, fault => fault is :skipped(_))
-  twice = count_homes(findings, fault => fault is :served_twice(_, _))
-  unsuitable = count_homes(findings, fault => fault is :unsuitable_truck(_))
+  skipped = count_homes(findings, fault => fault is :skipped(_)).with_commas()
+  twice = count_homes(findings, fault => fault is :served_twice(_, _)).with_commas()
+  unsuitable = count_homes(findings, fault => fault is :unsuitable_truck(_)).with_commas()
   [
     checked,
     "Homes skipped: {skipped}. Served twice: {twice}. Sent an unsuitable truck: {unsuitable}.",
-    "Route lines not placed: {survey.plan.unplaced.size}.",
+    "Route lines not placed: {survey.plan.unplaced.size.with_commas()}.",
   ]
 }
 

@@ -1,0 +1,240 @@
+// Makes up small towns, writes out their files, and compares the report with a plain model that
+// walks each street house by house for a year. The model calls none of the program's code.
+import ./addresses
+import ./sheets
+
+type Number = Int where 1 <= it <= 12
+type Landmark = Int where 0 <= it <= 3
+type Interval = Int where 1 <= it <= 4
+type Houses = Int where 0 <= it <= 3
+
+const landmarks: List<Text> = ["the start", "First Avenue", "the bridge", "the end"]
+const streets: List<Text> = ["Mill Street", "Mill Lane"]
+
+// How many house numbers each side has in its first two blocks.
+data Blocks { odd: (Houses, Houses), even: (Houses, Houses) }
+
+table Written | text: Str     | means: Int? {
+  street      | "Mill St"     | 0
+  street_too  | "MILL STREET" | 0
+  lane        | "Mill Lane"   | 1
+  ambiguous   | "Mill"        | none
+}
+
+table Hand | text: Str      | has_odd: Bool | has_even: Bool {
+  odd      | "odd numbers"  | true          | false
+  even     | "even numbers" | false         | true
+  both     | "both sides"   | true          | true
+}
+
+type Ends = by_landmarks(Landmark, Landmark) | by_numbers(Number, Number)
+data Part { hand: Hand, ends: Ends }
+
+data Entry {
+  written: Written,
+  part: Part,
+  is_trash: Bool,
+  is_big: Bool,
+  interval: Interval,
+  delay: Houses,
+}
+
+data World {
+  blocks: Blocks,
+  missing: List<Number>,  // numbers that have no home
+  trash_due: Interval,
+  recycling_due: Interval,
+  weak_road: Part,  // on Mill Street, too weak for the big truck
+  entries: List<Entry>,
+}
+
+fn Part.range(self) -> Text {
+  match @ends {
+    :by_landmarks(a, b) => "from {landmarks[a]} to {landmarks[b]}"
+    :by_numbers(a, b) => "from {a} to {b}"
+  }
+}
+
+fn World.town_file(self) -> Text {
+  odd = @blocks.odd
+  even = @blocks.even
+  crossings = "First Avenue at {2 * odd.0 + 1} odd, {2 * even.0 + 2} even\n"
+    + "the bridge at {2 * (odd.0 + odd.1) + 1} odd, {2 * (even.0 + even.1) + 2} even"
+  """
+    collect trash {how_often(@trash_due)}
+    collect recycling {how_often(@recycling_due)}
+    truck Big: 26 t
+    truck Mini: 7.5 t
+    street Mill Street
+    {crossings}
+    limit 7.5 t on {@weak_road.hand.text} {@weak_road.range()}
+    street Mill Lane
+    {crossings}
+    """
+}
+
+fn how_often(interval: Interval) -> Text {
+  if interval == 1 { "every week" } else { "every {interval} weeks" }
+}
+
+fn World.address_file(self) -> Text {
+  var file = "number,street\n"
+  for number in reverse 1..13 {
+    for street in streets {
+      if @has_home(number) { file.add("{number},{street}\n") }
+    }
+  }
+
+  file
+}
+
+// Number 6 always has a home, since an empty address list is refused.
+fn World.has_home(self, number: Int) -> Bool {
+  number == 6 or not @missing.any(missing => missing == number)
+}
+
+fn World.sheet_file(self) -> Text {
+  @entries
+    .map(entry => {
+      service = if entry.is_trash { "trash" } else { "recycling" }
+      weeks = "{how_often(entry.interval)} starting week {entry.delay % entry.interval + 1}"
+      "R: {service}, Monday, truck {if entry.is_big { "Big" } else { "Mini" }}\n"
+        + "{entry.part.hand.text} on {entry.written.text} {entry.part.range()}, {weeks}"
+    })
+    .join("\n")
+}
+
+fn World.passes_by(self, part: Part, number: Int) -> Bool {
+  is_odd = number % 2 == 1
+  if not (if is_odd { part.hand.has_odd } else { part.hand.has_even }) { return false }
+
+  (first, second) = if is_odd { @blocks.odd } else { @blocks.even }
+  houses_before = (number - 1) / 2
+  block = if houses_before < first { 0 } else if houses_before < first + second { 1 } else { 2 }
+  match part.ends {
+    :by_landmarks(a, b) => min(a, b) <= block < max(a, b)
+    :by_numbers(a, b) => min(a, b) <= number <= max(a, b)
+  }
+}
+
+// Returns each fault as "street number kind service".
+fn World.expected_faults(self) -> List<Text> {
+  var found = List<Text>()
+  for at, street in streets {
+    for number in 1..=12 {
+      if not @has_home(number) { continue }
+      for (is_trash, service, due) in [
+        (true, "trash", @trash_due),
+        (false, "recycling", @recycling_due),
+      ] {
+        serving = @entries.filter(entry => {
+          entry.written.means == at
+            and entry.is_trash == is_trash
+            and @passes_by(entry.part, number)
+        })
+
+        var wait = 0, longest_wait = 0, most_visits = 0
+        for week in 0..52 {
+          visits = serving.count(entry => week % entry.interval == entry.delay % entry.interval)
+          wait = if visits == 0 { wait + 1 } else { 0 }
+          longest_wait = max(longest_wait, wait)
+          most_visits = max(most_visits, visits)
+        }
+
+        if longest_wait >= due { found.push("{street} {number} SKIPPED {service}") }
+        if most_visits > 1 { found.push("{street} {number} SERVED {service}") }
+        if at == 0 and @passes_by(@weak_road, number) and serving.any(entry => entry.is_big) {
+          found.push("{street} {number} UNSUITABLE {service}")
+        }
+      }
+    }
+  }
+
+  found.sorted()
+}
+
+// Reads the report as a person would, taking each run to mean every home between its numbers.
+fn World.reported_faults(self, report: [Text]) -> List<Text> {
+  var found = List<Text>(), street = ""
+  for line in report {
+    if streets.has(line) { street = line }
+    if not (line.starts_with("  odd ") or line.starts_with("  even ")) { continue }
+    [side, numbers, count, _, kind, ..] = line.words().list() else panic("a run has those words")
+    ends = numbers.split('-').filter_map(digits => digits.to_int())
+    service = if line.contains("trash") { "trash" } else { "recycling" }
+    var homes = 0
+    for number in ends[0]..=ends[ends.size - 1] {
+      if not @has_home(number) or (number % 2 == 1) != (side == "odd") { continue }
+      found.push("{street} {number} {kind.trim_suffix(",")} {service}")
+      homes += 1
+    }
+
+    expect count == "({homes}"
+  }
+
+  found.sorted()
+}
+
+fn report_on(town_file: Str, address_file: Str, sheet_file: Str) -> List<Text> {
+  sample = town.read(town_file)
+  checked = Survey {
+    frontages: addresses.read(address_file, sample.street_names()),
+    plan: plan.make(sample, sheets.read("sheet", sheet_file, sample)),
+    town: sample,
+  }
+
+  lines(checked, checked.findings())
+}
+
+test "the report names just the homes that a plain model does" (world: World) {
+  report = report_on(world.town_file(), world.address_file(), world.sheet_file())
+  expected = world.expected_faults()
+  expect world.reported_faults(report) == expected
+  expect report.count(line => line.contains("is ambiguous"))
+    == world.entries.count(entry => entry.written == :ambiguous)
+
+  if not expected.is_empty() {
+    [skipped, twice, truck] = [" SKIPPED", " SERVED", " UNSUITABLE"].map(kind => {
+      Set.of(
+        expected.filter(fault => fault.contains(kind)).map(fault => copy fault.cut_text(kind).0)
+      ).size
+    }) else panic("there are three")
+
+    expect report.has(
+      "Homes skipped: {skipped}. Served twice: {twice}. Sent an unsuitable truck: {truck}."
+    )
+  }
+}
+
+const example_town: Str = embed "../example/town.txt"
+const example_addresses: Str = embed "../example/addresses.csv"
+const example_routes: Str = embed "../example/routes.txt"
+
+type Which = Int where 0 <= it <= 2
+
+test "a damaged file is refused or checked, with no panic" (
+  which: Which,
+  position: u16,
+  removed: u8,
+  inserted: Text,
+) {
+  var files: List<Text> = [example_town, example_addresses, example_routes]
+  bytes = files[which].bytes
+  at = Int(position) % bytes.size
+  files[which] =
+    concat([bytes[..at], inserted, bytes[min(at + removed, bytes.size)..]]).utf8_lossy()
+  _ = report_on(files[0], files[1], files[2]) catch bad {
+    expect not bad.mistakes.is_empty()
+    return
+  }
+}
+
+test "the largest house number is handled" {
+  most = Int.max_value()
+  report = report_on(
+    "collect trash weekly\ntruck T: 1 t\nstreet A St\nB St at {most}",
+    "number,street\n0,A St\n{most},A St",
+    "R: trash, Monday, truck T\nA St from 0 to B St",
+  )
+  expect report[1] == "  odd {most} (1 home): SKIPPED, trash is never collected"
+}
