@@ -20,7 +20,8 @@ pub data Suspect { line: RouteLine, link: Link, stretch: Stretch? }
 
 pub data Hint { line: RouteLine, link: Link, reach: Reach }
 
-// Returns every line that has some connection with a street.
+// Returns every line that has some connection with a street. Of two that are otherwise as likely,
+// the earlier one is shown first.
 pub fn suspects(survey: Survey, street_at: Size) -> List<Suspect> {
   street = survey.town.streets[street_at]
   var found = survey.plan.passes[street_at].map(pass => Suspect {
@@ -29,15 +30,20 @@ pub fn suspects(survey: Survey, street_at: Size) -> List<Suspect> {
     stretch: pass.stretch,
   })
 
+  var doubtful = List<Suspect>()
   for unplaced in survey.plan.unplaced {
     is_connected = match unplaced.doubt {
       :ambiguous_street(candidates) => candidates.has(street_at)
-      :unknown_street => typos.resembles(unplaced.line.street, street.name)
+      :unknown_street => typos.between(unplaced.line.street, street.name) is not none
       :lost_end(named, _) => survey.town.streets[named].name.core == street.name.core
     }
 
-    if is_connected { found.push(try_on(street, unplaced.line, :unplaced)) }
+    if is_connected { doubtful.push(try_on(street, unplaced.line, :unplaced)) }
   }
+
+  found += doubtful.sorted_by(suspect => {
+    typos.between(suspect.line.street, street.name) else panic("a connected name is alike")
+  })
 
   for other_at, other in survey.town.streets {
     if other_at == street_at or other.name.core != street.name.core { continue }

@@ -46,6 +46,10 @@ test "a line that couldn't be placed comes first if it may cover the homes" {
     == ["1 stops 2 homes away", "0 couldn't be placed"]
 }
 
+test "of two misspelled streets, the closer spelling comes first" {
+  expect hints_among(["Hill Street", "Mill Road"]).map(hint => copy hint[..1]) == ["1", "0"]
+}
+
 test "a line on a namesake is given only if it would cover the homes" {
   expect hints_among(["Mill Lane from 1 to 9", "Mill Lane"]) == ["1 names a similar street"]
   expect hints_among(["Mill Lane from the bridge to the end"])

@@ -1,6 +1,7 @@
 // Writes what was found, for the person who keeps the route sheets.
 import ./addresses { Frontage }
 import ./faults { Breach, Fault }
+import ./names { Name }
 import ./nearest { Suspect }
 import ./phrases
 import ./plan { Pass, Unplaced }
@@ -26,10 +27,11 @@ pub fn lines(survey: Survey, findings: [Finding]) -> List<Text> {
 pub fn unplaced_lines(survey: Survey) -> List<Text> {
   if survey.plan.unplaced.is_empty() { return [] }
 
+  street_names = survey.town.street_names()
   var out: List<Text> = ["Route lines that couldn't be placed, and so serve nobody"]
   for unplaced in survey.plan.unplaced {
     out.push("  {cite(unplaced.line)}")
-    out.push("    {explain_doubt(unplaced, survey.town)}")
+    out.push("    {explain_doubt(unplaced, street_names)}")
   }
 
   out.push("")
@@ -41,22 +43,15 @@ fn cite(line: RouteLine) -> Text {
   "{line.source} ({line.route.name}, {line.route.day.title}{assumed}): {line.text}"
 }
 
-fn explain_doubt(unplaced: Unplaced, town: Town) -> Text {
+fn explain_doubt(unplaced: Unplaced, street_names: [Name]) -> Text {
   written = unplaced.line.street.text
   match unplaced.doubt {
     :ambiguous_street(candidates) => {
-      choices = phrases.either(candidates.map(street => town.streets[street].name.text))
+      choices = phrases.either(candidates.map(street => street_names[street].text))
       "\"{written}\" is ambiguous: it could be {choices}"
     }
     :unknown_street => {
-      similar = town.streets.filter_map(street => {
-        if typos.resembles(unplaced.line.street, street.name) {
-          some(street.name.text)
-        } else {
-          none
-        }
-      })
-
+      similar = typos.similar(unplaced.line.street, street_names)
       guess = if similar.is_empty() {
         ""
       } else {
@@ -65,7 +60,7 @@ fn explain_doubt(unplaced: Unplaced, town: Town) -> Text {
 
       "there's no street called \"{written}\"{guess}"
     }
-    :lost_end(street, lost) => lost.explain(town.streets[street].name)
+    :lost_end(street, lost) => lost.explain(street_names[street])
   }
 }
 

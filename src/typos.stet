@@ -1,14 +1,31 @@
 // Tells whether one name looks like a slip for another. This only ever makes suggestions.
 import ./names { Name }
 
-pub fn resembles(written: Name, known: Name) -> Bool {
+// Returns the number of slips between two names, or none if they aren't alike.
+pub fn between(written: Name, known: Name) -> Int? {
   a = written.core
   b = known.core
-  shorter = min(a.size, b.size)
-  allowed = if shorter >= 8 { 2 } else if shorter >= 3 { 1 } else { 0 }
 
   // An extra word may be a misspelled kind, as in "Mill Stret".
-  is_within(a.bytes, b.bytes, allowed) or adds_words(a, b) or adds_words(b, a)
+  if adds_words(a, b) or adds_words(b, a) { return 1 }
+
+  shorter = min(a.size, b.size)
+  allowed = if shorter >= 8 { 2 } else if shorter >= 3 { 1 } else { 0 }
+  for typos in 0..=allowed {
+    if is_within(a.bytes, b.bytes, typos) { return typos }
+  }
+
+  none
+}
+
+// Returns the names that are like `written`, closest first.
+pub fn similar(written: Name, known: [Name]) -> List<Text> {
+  var found = List<(Int, Text)>()
+  for name in known {
+    if between(written, name) is some(typos) { found.push((typos, name.text)) }
+  }
+
+  found.sorted().map(((_, text)) => text)
 }
 
 fn adds_words(longer: Str, shorter: Str) -> Bool {
