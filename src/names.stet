@@ -10,6 +10,10 @@ pub data Name {
   kind: Text? = none,
   direction_after: Text? = none,
   district: Text? = none,
+
+  // With no kind that's listed here, the last word may still be one, as in Park Walk. This is the
+  // core that the name would then have.
+  stem: Text? = none,
 }
 
 // Returns none if the text has no words outside its brackets.
@@ -31,15 +35,22 @@ pub fn read(text: Str) -> Name? {
     _ = words.pop()
   }
 
+  if words.size > 1 and name.kind is none {
+    start = if words.size > 2 and direction(words[0]) is not none { 1 } else { 0 }
+    name.stem = core_of(words[start..words.size - 1])
+  }
+
   if words.size > 1 and direction(words[0]) is some(letters) {
     name.direction_before = letters
     _ = words.remove(0)
   }
 
-  name.core = words.map(word => standard_word(word)).join(" ")
+  name.core = core_of(words)
   name.district = bracketed.map(district => plain_words(district).join(" "))
   name
 }
+
+fn core_of(words: [Text]) -> Text { words.map(word => standard_word(word)).join(" ") }
 
 // Splits a name into words without case, accents or punctuation.
 fn plain_words(text: Str) -> List<Text> {
@@ -108,7 +119,7 @@ fn standard_word(word: Str) -> Text {
 
 // Returns whether someone who wrote this name could have meant `known`, by leaving parts out.
 pub fn Name.could_mean(self, known: Name) -> Bool {
-  @core == known.core
+  (@core == known.core or (known.stem is some(stem) and @core == stem))
     and (@direction_before is none or @direction_before == known.direction_before)
     and (@kind is none or @kind == known.kind)
     and (@direction_after is none or @direction_after == known.direction_after)
@@ -117,7 +128,8 @@ pub fn Name.could_mean(self, known: Name) -> Bool {
 
 // Returns whether this is all of `known`, apart from its district.
 pub fn Name.spells_out(self, known: Name) -> Bool {
-  @could_mean(known)
+  @core == known.core
+    and @could_mean(known)
     and @direction_before == known.direction_before
     and @kind == known.kind
     and @direction_after == known.direction_after

@@ -23,6 +23,13 @@ test "a name that fits several streets is ambiguous" {
   expect search("High St", ["High Street (Old Town)", "High Street (Docks)"]) == :several([0, 1])
 }
 
+test "a street of an unusual kind makes a short name ambiguous too" {
+  expect search("Park", ["Park Lane", "Park Walk", "East Park Mews"]) == :several([0, 1, 2])
+  expect search("North", ["North Street", "North Walk"]) == :several([0, 1])
+  expect search("Park Walk", ["Park Lane", "Park Walk"]) == :one(1)
+  expect search("Park Lane", ["Park Walk"]) == :nothing
+}
+
 test "a district or a full name settles it" {
   expect search("High (docks)", ["High Street (Old Town)", "High Street (Docks)"]) == :one(1)
   expect search("Main Street", ["North Main Street", "Main Street"]) == :one(1)

@@ -30,20 +30,21 @@ pub fn suspects(survey: Survey, street_at: Size) -> List<Suspect> {
     stretch: pass.stretch,
   })
 
-  var doubtful = List<Suspect>()
+  var doubtful = List<(Int, Suspect)>()
   for unplaced in survey.plan.unplaced {
+    slips = typos.between(unplaced.line.street, street.name) else continue
     is_connected = match unplaced.doubt {
       :ambiguous_street(candidates) => candidates.has(street_at)
-      :unknown_street => typos.between(unplaced.line.street, street.name) is not none
-      :lost_end(named, _) => survey.town.streets[named].name.core == street.name.core
+      :unknown_street => true
+      :lost_end(_, _) => slips == 0
     }
 
-    if is_connected { doubtful.push(try_on(street, unplaced.line, :unplaced)) }
+    if is_connected {
+      doubtful.push((slips, try_on(street, unplaced.line, :unplaced)))
+    }
   }
 
-  found += doubtful.sorted_by(suspect => {
-    typos.between(suspect.line.street, street.name) else panic("a connected name is alike")
-  })
+  for (_, suspect) in doubtful.sorted_by(((slips, _)) => slips) { found.push(suspect) }
 
   for other_at, other in survey.town.streets {
     if other_at == street_at or other.name.core != street.name.core { continue }

@@ -3,6 +3,8 @@ import ./names { Name }
 
 // Returns the number of slips between two names, or none if they aren't alike.
 pub fn between(written: Name, known: Name) -> Int? {
+  if written.could_mean(known) { return 0 }
+
   a = written.core
   b = known.core
 
