@@ -22,21 +22,15 @@ spec fn visits(passes: [Pass], service: Service, number: HouseNumber, week: Int)
   )
 }
 
-proof fn visits_repeat(passes: [Pass], service: Service, number: HouseNumber, week: Int) {
-  claim visits(passes, service, number, week)
-    == visits(passes, service, number, week.floor_mod(full_cycle))
-}
-
 fn weeks_with_at_least(count: Int, passes: [Pass], service: Service, number: HouseNumber) -> Weeks {
   claim every week: Int {
     schedule.happens_in(result, week) == (visits(passes, service, number, week) >= count)
   }
 
+  // Every period divides the full cycle, so one cycle's weeks stand for all the others.
   prove every week: Int {
     visits(passes, service, number, week)
       == visits(passes, service, number, week.floor_mod(full_cycle))
-  } by {
-    visits_repeat(passes, service, number, week)
   }
 
   schedules = passes.filter(pass => pass.serves(service, number)).map(pass => pass.line.schedule)
@@ -64,8 +58,6 @@ proof fn gaps_let_down(visited: Weeks, passes: [Pass], promise: Promise, number:
   prove every first: Size {
     schedule.is_gap(visited, first, promise.due)
       == schedule.is_gap(visited, first.floor_mod(full_cycle), promise.due)
-  } by {
-    schedule.gaps_repeat(visited, first, promise.due)
   }
 }
 

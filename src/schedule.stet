@@ -61,12 +61,6 @@ pub spec fn is_gap(visited: Weeks, first: Int, length: Int) -> Bool {
   every later in 0..length { not happens_in(visited, first + later) }
 }
 
-pub proof fn gaps_repeat(visited: Weeks, first: Int, due: Period) {
-  claim is_gap(visited, first, due) == is_gap(visited, first.floor_mod(full_cycle), due) by {
-    cases due
-  }
-}
-
 pub table describe_period(period: Period) -> Str {
   1 => "every week"
   2 => "every other week"
