@@ -2,13 +2,17 @@
 
 ## Open questions
 - **Which week is "every other week"?** The phrase doesn't say. It starts in the week that its
-  route starts in, and otherwise in week 1.
+  route starts in, and otherwise in week 1, which the report says wherever it quotes the line. So
+  two such lines that were meant to alternate are reported as duplicates until one names its week.
 - **Are the homes of an ambiguous line skipped?** The line serves nobody, so they're reported as
   skipped unless another line serves them, with the ambiguous line as one that may have been meant.
 - **Is a second visit in one week ever wanted?** Here it's always a fault, even on another day, so
   a town that collects twice a week can't be described.
 - **Does a lane's limit matter to a truck that only passes through?** Sheets don't give the path
   that's driven, so a limit counts only for the homes along it.
+- **Is "Main Street" ambiguous where there's also a North Main Street?** No: a street's full name
+  means that street, or it could never be named.
+- **Can a route be monthly?** No. Schedules repeat every one to four weeks.
 
 ## Rules that must always hold
 1. A home that waits longer than it's promised for trash or recycling is reported, and no other
@@ -19,3 +23,22 @@
 4. The two sides of a street are judged separately: a line for one side does nothing for the other.
 5. The reported runs contain every affected address and no unaffected one.
 6. An ambiguous street name is raised, and its line is given no homes.
+
+## Other rules
+- Only a service with a `collect` line is checked, and a route for any other is refused.
+- Coming more often than promised is no fault, as long as the visits are in different weeks.
+- Each line is a visit, so two lines of one route that overlap serve those homes twice.
+- A visit by an unsuitable truck still counts as a visit.
+- A truck that's exactly at a limit fits. Every truck has to give each dimension that any lane limits.
+- Odd numbers are one side of a street, and even numbers the other. 12A goes wherever 12 does.
+- Rows with the same address are separate homes, as in a building of flats.
+- An address has to give its street's full name, though it may abbreviate. One whose street is
+  unknown or ambiguous, or whose number is like 12-14, is a mistake in the file.
+- A mistake in a file, such as a phrase that can't be read, stops the check, and each is listed
+  with its line. A mistake in the town file is listed before the other files are read.
+- Cross streets are never used to settle an ambiguous street, and a misspelling is never corrected.
+- A skipped run shows up to three lines of its service: first unplaced ones that may cover it, then
+  ones that come too seldom, then the closest on the street, and then ones on a street of the same
+  name, as Mill Lane is to Mill Street. The other faults show every line that causes them.
+- A run ends wherever the details change, such as the weeks missed or the lines that clash.
+- The summary counts a home once for each kind of fault, even if both services have it.
