@@ -75,8 +75,8 @@ Given the stretches and schedules that were read from the files:
   covers it.
 - A stretch for one side covers no home on the other. Two stretches between crossings that meet at
   one cover each home along them exactly once.
-- The runs for a fault hold every home that's judged to have it and no other, and no two could be
-  joined.
+- The runs for a fault hold every home that's judged to have it and no other, and neighbors
+  whose faults have the same details share a run.
 - A line is put on a street only if that's the one candidate for its name, and a line with several
   candidates is always raised.
 
