@@ -46,3 +46,121 @@ test "a name needs a word" { expect read(each("", " . ", "(Docks)")) is none }
 test "any name finds itself" (text: Text) {
   if read(text) is some(written) { expect find(written, [written]) == :one(0) }
 }
+
+// Tries every spelling in `groups` against every other, each in the place of the * in `pattern`.
+// Two spellings name the same street just when they're in the same group.
+fn expect_only_synonyms_match(pattern: Str, groups: Str) {
+  for written_group in groups.split(',') {
+    for known_group in groups.split(',') {
+      for written in written_group.words() {
+        for known in known_group.words() {
+          found = search(pattern.replace("*", written), [pattern.replace("*", known)])
+          expected: Found = if written_group == known_group { :one(0) } else { :nothing }
+          expect (written, known, found) == (written, known, expected)
+        }
+      }
+    }
+  }
+}
+
+test "no kind of street is taken for another" {
+  expect_only_synonyms_match(
+    "Main *",
+    """
+      Alley Aly, Avenue Ave Av, Boulevard Blvd, Circle Cir, Close Cl, Court Ct, Crescent Cres,
+      Drive Dr, Highway Hwy, Lane Ln, Parkway Pkwy, Place Pl, Road Rd, Square Sq, Street St,
+      Terrace Ter, Trail Trl, Way, Walk, Mews
+      """,
+  )
+}
+
+test "no direction is taken for another" {
+  expect_only_synonyms_match(
+    each("* Main Street", "Main Street *"),
+    "North N, South S, East E, West W, Northeast NE, Northwest NW, Southeast SE, Southwest SW",
+  )
+}
+
+test "no numbered street is taken for another" {
+  expect_only_synonyms_match(
+    "* Street",
+    """
+      First 1st, Second 2nd, Third 3rd, Fourth 4th, Fifth 5th, Sixth 6th, Seventh 7th, Eighth 8th,
+      Ninth 9th, Tenth 10th, Eleventh 11th, Twelfth 12th, Saint St, Mount Mt
+      """,
+  )
+}
+
+// The rest compares `find` with a plain model, which lists the ways to write each street's name and
+// only ever compares whole texts.
+data Sign { full: List<Text>, shortened: List<Text>, name: Name }
+
+fn phrase(words: [Str]) -> Text { words.filter(word => not word.is_empty()).join(" ") }
+
+fn sign(before: Str, core: Str, kind: Str, after: Str, district: Str) -> Sign {
+  var shortened = List<Text>()
+  for a in [before, ""] {
+    for b in [kind, ""] {
+      for c in [after, ""] {
+        for d in [district, ""] { _ = shortened.push_unique(phrase([a, core, b, c, d])) }
+      }
+    }
+  }
+
+  full = [district, ""].map(d => phrase([before, core, kind, after, d]))
+  Sign { name: name(full[0]), full, shortened }
+}
+
+const cores: List<Text> = ["Main", "Park"]
+
+fn every_sign() -> List<Sign> {
+  var all = List<Sign>()
+  for core in cores {
+    for before in ["", "North", "South"] {
+      for kind in ["", "Street", "Terrace", "Walk"] {
+        for after in ["", "NW", "SW"] {
+          for district in ["", "(Docks)", "(Hill)"] {
+            all.push(sign(before, core, kind, after, district))
+          }
+        }
+      }
+    }
+  }
+
+  all
+}
+
+const signs = every_sign()
+
+fn expected_search(written: Str, town: [Sign]) -> Found {
+  is_anyones_full_name = town.any(street => street.full.has(written))
+  var found = List<Size>()
+  for at, street in town {
+    ways = if is_anyones_full_name { street.full } else { street.shortened }
+    if ways.has(written) { found.push(at) }
+  }
+
+  match found {
+    [] => :nothing
+    [only] => :one(only)
+    else => :several(found)
+  }
+}
+
+test "a name fits a street just when it's that street's with some parts left out" {
+  for written in Set.of(signs.flat_map(street => street.shortened)) {
+    read = name(written)
+    for street in signs {
+      expect (written, street.name.text, read.could_mean(street.name), read.spells_out(street.name))
+        == (written, street.name.text, street.shortened.has(written), street.full.has(written))
+    }
+  }
+}
+
+test "a search of a town agrees with the model" (picks: List<u16>) {
+  town = picks.map(pick => signs[Int(pick) % signs.size])
+  known = town.map(street => street.name)
+  for written in Set.of(town.flat_map(street => street.shortened)) {
+    expect (written, find(name(written), known)) == (written, expected_search(written, town))
+  }
+}
