@@ -1,19 +1,23 @@
 // Street names as people write them, and which of a town's names a written one can mean.
 import text_search
 
-// "N. Mill St (Old Town)" has the core "mill". Its other parts are in one standard spelling, and a
-// sheet may leave any of them out.
-pub data Name {
-  text: Text,  // as it was written
+// "N. Mill St" has the core "mill". Its other parts are in one standard spelling, and a sheet may
+// leave any of them out.
+pub data Parts {
   core: Text,
   direction_before: Text? = none,
   kind: Text? = none,
   direction_after: Text? = none,
-  district: Text? = none,
+}
 
-  // With no kind that's listed here, the last word may still be one, as in Park Walk. This is the
-  // core that the name would then have.
-  stem: Text? = none,
+pub data Name {
+  text: Text,  // as it was written
+  parts: Parts,
+  district: Text?,  // as in "Mill Street (Old Town)"
+
+  // Leaving parts out can change the core, as when Park West Drive becomes Park West, which reads
+  // as Park with a direction. These are the shortened names that have another core.
+  short_forms: List<Parts>,
 }
 
 // Returns none if the text has no words outside its brackets.
@@ -23,34 +27,51 @@ pub fn read(text: Str) -> Name? {
   if words.is_empty() { return none }
   if words.size > 1 and words[0] == "the" { _ = words.remove(0) }
 
-  // One word is always left as the core, so North Street is a street called North.
-  var name = Name { text: text.words().list().join(" "), core: "" }
+  parts = split(words)
+  Name {
+    text: text.words().list().join(" "),
+    district: bracketed.map(district => plain_words(district).join(" ")),
+    short_forms: shorten(words, parts).filter(form => form.core != parts.core),
+    parts,
+  }
+}
+
+// One word is always left as the core, so North Street is a street called North.
+fn split(take words: List<Text>) -> Parts {
+  var parts = Parts { core: "" }
   if words.size > 1 and direction(words[words.size - 1]) is some(letters) {
-    name.direction_after = letters
+    parts.direction_after = letters
     _ = words.pop()
   }
 
   if words.size > 1 and street_kind(words[words.size - 1]) is some(kind) {
-    name.kind = kind
+    parts.kind = kind
     _ = words.pop()
   }
 
-  if words.size > 1 and name.kind is none {
-    start = if words.size > 2 and direction(words[0]) is not none { 1 } else { 0 }
-    name.stem = core_of(words[start..words.size - 1])
-  }
-
   if words.size > 1 and direction(words[0]) is some(letters) {
-    name.direction_before = letters
+    parts.direction_before = letters
     _ = words.remove(0)
   }
 
-  name.core = core_of(words)
-  name.district = bracketed.map(district => plain_words(district).join(" "))
-  name
+  parts.core = words.map(word => standard_word(word)).join(" ")
+  parts
 }
 
-fn core_of(words: [Text]) -> Text { words.map(word => standard_word(word)).join(" ") }
+// Returns how a name reads with each choice of its parts left out. With no kind that's listed here,
+// the last word may still be one, as in Park Walk.
+fn shorten(words: [Text], parts: Parts) -> List<Parts> {
+  start = if parts.direction_before is none { 0 } else { 1 }
+  end = if parts.direction_after is none { words.size } else { words.size - 1 }
+  var forms = List<Parts>()
+  for first in 0..=start {
+    for last in max(end - 1, first + 1)..=end {
+      for after in [words[end..], []] { _ = forms.push_unique(split(words[first..last] + after)) }
+    }
+  }
+
+  forms
+}
 
 // Splits a name into words without case, accents or punctuation.
 fn plain_words(text: Str) -> List<Text> {
@@ -119,21 +140,23 @@ fn standard_word(word: Str) -> Text {
 
 // Returns whether someone who wrote this name could have meant `known`, by leaving parts out.
 pub fn Name.could_mean(self, known: Name) -> Bool {
-  (@core == known.core or (known.stem is some(stem) and @core == stem))
-    and (@direction_before is none or @direction_before == known.direction_before)
-    and (@kind is none or @kind == known.kind)
-    and (@direction_after is none or @direction_after == known.direction_after)
-    and (@district is none or @district == known.district)
+  fits = if @parts.core == known.parts.core {
+    is_same_or_left_out(@parts.direction_before, known.parts.direction_before)
+      and is_same_or_left_out(@parts.kind, known.parts.kind)
+      and is_same_or_left_out(@parts.direction_after, known.parts.direction_after)
+  } else {
+    known.short_forms.has(@parts)
+  }
+
+  fits and is_same_or_left_out(@district, known.district)
 }
 
 // Returns whether this is all of `known`, apart from its district.
 pub fn Name.spells_out(self, known: Name) -> Bool {
-  @core == known.core
-    and @could_mean(known)
-    and @direction_before == known.direction_before
-    and @kind == known.kind
-    and @direction_after == known.direction_after
+  @parts == known.parts and is_same_or_left_out(@district, known.district)
 }
+
+fn is_same_or_left_out(written: Text?, known: Text?) -> Bool { written is none or written == known }
 
 // Positions are in the list of names that was searched.
 pub type Found = one(Size) | several(List<Size>) | nothing
@@ -158,7 +181,7 @@ pub fn find(written: Name, known: [Name]) -> Found {
   is_spelled_out = known.any(name => written.spells_out(name))
   var found = List<Size>()
   for at, name in known {
-    if written.spells_out(name) or (written.could_mean(name) and not is_spelled_out) {
+    if written.spells_out(name) or (not is_spelled_out and written.could_mean(name)) {
       found.push(at)
     }
   }

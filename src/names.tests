@@ -30,6 +30,13 @@ test "a street of an unusual kind makes a short name ambiguous too" {
   expect search("Park Lane", ["Park Walk"]) == :nothing
 }
 
+test "a short name is ambiguous even if its words play other parts in one of the streets" {
+  expect search("Park West", ["Park West Drive", "Park Avenue West"]) == :several([0, 1])
+  expect search("Oak Ct", ["Oak Court Road", "North Oak Court"]) == :several([0, 1])
+  expect search("Mill St", ["Mill Street Extension", "North Mill Street"]) == :several([0, 1])
+  expect search("West End Rd", ["North West End Road", "West End Road East"]) == :several([0, 1])
+}
+
 test "a district or a full name settles it" {
   expect search("High (docks)", ["High Street (Old Town)", "High Street (Docks)"]) == :one(1)
   expect search("Main Street", ["North Main Street", "Main Street"]) == :one(1)
@@ -111,13 +118,18 @@ fn sign(before: Str, core: Str, kind: Str, after: Str, district: Str) -> Sign {
   Sign { name: name(full[0]), full, shortened }
 }
 
-const cores: List<Text> = ["Main", "Park"]
+// Most of these start or end with a word that could also be a direction or a kind.
+const cores: List<Text> = ["Park", "Park NW", "Park Terrace", "South Park Hill", "Park Hill"]
 
 fn every_sign() -> List<Sign> {
   var all = List<Sign>()
   for core in cores {
     for before in ["", "North", "South"] {
       for kind in ["", "Street", "Terrace", "Walk"] {
+        // These signs are already listed, with the core's first or last word as a part of its own.
+        if before.is_empty() and core.starts_with("South") { continue }
+        if kind.is_empty() and core.contains(" ") { continue }
+
         for after in ["", "NW", "SW"] {
           for district in ["", "(Docks)", "(Hill)"] {
             all.push(sign(before, core, kind, after, district))
@@ -150,10 +162,12 @@ fn expected_search(written: Str, town: [Sign]) -> Found {
 test "a name fits a street just when it's that street's with some parts left out" {
   for written in Set.of(signs.flat_map(street => street.shortened)) {
     read = name(written)
-    for street in signs {
-      expect (written, street.name.text, read.could_mean(street.name), read.spells_out(street.name))
-        == (written, street.name.text, street.shortened.has(written), street.full.has(written))
-    }
+    wrong = signs.filter(street => {
+      read.could_mean(street.name) != street.shortened.has(written)
+        or read.spells_out(street.name) != street.full.has(written)
+    })
+
+    expect wrong.map(street => "{written} for {street.name.text}") == []
   }
 }
 

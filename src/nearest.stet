@@ -47,7 +47,7 @@ pub fn suspects(survey: Survey, street_at: Size) -> List<Suspect> {
   for (_, suspect) in doubtful.sorted_by(((slips, _)) => slips) { found.push(suspect) }
 
   for other_at, other in survey.town.streets {
-    if other_at == street_at or other.name.core != street.name.core { continue }
+    if other_at == street_at or other.name.parts.core != street.name.parts.core { continue }
     for pass in survey.plan.passes[other_at] {
       found.push(try_on(street, pass.line, :placed_on_namesake))
     }

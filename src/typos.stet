@@ -5,8 +5,8 @@ import ./names { Name }
 pub fn between(written: Name, known: Name) -> Int? {
   if written.could_mean(known) { return 0 }
 
-  a = written.core
-  b = known.core
+  a = written.parts.core
+  b = known.parts.core
 
   // An extra word may be a misspelled kind, as in "Mill Stret".
   if adds_words(a, b) or adds_words(b, a) { return 1 }
