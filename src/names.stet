@@ -140,6 +140,8 @@ fn standard_word(word: Str) -> Text {
 
 // Returns whether someone who wrote this name could have meant `known`, by leaving parts out.
 pub fn Name.could_mean(self, known: Name) -> Bool {
+  claim result == is_short_for(self, known)
+
   fits = if @parts.core == known.parts.core {
     is_same_or_left_out(@parts.direction_before, known.parts.direction_before)
       and is_same_or_left_out(@parts.kind, known.parts.kind)
@@ -153,6 +155,8 @@ pub fn Name.could_mean(self, known: Name) -> Bool {
 
 // Returns whether this is all of `known`, apart from its district.
 pub fn Name.spells_out(self, known: Name) -> Bool {
+  claim result == is_full_name(self, known)
+
   @parts == known.parts and is_same_or_left_out(@district, known.district)
 }
 
@@ -161,11 +165,43 @@ fn is_same_or_left_out(written: Text?, known: Text?) -> Bool { written is none o
 // Positions are in the list of names that was searched.
 pub type Found = one(Size) | several(List<Size>) | nothing
 
+// The claims say in their own terms when names match, so that they don't share a slip in
+// `could_mean` or `spells_out`.
+type Detail = direction_before | kind | direction_after | district
+
+spec fn Name.detail(self, detail: Detail) -> Text? {
+  match detail {
+    :direction_before => @parts.direction_before
+    :kind => @parts.kind
+    :direction_after => @parts.direction_after
+    :district => @district
+  }
+}
+
+// Whether `written` gives a detail that the name lacks, or gives differently.
+spec fn contradicts(written: Name, name: Name, detail: Detail) -> Bool {
+  written.detail(detail) is some(given) and name.detail(detail) != some(given)
+}
+
+spec fn is_full_name(written: Name, name: Name) -> Bool {
+  opaque
+  written.parts == name.parts and not contradicts(written, name, :district)
+}
+
+spec fn is_short_for(written: Name, name: Name) -> Bool {
+  opaque
+  if written.parts.core == name.parts.core {
+    every detail in Detail.all { not contradicts(written, name, detail) }
+  } else {
+    name.short_forms.has(written.parts) and not contradicts(written, name, :district)
+  }
+}
+
 // A name that's spelled out beats the longer ones that it's part of, since otherwise no sheet could
 // name Main Street in a town that also has North Main Street.
 pub spec fn is_candidate(written: Name, name: Name, known: [Name]) -> Bool {
-  written.spells_out(name)
-    or (written.could_mean(name) and every other in known { not written.spells_out(other) })
+  is_full_name(written, name)
+    or (is_short_for(written, name) and every other in known { not is_full_name(written, other) })
 }
 
 pub fn find(written: Name, known: [Name]) -> Found {
@@ -175,12 +211,25 @@ pub fn find(written: Name, known: [Name]) -> Found {
       and every at in 0..known.size { is_candidate(written, known[at], known) == (at == found) }
     :several(found) => found.size >= 2
       and every at in 0..known.size { is_candidate(written, known[at], known) == found.has(at) }
-    :nothing => every name in known { not written.could_mean(name) }
+    :nothing => every name in known { not is_short_for(written, name) }
+  }
+
+  // Main Street NW is never taken for Main Street SW, nor Main Terrace for Main Trail.
+  claim if result is :one(found) and written.parts.core == known[found].parts.core {
+    every detail in Detail.all { not contradicts(written, known[found], detail) }
   }
 
   is_spelled_out = known.any(name => written.spells_out(name))
+  prove is_spelled_out == any name in known { is_full_name(written, name) }
   var found = List<Size>()
   for at, name in known {
+    invariant every i in found { i < at and is_candidate(written, known[i], known) }
+    invariant every i in 0..at {
+      if is_candidate(written, known[i], known) { found.has(i) }
+    }
+
+    prove is_candidate(written, name, known)
+      == (written.spells_out(name) or (not is_spelled_out and written.could_mean(name)))
     if written.spells_out(name) or (not is_spelled_out and written.could_mean(name)) {
       found.push(at)
     }
