@@ -31,6 +31,8 @@
 - A visit by an unsuitable truck still counts as a visit.
 - A truck that's exactly at a limit fits. Every truck has to give each dimension that any lane limits.
 - Odd numbers are one side of a street, and even numbers the other. 12A goes wherever 12 does.
+- A house at the end of a range stands for its number on the other side too, but a range from a
+  house to a crossing never spills past the crossing there.
 - Rows with the same address are separate homes, as in a building of flats.
 - An address has to give its street's full name, though it may abbreviate. One whose street is
   unknown or ambiguous, or whose number is like 12-14, is a mistake in the file.

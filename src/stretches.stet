@@ -80,13 +80,66 @@ pub fn Stretch.along(self, side: Side) -> Span? {
   Span { first, last }
 }
 
+// The claims' own account of where a home lies, which shares nothing with `along` or `covers`.
+spec fn is_on(sides: Sides, home: Int) -> Bool {
+  match sides {
+    :only(:odd) => home % 2 == 1
+    :only(:even) => home % 2 == 0
+    :both => true
+  }
+}
+
+spec fn is_past(boundary: Boundary, home: Int) -> Bool {
+  home >= if home % 2 == 0 { boundary.even } else { boundary.odd }
+}
+
+// Whether a truck that drives up the street from `low` to `high` goes by the home.
+spec fn goes_by(low: End, high: End, home: Int) -> Bool {
+  has_started = match low {
+    :street_start => true
+    :street_end => false
+    :house(number) => home >= number
+    :crossing(boundary) => is_past(boundary, home)
+  }
+
+  has_stopped = match high {
+    :street_start => true
+    :street_end => false
+    :house(number) => home > number
+    :crossing(boundary) => is_past(boundary, home)
+  }
+
+  has_started and not has_stopped
+}
+
 pub fn Stretch.covers(self, number: HouseNumber) -> Bool {
+  claim result == (is_on(@sides, number) and goes_by(@low, @high, number))
+
   // A stretch for one side never covers a home on the other.
   claim if result and @sides == :only(:odd) { number % 2 == 1 }
   claim if result and @sides == :only(:even) { number % 2 == 0 }
 
   side = side_of(number)
   @sides.has(side) and @along(side) is some(span) and span.first <= number <= span.last
+}
+
+// Whether two ends are sure to come in the same order for this home as they do for the stretch. A
+// house is only put before or after a crossing by the numbers on its own side.
+spec fn have_one_order(a: End, b: End, home: Int) -> Bool {
+  match (a, b) {
+    (:house(number), :crossing(_)) | (:crossing(_), :house(number)) => number % 2 == home % 2
+    (:crossing(x), :crossing(y)) =>
+      (x.odd <= y.odd and x.even <= y.even) or (y.odd <= x.odd and y.even <= x.even)
+    else => true
+  }
+}
+
+// A stretch covers the homes between its ends and no others, whichever end is written first.
+pub proof fn covers_what_lies_between(sides: Sides, a: End, b: End, home: HouseNumber) {
+  spec is_covered = between(sides, a, b).covers(home)
+  spec lies_between = is_on(sides, home) and (goes_by(a, b, home) or goes_by(b, a, home))
+  claim if is_covered { lies_between }
+  claim if lies_between and have_one_order(a, b, home) { is_covered }
 }
 
 // Two stretches that meet at a crossing cover each home of the whole once between them, whichever
@@ -142,10 +195,25 @@ pub fn LostEnd.explain(self, street: Name) -> Text {
 }
 
 pub fn Range.locate(self, sides: Sides, crossings: [Crossing]) -> Stretch {
+  claim succeeds == (find_end(@from, crossings) succeeds and find_end(@to, crossings) succeeds)
+  claim if succeeds {
+    result.sides == sides
+      and result == between(sides, find_end(@from, crossings), find_end(@to, crossings))
+  }
+
   between(sides, find_end(@from, crossings), find_end(@to, crossings))
 }
 
 fn find_end(written: Str, crossings: [Crossing]) -> End {
+  claim if read_house_number(written) is some(number) { succeeds and result == :house(number) }
+
+  // A crossing is never settled by a guess either.
+  claim if succeeds and result is :crossing(boundary) {
+    names.read(written) is some(name)
+      and names.find(name, crossings.map(crossing => crossing.name)) is :one(at)
+      and crossings[at].boundary == boundary
+  }
+
   if read_house_number(written) is some(number) { return :house(number) }
   keyword = written.lower_ascii()
   if keyword.trim_prefix("the ") == "start" { return :street_start }
