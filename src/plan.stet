@@ -25,8 +25,36 @@ pub data Plan {
   unplaced: List<Unplaced>,
 }
 
+// Whether the line's name finds this street and no other, and both of its ends are found there.
+pub spec fn belongs_on(line: RouteLine, street: Int, town: Town) -> Bool {
+  names.find(line.street, town.street_names()) is :one(found)
+    and found == street
+    and line.range.locate(line.sides, town.streets[found].crossings) succeeds
+}
+
+spec fn belongs_nowhere(line: RouteLine, town: Town) -> Bool {
+  every street in 0..town.streets.size { not belongs_on(line, street, town) }
+}
+
 pub fn make(town: Town, lines: [RouteLine]) -> Plan {
   claim result.passes.size == town.streets.size
+
+  // Each line is placed once, on the street where it belongs, or else raised once.
+  claim every street, passes in result.passes {
+    passes.map(pass => pass.line) == lines.filter(line => belongs_on(line, street, town))
+  }
+
+  claim result.unplaced.map(unplaced => unplaced.line)
+    == lines.filter(line => belongs_nowhere(line, town))
+  claim result.passes.sum(passes => passes.size) + result.unplaced.size == lines.size
+
+  // A placed line keeps its own sides and range.
+  claim every street, passes in result.passes {
+    every pass in passes {
+      pass.stretch.sides == pass.line.sides
+        and pass.stretch == pass.line.range.locate(pass.line.sides, town.streets[street].crossings)
+    }
+  }
 
   // A line serves a street only if its name finds that street and no other.
   claim every street, passes in result.passes {
