@@ -38,6 +38,8 @@
   unknown or ambiguous, or whose number is like 12-14, is a mistake in the file.
 - A mistake in a file, such as a phrase that can't be read, stops the check, and each is listed
   with its line. A mistake in the town file is listed before the other files are read.
+- In the town file, `Street Road at 100` is a crossing and not a street. A crossing whose name starts
+  with another keyword is refused unless it's written as in `the Limit Road at 100`.
 - Cross streets are never used to settle an ambiguous street, and a misspelling is never corrected.
 - A skipped run shows up to three lines of its service: first unplaced ones that may cover it, then
   ones that come too seldom, then the closest on the street, and then ones on a street of the same

@@ -67,22 +67,35 @@ pub fn read(file: Str) -> Town {
 
 const promise_example: Str = "\"collect trash every week\""
 
-fn Reader.read_line(edit self, line: phrases.Line) {
-  if phrases.after(line.text, "collect") is some(promise) { return @town.add_promise(promise) }
-  if phrases.after(line.text, "truck") is some(truck) { return @town.add_truck(truck) }
-  if phrases.after(line.text, "street") is some(name) {
-    @town.streets.push(Street { name: read_name(name) })
-    @street_lines.push(line.number)
-    return
-  }
+// What a line of the file gives, and the text after its keyword.
+type Entry = promise(Text) | truck(Text) | street(Text) | limit(Text) | crossing(Text)
 
-  street = Size.of(@town.streets.size - 1)
-    else fail Unreadable { why: "expected \"collect\", \"truck\" or \"street\"" }
-  if phrases.after(line.text, "limit") is some(limit) {
-    @limits.push(read_limit(limit, street, line.number))
-  } else {
-    @town.streets[street].add_crossing(line.text)
+fn classify(text: Str) -> Entry {
+  if phrases.after(text, "collect") is some(rest) { return :promise(rest) }
+  if phrases.after(text, "truck") is some(rest) { return :truck(rest) }
+  if phrases.after(text, "limit") is some(rest) { return :limit(rest) }
+
+  // If "Street Road at 100" began a street, that would take the limits below it from the real one.
+  if phrases.after(text, "street") is some(rest) and not is_crossing(text) { return :street(rest) }
+  :crossing(text)
+}
+
+fn Reader.read_line(edit self, line: phrases.Line) {
+  match classify(line.text) {
+    :promise(text) => @town.add_promise(text)
+    :truck(text) => @town.add_truck(text)
+    :street(name) => {
+      @town.streets.push(Street { name: read_name(name) })
+      @street_lines.push(line.number)
+    }
+    :limit(text) => @limits.push(read_limit(text, @town.last_street(), line.number))
+    :crossing(text) => @town.streets[@town.last_street()].add_crossing(read_crossing(text))
   }
+}
+
+fn Town.last_street(self) -> Size {
+  Size.of(@streets.size - 1)
+    else fail Unreadable { why: "expected \"collect\", \"truck\" or \"street\"" }
 }
 
 fn read_name(text: Str) -> Name {
@@ -118,17 +131,27 @@ fn Town.add_truck(edit self, text: Str) {
 }
 
 // Reads "First Avenue at 100" or "the bridge at 141 odd, 128 even".
-fn Street.add_crossing(edit self, text: Str) {
+fn read_crossing(text: Str) -> Crossing {
   at = text.lower_ascii().find_last_bytes(" at ")
     else fail Unreadable { why: "expected a crossing such as \"First Avenue at 100\"" }
   boundary = read_boundary(text[at + 4..])
     else fail Unreadable { why: "expected numbers such as \"at 100\" or \"at 141 odd, 128 even\"" }
-  name = read_name(text[..at])
-  if @crossings.last() is some(last) and not last.boundary.is_at_or_before(boundary) {
-    fail Unreadable { why: "{name.text} comes after {last.name.text}, but has a lower number" }
+  Crossing { name: read_name(text[..at]), boundary }
+}
+
+fn is_crossing(text: Str) -> Bool {
+  _ = read_crossing(text) catch _ { return false }
+  true
+}
+
+fn Street.add_crossing(edit self, take crossing: Crossing) {
+  if @crossings.last() is some(last) and not last.boundary.is_at_or_before(crossing.boundary) {
+    fail Unreadable {
+      why: "{crossing.name.text} comes after {last.name.text}, but has a lower number",
+    }
   }
 
-  @crossings.push(Crossing { name, boundary })
+  @crossings.push(crossing)
 }
 
 fn read_boundary(text: Str) -> Boundary? {

@@ -30,6 +30,18 @@ test "a town is read, and a limit may come before its crossings" {
     == [Stretch { sides: :only(:odd), low: :crossing(bridge), high: :street_end }]
 }
 
+test "a crossing whose name starts with Street doesn't take the limits below it" {
+  town = read("{start}Street Road at 10\nlimit 3 t\nstreet Stop at Joe's\nStreet Road at 1")
+  expect town.streets.map(street => (street.name.text, street.crossings.size, street.limits.size))
+    == [("Mill Street", 1, 1), ("Stop at Joe's", 1, 0)]
+}
+
+test "a crossing whose name starts with another keyword is refused until it has a The" {
+  name = each("Limit Road", "Truck Route", "Collect Lane")
+  expect mistakes_in("{start}{name} at 10").size == 1
+  expect mistakes_in("{start}the {name} at 10\nlimit 3 t from 1 to {name}") == []
+}
+
 test "crossings have to be in order on both sides" {
   expect mistakes_in("{start}A Road at 10\nB Road at 11 odd, 8 even")
     == ["5: B Road comes after A Road, but has a lower number"]
