@@ -39,15 +39,25 @@ type Reader {
 
 // Fails with every mistake in the file.
 pub fn read(file: Str) -> Town {
-  var reader = Reader {}, mistakes = List<Mistake>()
-  for line in phrases.lines(file) {
-    reader.read_line(line) catch e { mistakes.push(e.at(line.number)) }
+  // Every limit line reaches the street that it's under, as it's written, and there are no others.
+  spec lines = phrases.lines(file)
+  claim if succeeds {
+    every at, line in lines {
+      if is_limit(line) {
+        limit_at(lines, at) is some(written) and has_limit(result, written)
+      }
+    }
   }
 
+  claim if succeeds { limit_count(result) == lines.count(line => is_limit(line)) }
+
+  // A truck never passes for one that fits just because its size is unknown.
+  claim if succeeds { gives_limited_sizes(result) }
+
+  var mistakes = List<Mistake>()
+  var reader = read_lines(phrases.lines(file), edit mistakes)
   var town = take reader.town
-  for written in reader.limits {
-    town.add_limit(written) catch e { mistakes.push(e.at(written.line_number)) }
-  }
+  town.add_limits(reader.limits, edit mistakes)
 
   street_names = town.street_names()
   for at, name in street_names {
@@ -67,6 +77,73 @@ pub fn read(file: Str) -> Town {
 
 const promise_example: Str = "\"collect trash every week\""
 
+spec fn is_limit(line: phrases.Line) -> Bool { classify(line.text) is :limit(_) }
+
+spec fn is_street(line: phrases.Line) -> Bool { classify(line.text) is :street(_) }
+
+// The limit that's written at `at`, for the last street that's declared above it.
+spec fn limit_at(lines: [phrases.Line], at: Int) -> WrittenLimit? {
+  opaque
+  line = try lines.get(at)
+  street = try Size.of(lines[..at].count(above => is_street(above)) - 1)
+  if classify(line.text) is :limit(text) and read_limit(text, street, line.number) returns written {
+    written
+  } else {
+    none
+  }
+}
+
+spec fn limit_count(town: Town) -> Int { town.streets.sum(street => street.limits.size) }
+
+spec fn has_limit(town: Town, written: WrittenLimit) -> Bool {
+  street = town.streets.get(written.street) else return false
+  written.range.locate(written.sides, street.crossings) returns stretch
+    and street.limits.has(Limit { most: written.most, stretch, line_number: written.line_number })
+}
+
+spec fn gives_limited_sizes(town: Town) -> Bool {
+  every street in town.streets {
+    every limit in street.limits {
+      every truck in town.trucks {
+        any size in truck.measures { size.dimension == limit.most.dimension }
+      }
+    }
+  }
+}
+
+fn read_lines(lines: [phrases.Line], edit mistakes: List<Mistake>) -> Reader {
+  claim limit_count(result.town) == 0
+  claim if mistakes.is_empty() { result.limits.size == lines.count(line => is_limit(line)) }
+  claim if mistakes.is_empty() {
+    every at, line in lines {
+      if is_limit(line) {
+        limit_at(lines, at) is some(written) and result.limits.has(written)
+      }
+    }
+  }
+
+  var reader = Reader {}
+  for at, line in lines {
+    invariant limit_count(reader.town) == 0
+    invariant if mistakes.is_empty() {
+      reader.town.streets.size == lines[..at].count(above => is_street(above))
+        and reader.limits.size == lines[..at].count(above => is_limit(above))
+    }
+
+    invariant if mistakes.is_empty() {
+      every i in 0..at {
+        if is_limit(lines[i]) {
+          limit_at(lines, i) is some(written) and reader.limits.has(written)
+        }
+      }
+    }
+
+    reader.read_line(line) catch e { mistakes.push(e.at(line.number)) }
+  }
+
+  reader
+}
+
 // What a line of the file gives, and the text after its keyword.
 type Entry = promise(Text) | truck(Text) | street(Text) | limit(Text) | crossing(Text)
 
@@ -81,6 +158,18 @@ fn classify(text: Str) -> Entry {
 }
 
 fn Reader.read_line(edit self, line: phrases.Line) {
+  spec streets_above = (old @town).streets.size
+  claim limit_count(@town) == limit_count(old @town)
+  claim if succeeds {
+    @town.streets.size == streets_above + if is_street(line) { 1 } else { 0 }
+  }
+
+  claim if succeeds and not is_limit(line) { @limits == old @limits }
+  claim if succeeds and classify(line.text) is :limit(text) {
+    streets_above > 0
+      and @limits == old @limits + [read_limit(text, streets_above - 1, line.number)]
+  }
+
   match classify(line.text) {
     :promise(text) => @town.add_promise(text)
     :truck(text) => @town.add_truck(text)
@@ -171,6 +260,10 @@ fn read_boundary(text: Str) -> Boundary? {
 
 // Reads "7.5 t" or "2 m wide on the odd side from 1 to the bridge".
 fn read_limit(text: Str, street: Size, line_number: Int) -> WrittenLimit {
+  claim if succeeds {
+    result.street == street and result.line_number == line_number
+  }
+
   (before, range) = stretches.split_range(text)
   (measure, sides_text) = phrases.around(before, "on") else (before, "both sides")
   sides = stretches.read_sides(sides_text)
@@ -178,7 +271,23 @@ fn read_limit(text: Str, street: Size, line_number: Int) -> WrittenLimit {
   WrittenLimit { street, most: trucks.read_measure(measure), sides, range, line_number }
 }
 
+fn Town.add_limits(edit self, limits: [WrittenLimit], edit mistakes: List<Mistake>) {
+  claim mistakes.size >= (old mistakes).size
+  claim if limit_count(old self) == 0 { gives_limited_sizes(self) }
+  claim if mistakes.is_empty() {
+    every written in limits { has_limit(self, written) }
+  }
+
+  claim if mistakes.is_empty() { limit_count(self) == limit_count(old self) + limits.size }
+
+  for written in limits {
+    @add_limit(written) catch e { mistakes.push(e.at(written.line_number)) }
+  }
+}
+
 fn Town.add_limit(edit self, written: WrittenLimit) {
+  claim if gives_limited_sizes(old self) { gives_limited_sizes(self) }
+
   // Without this, a truck whose size is unknown would pass for one that fits.
   dimension = written.most.dimension
   if @trucks.first_where(truck => truck.measure(dimension) is none) is some(truck) {

@@ -30,6 +30,24 @@ test "a town is read, and a limit may come before its crossings" {
     == [Stretch { sides: :only(:odd), low: :crossing(bridge), high: :street_end }]
 }
 
+test "each street keeps all of its own limits" {
+  town = read("""
+    collect trash weekly
+    truck Big: 26 t, 2.5 m wide, 4 m high, 9 m long
+    street Mill Street
+      limit 7 t
+      limit 7 t
+      limit 8 ft wide on the even side
+      limit 3 m high from 1 to 9
+      limit 8 m long
+    street Oak Lane
+    street Elm Road
+      limit 9000 lb
+    """)
+  expect town.streets.map(street => street.limits.map(limit => limit.most.text))
+    == [["7 t", "7 t", "8 ft wide", "3 m high", "8 m long"], [], ["9000 lb"]]
+}
+
 test "a crossing whose name starts with Street doesn't take the limits below it" {
   town = read("{start}Street Road at 10\nlimit 3 t\nstreet Stop at Joe's\nStreet Road at 1")
   expect town.streets.map(street => (street.name.text, street.crossings.size, street.limits.size))
@@ -60,6 +78,13 @@ test "a limit that can't be applied is a mistake" {
     == ["4: this limits width, which truck Big doesn't give"]
   expect mistakes_in("{start}limit 2 t from 1 to the ford")
     == ["4: \"the ford\" doesn't cross Mill Street"]
+  expect mistakes_in("{start}Elm Road at 5\nElm Lane at 9\nlimit 2 t from 1 to Elm")
+    == ["6: \"Elm\" on Mill Street could be Elm Road or Elm Lane"]
+  expect mistakes_in("{start}limit 2 t on the left")
+    == [`4: expected "on the odd side" or "on the even side"`]
+  expect mistakes_in("{start}limit 2 t\ntruck Late: 2 m wide")
+    == ["4: this limits weight, which truck Late doesn't give"]
+  expect mistakes_in("limit 2 t\n{start}") == [`1: expected "collect", "truck" or "street"`]
 }
 
 test "every mistake is listed, in order" {
