@@ -13,13 +13,18 @@ pub type Fault =
 
 pub data Breach { pass: Size, limit: Size }
 
+spec fn is_sent_to(pass: Pass, service: Service, number: HouseNumber) -> Bool {
+  pass.line.route.service == service and pass.stretch.covers(number)
+}
+
+spec fn is_visit(pass: Pass, service: Service, number: HouseNumber, week: Int) -> Bool {
+  is_sent_to(pass, service, number)
+    and (week - pass.line.schedule.start) % pass.line.schedule.period == 0
+}
+
 // How many trucks come for this home's trash, or its recycling, in one week.
 spec fn visits(passes: [Pass], service: Service, number: HouseNumber, week: Int) -> Int {
-  passes.count(
-    pass => pass.line.route.service == service
-      and pass.stretch.covers(number)
-      and (week - pass.line.schedule.start) % pass.line.schedule.period == 0
-  )
+  passes.count(pass => is_visit(pass, service, number, week))
 }
 
 fn weeks_with_at_least(count: Int, passes: [Pass], service: Service, number: HouseNumber) -> Weeks {
@@ -64,14 +69,36 @@ proof fn gaps_let_down(visited: Weeks, passes: [Pass], promise: Promise, number:
 pub fn skipped(passes: [Pass], promise: Promise, number: HouseNumber) -> Fault? {
   claim (result is not none) == any first: Size { is_let_down(passes, promise, number, first) }
 
+  // It names just the weeks that have a visit.
+  claim if result is some(fault) {
+    fault is :skipped(named) and every week: Int {
+      schedule.happens_in(named, week) == (visits(passes, promise.service, number, week) >= 1)
+    }
+  }
+
   visited = weeks_with_at_least(1, passes, promise.service, number)
   proof gaps_let_down(visited, passes, promise, number)
   if not schedule.has_gap(visited, promise.due) { return none }
   :skipped(visited)
 }
 
+spec fn clashes(pass: Pass, service: Service, number: HouseNumber, weeks: Weeks) -> Bool {
+  any week in 0..full_cycle { weeks[week] and is_visit(pass, service, number, week) }
+}
+
 pub fn served_twice(passes: [Pass], service: Service, number: HouseNumber) -> Fault? {
   claim (result is not none) == any week: Int { visits(passes, service, number, week) >= 2 }
+
+  // It names just the weeks that have a second visit, and the lines that come in those, once each.
+  claim if result is some(fault) {
+    fault is :served_twice(named, _) and every week: Int {
+      schedule.happens_in(named, week) == (visits(passes, service, number, week) >= 2)
+    }
+  }
+
+  claim if result is some(:served_twice(named, blamed)) {
+    blamed == range_list(0, passes.size).filter(at => clashes(passes[at], service, number, named))
+  }
 
   weeks = weeks_with_at_least(2, passes, service, number)
   if not weeks.has(true) { return none }
@@ -95,6 +122,19 @@ pub proof fn alternating_weeks_are_fine(a: Pass, b: Pass, promise: Promise, numb
   }
 }
 
+spec fn is_breach(
+  pass: Pass,
+  limit: Limit,
+  trucks: [Truck],
+  service: Service,
+  number: HouseNumber,
+) -> Bool {
+  is_sent_to(pass, service, number)
+    and limit.stretch.covers(number)
+    and trucks.get(pass.line.route.truck) is some(truck)
+    and truck.exceeds(limit.most)
+}
+
 pub fn unsuitable_truck(
   passes: [Pass],
   limits: [Limit],
@@ -105,10 +145,16 @@ pub fn unsuitable_truck(
   require every pass in passes { pass.line.route.truck < trucks.size }
 
   claim (result is none) == every pass in passes {
-    every limit in limits {
-      if pass.serves(service, number) and limit.stretch.covers(number) {
-        not trucks[pass.line.route.truck].exceeds(limit.most)
-      }
+    every limit in limits { not is_breach(pass, limit, trucks, service, number) }
+  }
+
+  // It names just the lines and the limits that are at odds.
+  claim if result is some(fault) {
+    fault is :unsuitable_truck(named) and every breach: Breach {
+      named.has(breach)
+        == (breach.pass < passes.size
+          and breach.limit < limits.size
+          and is_breach(passes[breach.pass], limits[breach.limit], trucks, service, number))
     }
   }
 

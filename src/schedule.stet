@@ -24,6 +24,8 @@ pub fn visits_in(schedules: [Schedule], week: Int) -> Int {
 pub type Weeks = [Bool; full_cycle]
 
 pub fn Schedule.comes_in_any(self, weeks: Weeks) -> Bool {
+  claim result == any week in 0..full_cycle { weeks[week] and @comes_in(week) }
+
   for week, is_chosen in weeks {
     if is_chosen and @comes_in(week) { return true }
   }
