@@ -3,7 +3,8 @@ import ./addresses { Frontage }
 import ./faults { Fault }
 import ./plan { Plan }
 import ./runs { Run }
-import ./town { Service, Town }
+import ./stretches { HouseNumber }
+import ./town { Promise, Service, Town }
 
 // All that was read from the files.
 pub data Survey { town: Town, frontages: List<Frontage>, plan: Plan }
@@ -11,26 +12,119 @@ pub data Survey { town: Town, frontages: List<Frontage>, plan: Plan }
 // `frontage` is a position in the survey's frontages.
 pub data Finding { frontage: Size, service: Service, run: Run<Fault> }
 
+// Whether the rules give this very fault for a home, by its own street's passes and limits.
+spec fn Survey.has_fault(
+  self,
+  street: Size,
+  promise: Promise,
+  number: HouseNumber,
+  fault: Fault,
+) -> Bool {
+  opaque
+  passes = @plan.passes.get(street) else return false
+  limits = @town.streets.get(street)?.limits else return false
+  match fault {
+    :skipped(_) => faults.skipped(passes, promise, number) == some(fault)
+    :served_twice(_, _) => faults.served_twice(passes, promise.service, number) == some(fault)
+    :unsuitable_truck(_) => passes.all(pass => pass.line.route.truck < @town.trucks.size)
+      and faults.unsuitable_truck(passes, limits, @town.trucks, promise.service, number)
+        == some(fault)
+  }
+}
+
 // Returns the faults by street, then by side, and then by house number.
 pub fn Survey.findings(self) -> List<Finding> {
+  // Every fault of every home is in a run, for each service that's promised.
+  claim every at, frontage in @frontages {
+    every promise in @town.promises {
+      every home in frontage.homes {
+        every fault: Fault {
+          if @has_fault(frontage.street, promise, home.number, fault) {
+            any finding in result {
+              finding.frontage == at
+                and finding.service == promise.service
+                and finding.run.verdict == fault
+                and runs.includes(finding.run, frontage, home.number)
+            }
+          }
+        }
+      }
+    }
+  }
+
+  // Every home in a run has the run's fault.
+  claim every finding in result {
+    @frontages.get(finding.frontage) is some(frontage) and any promise in @town.promises {
+      promise.service == finding.service and @is_true_of_all(finding.run, frontage, promise)
+    }
+  }
+
   var found = List<Finding>()
   for at, frontage in @frontages {
-    passes = @plan.passes[frontage.street]
-    limits = @town.streets[frontage.street].limits
     for promise in @town.promises {
-      service = promise.service
-      skipped = runs.of(frontage, number => faults.skipped(passes, promise, number))
-      twice = runs.of(frontage, number => faults.served_twice(passes, service, number))
-      unsuitable = runs.of(
-        frontage,
-        number => faults.unsuitable_truck(passes, limits, @town.trucks, service, number),
-      )
-      for run in skipped + twice + unsuitable { found.push(Finding { frontage: at, service, run }) }
+      for run in @fault_runs(frontage, promise) {
+        found.push(Finding { frontage: at, service: promise.service, run })
+      }
     }
   }
 
   found.sort_by(finding => (finding.frontage, finding.run.first))
   found
+}
+
+spec fn Survey.is_true_of_all(self, run: Run<Fault>, frontage: Frontage, promise: Promise) -> Bool {
+  run.first <= run.last < frontage.homes.size and every home in frontage.homes {
+    if runs.includes(run, frontage, home.number) {
+      @has_fault(frontage.street, promise, home.number, run.verdict)
+    }
+  }
+}
+
+spec fn holds(found: [Run<Fault>], frontage: Frontage, number: Int, fault: Fault) -> Bool {
+  any run in found {
+    run.verdict == fault and runs.includes(run, frontage, number)
+  }
+}
+
+fn Survey.fault_runs(self, frontage: Frontage, promise: Promise) -> List<Run<Fault>> {
+  claim every home in frontage.homes {
+    every fault: Fault {
+      if @has_fault(frontage.street, promise, home.number, fault) {
+        holds(result, frontage, home.number, fault)
+      }
+    }
+  }
+
+  claim every run in result { @is_true_of_all(run, frontage, promise) }
+
+  passes = @plan.passes[frontage.street]
+  limits = @town.streets[frontage.street].limits
+  service = promise.service
+  skipped = runs.of(frontage, number => faults.skipped(passes, promise, number))
+  twice = runs.of(frontage, number => faults.served_twice(passes, service, number))
+  unsuitable = runs.of(
+    frontage,
+    number => faults.unsuitable_truck(passes, limits, @town.trucks, service, number),
+  )
+  prove every home in frontage.homes {
+    if faults.skipped(passes, promise, home.number) is some(fault) {
+      holds(skipped, frontage, home.number, fault)
+    }
+  }
+
+  prove every home in frontage.homes {
+    if faults.served_twice(passes, service, home.number) is some(fault) {
+      holds(twice, frontage, home.number, fault)
+    }
+  }
+
+  prove every home in frontage.homes {
+    if faults.unsuitable_truck(passes, limits, @town.trucks, service, home.number) is some(fault) {
+      holds(unsuitable, frontage, home.number, fault)
+    }
+  }
+
+  skipped + twice + unsuitable
 }
 
 pub fn Survey.home_count(self) -> Int { @frontages.sum(frontage => frontage.homes.size) }
