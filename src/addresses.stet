@@ -27,6 +27,13 @@ pub fn Frontage.new(street: Size, side: Side, street_homes: [Home]) -> Frontage 
     if stretches.side_of(home.number) == side { result.homes.has(home) }
   }
 
+  // Nor is any made up, and flats that share an address all stay.
+  claim is_permutation(
+    result.homes,
+    street_homes.filter(home => home.number % 2 == if side == :odd { 1 } else { 0 }),
+  )
+  claim result.street == street and result.side == side
+
   var homes = street_homes.filter(home => stretches.side_of(home.number) == side)
   homes.sort_by(home => home.suffix[..])
   homes.sort_by(home => home.number)  // This is stable, so 12A stays ahead of 12B.
@@ -38,6 +45,19 @@ pub fn read(file: Str, streets: [Name]) -> List<Frontage> {
   by_street = read_rows(file, streets) catch csv.ParseError(e) {
     fail BadFile { mistakes: [Mistake { line_number: e.line, why: "{e.kind.message()}" }] }
   }
+
+  split_sides(by_street)
+}
+
+fn split_sides(by_street: [List<Home>]) -> List<Frontage> {
+  // Every home is on a frontage of its own street, and the frontages have no more than those.
+  claim every street, homes in by_street {
+    every home in homes {
+      any frontage in result { frontage.street == street and frontage.homes.has(home) }
+    }
+  }
+
+  claim result.sum(frontage => frontage.homes.size) == by_street.sum(homes => homes.size)
 
   var frontages = List<Frontage>()
   for street, homes in by_street {
