@@ -36,6 +36,17 @@ pub fn lines(survey: Survey, only_street: Size?) -> List<Text> {
 }
 
 fn visits_to(number: HouseNumber, passes: [Pass]) -> List<Visit> {
+  // Each line that covers the home is listed once, with its own day, service, route and weeks.
+  claim every visit: Visit {
+    result.count_of(visit) == passes.count(
+      pass => pass.stretch.covers(number)
+        and pass.line.route.day == visit.day
+        and pass.line.route.service == visit.service
+        and pass.line.route.name == visit.route
+        and pass.line.schedule == visit.schedule
+    )
+  }
+
   var visits = List<Visit>()
   for pass in passes {
     if not pass.stretch.covers(number) { continue }

@@ -92,9 +92,25 @@ pub fn make(town: Town, lines: [RouteLine]) -> Plan {
 
 // Returns the number of weeks after which all of the visits repeat.
 pub fn Plan.cycle(self) -> Int {
+  claim result >= 1 and every passes in @passes {
+    every pass in passes { result % pass.line.schedule.period == 0 }
+  }
+
   var weeks = 1
-  for passes in @passes {
-    for pass in passes {
+  for street, passes in @passes {
+    invariant weeks is 1 | 2 | 3 | 4 | 6 | 12
+    invariant every done in @passes[..street] {
+      every pass in done { weeks % pass.line.schedule.period == 0 }
+    }
+
+    for at, pass in passes {
+      invariant weeks is 1 | 2 | 3 | 4 | 6 | 12
+      invariant every done in @passes[..street] {
+        every earlier in done { weeks % earlier.line.schedule.period == 0 }
+      }
+
+      invariant every earlier in passes[..at] { weeks % earlier.line.schedule.period == 0 }
+
       period = pass.line.schedule.period
       weeks = weeks * period / weeks.gcd(period)
     }

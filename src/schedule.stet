@@ -122,5 +122,8 @@ table read_period(words: Str) -> Period? {
 
 // A timing that names no week to start in starts when `route` does.
 pub fn Timing.within(self, route: Schedule) -> Schedule {
+  claim result.period == @period
+  claim result.comes_in(if @start is some(week) { week } else { route.start })
+
   Schedule { period: @period, start: (@start else route.start) % @period }
 }
