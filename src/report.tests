@@ -6,6 +6,7 @@ import ./sheets
 type Number = Int where 1 <= it <= 12
 type Landmark = Int where 0 <= it <= 3
 type Interval = Int where 1 <= it <= 4
+type Which = Int where 0 <= it <= 1
 type Houses = Int where 0 <= it <= 3
 
 const landmarks: List<Text> = ["the start", "First Avenue", "the bridge", "the end"]
@@ -30,6 +31,27 @@ table Hand | text: Str      | has_odd: Bool | has_even: Bool {
 type Ends = by_landmarks(Landmark, Landmark) | by_numbers(Number, Number)
 data Part { hand: Hand, ends: Ends }
 
+const trucks: Str = """
+  truck Big: 26 t, 2.5 m wide, 12 ft high, 9 m long
+  truck Mini: 20 ft long, 3.7 m high, 6.5 ft wide, 16000 lb
+  """
+
+// Which truck each limit bars was worked out by hand. Most are at or just under a truck's size.
+table Bound | text: Str        | bars_big: Bool | bars_mini: Bool {
+  tonnes    | "7.5 t"          | true           | false
+  kilos     | "7257 kg"        | true           | true
+  tons      | "8 tons"         | true           | false
+  pounds    | "57321 lb"       | false          | false
+  narrow    | "1.98 m wide"    | true           | true
+  wide      | "8.2 ft wide"    | true           | false
+  low       | "12 ft high"     | false          | true
+  high      | "3.7 m high"     | false          | false
+  short     | "6.096 m long"   | true           | false
+  shorter   | "19.999 ft long" | true           | true
+}
+
+data Restriction { street: Which, bound: Bound, part: Part }
+
 data Entry {
   written: Written,
   part: Part,
@@ -44,7 +66,7 @@ data World {
   missing: List<Number>,  // numbers that have no home
   trash_due: Interval,
   recycling_due: Interval,
-  weak_road: Part,  // on Mill Street, too weak for the big truck
+  restrictions: List<Restriction>,
   entries: List<Entry>,
 }
 
@@ -60,17 +82,22 @@ fn World.town_file(self) -> Text {
   even = @blocks.even
   crossings = "First Avenue at {2 * odd.0 + 1} odd, {2 * even.0 + 2} even\n"
     + "the bridge at {2 * (odd.0 + odd.1) + 1} odd, {2 * (even.0 + even.1) + 2} even"
-  """
-    collect trash {how_often(@trash_due)}
-    collect recycling {how_often(@recycling_due)}
-    truck Big: 26 t
-    truck Mini: 7.5 t
-    street Mill Street
-    {crossings}
-    limit 7.5 t on {@weak_road.hand.text} {@weak_road.range()}
-    street Mill Lane
-    {crossings}
-    """
+  var file = "collect trash {how_often(@trash_due)}\n"
+    + "collect recycling {how_often(@recycling_due)}\n{trucks}\n"
+  for at, street in streets {
+    file.add("street {street}\n{crossings}\n")
+    for restriction in @restrictions {
+      if restriction.street == at { file.add("{restriction.line()}\n") }
+    }
+  }
+
+  file
+}
+
+fn Restriction.line(self) -> Text { "limit {@bound.text} on {@part.hand.text} {@part.range()}" }
+
+fn Restriction.bars(self, is_big: Bool) -> Bool {
+  if is_big { @bound.bars_big } else { @bound.bars_mini }
 }
 
 fn how_often(interval: Interval) -> Text {
@@ -143,7 +170,9 @@ fn World.expected_faults(self) -> List<Text> {
 
         if longest_wait >= due { found.push("{street} {number} SKIPPED {service}") }
         if most_visits > 1 { found.push("{street} {number} SERVED {service}") }
-        if at == 0 and @passes_by(@weak_road, number) and serving.any(entry => entry.is_big) {
+        in_force =
+          @restrictions.filter(limit => limit.street == at and @passes_by(limit.part, number))
+        if serving.any(entry => in_force.any(limit => limit.bars(entry.is_big))) {
           found.push("{street} {number} UNSUITABLE {service}")
         }
       }
@@ -210,10 +239,10 @@ const example_town: Str = embed "../example/town.txt"
 const example_addresses: Str = embed "../example/addresses.csv"
 const example_routes: Str = embed "../example/routes.txt"
 
-type Which = Int where 0 <= it <= 2
+type ExampleFile = Int where 0 <= it <= 2
 
 test "a damaged file is refused or checked, with no panic" (
-  which: Which,
+  which: ExampleFile,
   position: u16,
   removed: u8,
   inserted: Text,
