@@ -61,9 +61,20 @@ data Entry {
   delay: Houses,
 }
 
+// In the order that they stand in along a street. A second home with the same suffix is a flat.
+table Suffix | written: Str | shown: Str {
+  plain      | ""           | ""
+  a          | "A"          | "A"
+  b          | "-b"         | "B"
+  half       | " 1/2"       | "½"
+}
+
+data Address { street: Which, number: Number, suffix: Suffix }
+
 data World {
   blocks: Blocks,
-  missing: List<Number>,  // numbers that have no home
+  missing: List<Number>,  // numbers that have no home, unless it's one of the extras
+  extras: List<Address>,
   trash_due: Interval,
   recycling_due: Interval,
   restrictions: List<Restriction>,
@@ -104,20 +115,37 @@ fn how_often(interval: Interval) -> Text {
   if interval == 1 { "every week" } else { "every {interval} weeks" }
 }
 
-fn World.address_file(self) -> Text {
-  var file = "number,street\n"
+// Number 6 always has a home, since an empty address list is refused.
+fn World.addresses(self) -> List<Address> {
+  var all = @extras
   for number in reverse 1..13 {
-    for street in streets {
-      if @has_home(number) { file.add("{number},{street}\n") }
-    }
+    if number != 6 and @missing.any(missing => missing == number) { continue }
+    for street in 0..streets.size { all.push(Address { street, number, suffix: :plain }) }
   }
 
-  file
+  all
 }
 
-// Number 6 always has a home, since an empty address list is refused.
-fn World.has_home(self, number: Int) -> Bool {
-  number == 6 or not @missing.any(missing => missing == number)
+fn World.address_file(self) -> Text {
+  rows = @addresses().map(home => "{home.number}{home.suffix.written},{streets[home.street]}")
+  "number,street\n{rows.join("\n")}"
+}
+
+// `id` tells flats apart.
+data Door { id: Text, number: Int, label: Text }
+
+// Returns the homes that someone would pass on a walk up one side of a street.
+fn World.doors(self, street: Int, side: Str) -> List<Door> {
+  homes = @addresses()
+    .filter(home => home.street == street and (home.number % 2 == 1) == (side == "odd"))
+    .sorted_by(home => (home.number, Int(home.suffix)))
+  var doors = List<Door>()
+  for at, home in homes {
+    label = "{home.number}{home.suffix.shown}"
+    doors.push(Door { id: "{streets[street]} {label} #{at}", number: home.number, label })
+  }
+
+  doors
 }
 
 fn World.sheet_file(self) -> Text {
@@ -144,12 +172,12 @@ fn World.passes_by(self, part: Part, number: Int) -> Bool {
   }
 }
 
-// Returns each fault as "street number kind service".
+// Returns each fault as "home kind service".
 fn World.expected_faults(self) -> List<Text> {
   var found = List<Text>()
-  for at, street in streets {
-    for number in 1..=12 {
-      if not @has_home(number) { continue }
+  for at in 0..streets.size {
+    for door in @doors(at, "odd") + @doors(at, "even") {
+      number = door.number
       for (is_trash, service, due) in [
         (true, "trash", @trash_due),
         (false, "recycling", @recycling_due),
@@ -168,12 +196,12 @@ fn World.expected_faults(self) -> List<Text> {
           most_visits = max(most_visits, visits)
         }
 
-        if longest_wait >= due { found.push("{street} {number} SKIPPED {service}") }
-        if most_visits > 1 { found.push("{street} {number} SERVED {service}") }
+        if longest_wait >= due { found.push("{door.id} SKIPPED {service}") }
+        if most_visits > 1 { found.push("{door.id} SERVED {service}") }
         in_force =
           @restrictions.filter(limit => limit.street == at and @passes_by(limit.part, number))
         if serving.any(entry => in_force.any(limit => limit.bars(entry.is_big))) {
-          found.push("{street} {number} UNSUITABLE {service}")
+          found.push("{door.id} UNSUITABLE {service}")
         }
       }
     }
@@ -182,23 +210,27 @@ fn World.expected_faults(self) -> List<Text> {
   found.sorted()
 }
 
-// Reads the report as a person would, taking each run to mean every home between its numbers.
-fn World.reported_faults(self, report: [Text]) -> List<Text> {
-  var found = List<Text>(), street = ""
-  for line in report {
-    if streets.has(line) { street = line }
-    if not (line.starts_with("  odd ") or line.starts_with("  even ")) { continue }
-    [side, numbers, count, _, kind, ..] = line.words().list() else panic("a run has those words")
-    ends = numbers.split('-').filter_map(digits => digits.to_int())
-    service = if line.contains("trash") { "trash" } else { "recycling" }
-    var homes = 0
-    for number in ends[0]..=ends[ends.size - 1] {
-      if not @has_home(number) or (number % 2 == 1) != (side == "odd") { continue }
-      found.push("{street} {number} {kind.trim_suffix(",")} {service}")
-      homes += 1
-    }
+// Reads "odd 1-5A (3 homes)" as a person would, to mean every home from the first to the last.
+fn World.doors_in(self, street: Int, run: Str) -> List<Door> {
+  [side, labels, count, ..] = run.words().list() else panic("a run has those words")
+  (from, to) = labels.cut('-')
+  doors = @doors(street, side)
+  first = doors.find_where(door => door.label == from) else panic("no home is {from}")
+  last = doors.find_last_where(door => door.label == (to else from)) else panic("none ends {run}")
+  expect count == "({last - first + 1}"
+  doors[first..last + 1]
+}
 
-    expect count == "({homes}"
+fn World.reported_faults(self, report: [Text]) -> List<Text> {
+  var found = List<Text>(), street = 0
+  for line in report {
+    street = streets.find(line) else street
+    if not (line.starts_with("  odd ") or line.starts_with("  even ")) { continue }
+    [_, _, _, _, kind, ..] = line.words().list() else panic("a run has those words")
+    service = if line.contains("trash") { "trash" } else { "recycling" }
+    for door in @doors_in(street, line) {
+      found.push("{door.id} {kind.trim_suffix(",")} {service}")
+    }
   }
 
   found.sorted()
