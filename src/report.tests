@@ -19,7 +19,9 @@ table Written | text: Str     | means: Int? {
   street      | "Mill St"     | 0
   street_too  | "MILL STREET" | 0
   lane        | "Mill Lane"   | 1
+  lane_too    | "mill ln."    | 1
   ambiguous   | "Mill"        | none
+  unknown     | "Mill Road"   | none
 }
 
 table Hand | text: Str      | has_odd: Bool | has_even: Bool {
@@ -28,7 +30,12 @@ table Hand | text: Str      | has_odd: Bool | has_even: Bool {
   both     | "both sides"   | true          | true
 }
 
-type Ends = by_landmarks(Landmark, Landmark) | by_numbers(Number, Number)
+type Ends =
+  | by_landmarks(Landmark, Landmark)
+  | by_numbers(Number, Number)
+  | number_first(Number, Landmark)
+  | landmark_first(Landmark, Number)
+
 data Part { hand: Hand, ends: Ends }
 
 const trucks: Str = """
@@ -52,14 +59,22 @@ table Bound | text: Str        | bars_big: Bool | bars_mini: Bool {
 
 data Restriction { street: Which, bound: Bound, part: Part }
 
-data Entry {
-  written: Written,
-  part: Part,
-  is_trash: Bool,
-  is_big: Bool,
-  interval: Interval,
-  delay: Houses,
+type Choice =
+  | unsaid
+  | every_so_often(Interval)
+  | starting(Interval, delay: Houses)
+  | week_a
+  | week_b
+
+table Weekday | title: Str {
+  monday      | "Monday"
+  friday      | "Friday"
 }
+
+data Heading { is_trash: Bool, is_big: Bool, day: Weekday, weeks: Choice }
+data Entry { written: Written, part: Part, weeks: Choice }
+data Round { heading: Heading, entries: List<Entry> }
+type Rounds = List<Round> where it.size <= 6
 
 // In the order that they stand in along a street. A second home with the same suffix is a flat.
 table Suffix | written: Str | shown: Str {
@@ -78,13 +93,15 @@ data World {
   trash_due: Interval,
   recycling_due: Interval,
   restrictions: List<Restriction>,
-  entries: List<Entry>,
+  rounds: Rounds,
 }
 
 fn Part.range(self) -> Text {
   match @ends {
     :by_landmarks(a, b) => "from {landmarks[a]} to {landmarks[b]}"
     :by_numbers(a, b) => "from {a} to {b}"
+    :number_first(a, b) => "from {a} to {landmarks[b]}"
+    :landmark_first(a, b) => "between {landmarks[a]} and {b}"
   }
 }
 
@@ -148,32 +165,113 @@ fn World.doors(self, street: Int, side: Str) -> List<Door> {
   doors
 }
 
+fn Choice.clause(self) -> Text {
+  match self {
+    :unsaid => ""
+    :every_so_often(interval) => ", {how_often(interval)}"
+    :starting(interval, delay) => ", {how_often(interval)} starting week {delay % interval + 1}"
+    :week_a => ", week A"
+    :week_b => ", week B"
+  }
+}
+
+fn Choice.interval(self) -> Int? {
+  match self {
+    :unsaid => none
+    :every_so_often(interval) | :starting(interval, _) => interval
+    :week_a | :week_b => 2
+  }
+}
+
+// Counts from 0.
+fn Choice.first_week(self) -> Int? {
+  match self {
+    :unsaid | :every_so_often(_) => none
+    :starting(interval, delay) => delay % interval
+    :week_a => 0
+    :week_b => 1
+  }
+}
+
+fn Heading.service(self) -> Text {
+  if @is_trash { "trash" } else { "recycling" }
+}
+
+fn Heading.truck(self) -> Text {
+  if @is_big { "Big" } else { "Mini" }
+}
+
+fn Entry.line(self) -> Text {
+  "{@part.hand.text} on {@written.text} {@part.range()}{@weeks.clause()}"
+}
+
 fn World.sheet_file(self) -> Text {
-  @entries
-    .map(entry => {
-      service = if entry.is_trash { "trash" } else { "recycling" }
-      weeks = "{how_often(entry.interval)} starting week {entry.delay % entry.interval + 1}"
-      "R: {service}, Monday, truck {if entry.is_big { "Big" } else { "Mini" }}\n"
-        + "{entry.part.hand.text} on {entry.written.text} {entry.part.range()}, {weeks}"
-    })
-    .join("\n")
+  var file = ""
+  for at, round in @rounds {
+    heading = round.heading
+    file.add("R{at}: {heading.service()}, {heading.day.title}, truck {heading.truck()}")
+    file.add("{heading.weeks.clause()}\n")
+    for entry in round.entries { file.add("{entry.line()}\n") }
+  }
+
+  file
+}
+
+// A line of the sheet, with the heading that it's under.
+data Job { line_number: Int, route: Text, heading: Heading, entry: Entry }
+
+fn World.jobs(self) -> List<Job> {
+  var jobs = List<Job>()
+  for at, round in @rounds {
+    for entry in round.entries {
+      jobs.push(Job {
+        line_number: at + jobs.size + 2,
+        route: "R{at}",
+        heading: round.heading,
+        entry,
+      })
+    }
+  }
+
+  jobs
+}
+
+fn Job.interval(self) -> Int {
+  @entry.weeks.interval() else @heading.weeks.interval() else 1
+}
+
+fn Job.comes_in(self, week: Int) -> Bool {
+  first = @entry.weeks.first_week() else @heading.weeks.first_week() else 0
+  (week - first) % @interval() == 0
+}
+
+// Block 0 lies between landmarks 0 and 1.
+fn World.block_of(self, number: Int) -> Int {
+  (first, second) = if number % 2 == 1 { @blocks.odd } else { @blocks.even }
+  houses_before = (number - 1) / 2
+  if houses_before < first { 0 } else if houses_before < first + second { 1 } else { 2 }
 }
 
 fn World.passes_by(self, part: Part, number: Int) -> Bool {
   is_odd = number % 2 == 1
   if not (if is_odd { part.hand.has_odd } else { part.hand.has_even }) { return false }
 
-  (first, second) = if is_odd { @blocks.odd } else { @blocks.even }
-  houses_before = (number - 1) / 2
-  block = if houses_before < first { 0 } else if houses_before < first + second { 1 } else { 2 }
+  block = @block_of(number)
   match part.ends {
     :by_landmarks(a, b) => min(a, b) <= block < max(a, b)
     :by_numbers(a, b) => min(a, b) <= number <= max(a, b)
+    :number_first(house, landmark) | :landmark_first(landmark, house) => if @block_of(house)
+        < landmark {
+      number >= house and block < landmark
+    } else {
+      number <= house and block >= landmark
+    }
   }
 }
 
 // Returns each fault as "home kind service".
 fn World.expected_faults(self) -> List<Text> {
+  jobs = @jobs()
   var found = List<Text>()
   for at in 0..streets.size {
     for door in @doors(at, "odd") + @doors(at, "even") {
@@ -182,15 +280,15 @@ fn World.expected_faults(self) -> List<Text> {
         (true, "trash", @trash_due),
         (false, "recycling", @recycling_due),
       ] {
-        serving = @entries.filter(entry => {
-          entry.written.means == at
-            and entry.is_trash == is_trash
-            and @passes_by(entry.part, number)
+        serving = jobs.filter(job => {
+          job.entry.written.means == at
+            and job.heading.is_trash == is_trash
+            and @passes_by(job.entry.part, number)
         })
 
         var wait = 0, longest_wait = 0, most_visits = 0
         for week in 0..52 {
-          visits = serving.count(entry => week % entry.interval == entry.delay % entry.interval)
+          visits = serving.count(job => job.comes_in(week))
           wait = if visits == 0 { wait + 1 } else { 0 }
           longest_wait = max(longest_wait, wait)
           most_visits = max(most_visits, visits)
@@ -200,7 +298,7 @@ fn World.expected_faults(self) -> List<Text> {
         if most_visits > 1 { found.push("{door.id} SERVED {service}") }
         in_force =
           @restrictions.filter(limit => limit.street == at and @passes_by(limit.part, number))
-        if serving.any(entry => in_force.any(limit => limit.bars(entry.is_big))) {
+        if serving.any(job => in_force.any(limit => limit.bars(job.heading.is_big))) {
           found.push("{door.id} UNSUITABLE {service}")
         }
       }
@@ -252,7 +350,9 @@ test "the report names just the homes that a plain model does" (world: World) {
   expected = world.expected_faults()
   expect world.reported_faults(report) == expected
   expect report.count(line => line.contains("is ambiguous"))
-    == world.entries.count(entry => entry.written == :ambiguous)
+    == world.jobs().count(job => job.entry.written == :ambiguous)
+  expect report.count(line => line.contains("no street called"))
+    == world.jobs().count(job => job.entry.written == :unknown)
 
   if not expected.is_empty() {
     [skipped, twice, truck] = [" SKIPPED", " SERVED", " UNSUITABLE"].map(kind => {
