@@ -38,23 +38,25 @@ type Ends =
 
 data Part { hand: Hand, ends: Ends }
 
-const trucks: Str = """
-  truck Big: 26 t, 2.5 m wide, 12 ft high, 9 m long
-  truck Mini: 20 ft long, 3.7 m high, 6.5 ft wide, 16000 lb
-  """
+table Aspect | big: Str     | mini: Str {
+  weight     | "26 t"       | "16000 lb"
+  width      | "2.5 m wide" | "6.5 ft wide"
+  height     | "12 ft high" | "3.7 m high"
+  length     | "9 m long"   | "20 ft long"
+}
 
 // Which truck each limit bars was worked out by hand. Most are at or just under a truck's size.
-table Bound | text: Str        | bars_big: Bool | bars_mini: Bool {
-  tonnes    | "7.5 t"          | true           | false
-  kilos     | "7257 kg"        | true           | true
-  tons      | "8 tons"         | true           | false
-  pounds    | "57321 lb"       | false          | false
-  narrow    | "1.98 m wide"    | true           | true
-  wide      | "8.2 ft wide"    | true           | false
-  low       | "12 ft high"     | false          | true
-  high      | "3.7 m high"     | false          | false
-  short     | "6.096 m long"   | true           | false
-  shorter   | "19.999 ft long" | true           | true
+table Bound | text: Str        | aspect: Aspect | bars_big: Bool | bars_mini: Bool {
+  tonnes    | "7.5 t"          | :weight        | true           | false
+  kilos     | "7257 kg"        | :weight        | true           | true
+  tons      | "8 tons"         | :weight        | true           | false
+  pounds    | "57321 lb"       | :weight        | false          | false
+  narrow    | "1.98 m wide"    | :width         | true           | true
+  wide      | "8.2 ft wide"    | :width         | true           | false
+  low       | "12 ft high"     | :height        | false          | true
+  high      | "3.7 m high"     | :height        | false          | false
+  short     | "6.096 m long"   | :length        | true           | false
+  shorter   | "19.999 ft long" | :length        | true           | true
 }
 
 data Restriction { street: Which, bound: Bound, part: Part }
@@ -111,7 +113,9 @@ fn World.town_file(self) -> Text {
   crossings = "First Avenue at {2 * odd.0 + 1} odd, {2 * even.0 + 2} even\n"
     + "the bridge at {2 * (odd.0 + odd.1) + 1} odd, {2 * (even.0 + even.1) + 2} even"
   var file = "collect trash {how_often(@trash_due)}\n"
-    + "collect recycling {how_often(@recycling_due)}\n{trucks}\n"
+    + "collect recycling {how_often(@recycling_due)}\n"
+    + "truck Big: {Aspect.all.map(aspect => aspect.big).join(", ")}\n"
+    + "truck Mini: {Aspect.all.reversed().map(aspect => aspect.mini).join(", ")}\n"
   for at, street in streets {
     file.add("street {street}\n{crossings}\n")
     for restriction in @restrictions {
@@ -123,6 +127,18 @@ fn World.town_file(self) -> Text {
 }
 
 fn Restriction.line(self) -> Text { "limit {@bound.text} on {@part.hand.text} {@part.range()}" }
+
+// Returns a street's restrictions with their lines in the town file, where there are four lines at
+// the top and three more for each street.
+fn World.restrictions_on(self, street: Int) -> List<(Int, Restriction)> {
+  above = 4 + 3 * (street + 1) + @restrictions.count(restriction => restriction.street < street)
+  var found = List<(Int, Restriction)>()
+  for restriction in @restrictions {
+    if restriction.street == street { found.push((above + found.size + 1, restriction)) }
+  }
+
+  found
+}
 
 fn Restriction.bars(self, is_big: Bool) -> Bool {
   if is_big { @bound.bars_big } else { @bound.bars_mini }
@@ -245,6 +261,13 @@ fn Job.comes_in(self, week: Int) -> Bool {
   (week - first) % @interval() == 0
 }
 
+fn Job.citation(self) -> Text {
+  is_assumed =
+    @interval() > 1 and (@entry.weeks.first_week() else @heading.weeks.first_week()) is none
+  note = if is_assumed { ", assumed to start in week 1" } else { "" }
+  "sheet:{@line_number} ({@route}, {@heading.day.title}{note}): {@entry.line()}"
+}
+
 // Block 0 lies between landmarks 0 and 1.
 fn World.block_of(self, number: Int) -> Int {
   (first, second) = if number % 2 == 1 { @blocks.odd } else { @blocks.even }
@@ -269,43 +292,74 @@ fn World.passes_by(self, part: Part, number: Int) -> Bool {
   }
 }
 
-// Returns each fault as "home kind service".
-fn World.expected_faults(self) -> List<Text> {
-  jobs = @jobs()
-  var found = List<Text>()
-  for at in 0..streets.size {
-    for door in @doors(at, "odd") + @doors(at, "even") {
-      number = door.number
-      for (is_trash, service, due) in [
-        (true, "trash", @trash_due),
-        (false, "recycling", @recycling_due),
-      ] {
-        serving = jobs.filter(job => {
-          job.entry.written.means == at
-            and job.heading.is_trash == is_trash
-            and @passes_by(job.entry.part, number)
-        })
+const year: List<Int> = List.filled_by(52, week => week)
 
-        var wait = 0, longest_wait = 0, most_visits = 0
-        for week in 0..52 {
-          visits = serving.count(job => job.comes_in(week))
-          wait = if visits == 0 { wait + 1 } else { 0 }
-          longest_wait = max(longest_wait, wait)
-          most_visits = max(most_visits, visits)
+// `weeks` are those of the year that the fault names, and `causes` are the lines under it.
+data Complaint { home: Text, kind: Text, service: Text, weeks: List<Int>, causes: List<Text> }
+
+Complaint is Ordered
+
+fn World.jobs_at(self, street: Int, door: Door) -> List<Job> {
+  @jobs()
+    .filter(job => job.entry.written.means == street and @passes_by(job.entry.part, door.number))
+}
+
+fn World.expected_faults(self) -> List<Complaint> {
+  var found = List<Complaint>()
+  for street in 0..streets.size {
+    for door in @doors(street, "odd") + @doors(street, "even") {
+      jobs = @jobs_at(street, door)
+      for (service, due) in [("trash", @trash_due), ("recycling", @recycling_due)] {
+        serving = jobs.filter(job => job.heading.service() == service)
+        about = Complaint { home: door.id, kind: "", service, weeks: [], causes: [] }
+
+        visited = year.filter(week => serving.any(job => job.comes_in(week)))
+        if longest_wait(visited) >= due {
+          found.push(Complaint { ..about, kind: "SKIPPED", weeks: visited })
         }
 
-        if longest_wait >= due { found.push("{door.id} SKIPPED {service}") }
-        if most_visits > 1 { found.push("{door.id} SERVED {service}") }
-        in_force =
-          @restrictions.filter(limit => limit.street == at and @passes_by(limit.part, number))
-        if serving.any(job => in_force.any(limit => limit.bars(job.heading.is_big))) {
-          found.push("{door.id} UNSUITABLE {service}")
+        doubled = year.filter(week => serving.count(job => job.comes_in(week)) > 1)
+        clashing = serving.filter(job => doubled.any(week => job.comes_in(week)))
+        if not doubled.is_empty() {
+          causes = clashing.map(job => job.citation())
+          found.push(Complaint { ..about, kind: "SERVED", weeks: doubled, causes })
+        }
+
+        breaches = serving.flat_map(job => @breaches(job, street, door))
+        if not breaches.is_empty() {
+          found.push(Complaint { ..about, kind: "UNSUITABLE", causes: breaches })
         }
       }
     }
   }
 
   found.sorted()
+}
+
+fn longest_wait(visited: [Int]) -> Int {
+  var wait = 0, longest = 0
+  for week in year {
+    wait = if visited.has(week) { 0 } else { wait + 1 }
+    longest = max(longest, wait)
+  }
+
+  longest
+}
+
+// Returns the job's line and each limit that it breaks at this door, or nothing if it breaks none.
+fn World.breaches(self, job: Job, street: Int, door: Door) -> List<Text> {
+  var causes = List<Text>()
+  for (line_number, limit) in @restrictions_on(street) {
+    if not (limit.bars(job.heading.is_big) and @passes_by(limit.part, door.number)) { continue }
+    size = if job.heading.is_big { limit.bound.aspect.big } else { limit.bound.aspect.mini }
+    causes.push(
+      "truck {job.heading.truck()} is {size}, but the limit is {limit.bound.text}"
+        + " (town file, line {line_number})"
+    )
+  }
+
+  if not causes.is_empty() { causes.insert(0, job.citation()) }
+  causes
 }
 
 // Reads "odd 1-5A (3 homes)" as a person would, to mean every home from the first to the last.
@@ -319,15 +373,43 @@ fn World.doors_in(self, street: Int, run: Str) -> List<Door> {
   doors[first..last + 1]
 }
 
-fn World.reported_faults(self, report: [Text]) -> List<Text> {
-  var found = List<Text>(), street = 0
-  for line in report {
+// Reads the weeks that a fault's line ends with, as in "in weeks 1, 2 of every 4".
+fn weeks_named(line: Str) -> List<Int> {
+  (_, some(phrase)) = line.cut_text(" comes ") else return []
+  if phrase.ends_with("every week") { return year }
+  numbers = phrase.words().filter_map(word => word.trim_suffix(",").to_int())
+  length = numbers[numbers.size - 1]
+  year.filter(week => numbers[..numbers.size - 1].has(week % length + 1))
+}
+
+fn is_run(line: Str) -> Bool { line.starts_with("  odd ") or line.starts_with("  even ") }
+
+// Returns each run with its street, and the lines that are indented below it.
+fn runs_in(output: [Text]) -> List<(Int, Text, List<Text>)> {
+  var found = List<(Int, Text, List<Text>)>(), street = 0
+  for line in output {
     street = streets.find(line) else street
-    if not (line.starts_with("  odd ") or line.starts_with("  even ")) { continue }
-    [_, _, _, _, kind, ..] = line.words().list() else panic("a run has those words")
-    service = if line.contains("trash") { "trash" } else { "recycling" }
-    for door in @doors_in(street, line) {
-      found.push("{door.id} {kind.trim_suffix(",")} {service}")
+    if is_run(line) { found.push((street, line, [])) }
+    if line.starts_with("    ") and not found.is_empty() {
+      found[found.size - 1].2.push(line.trim())
+    }
+  }
+
+  found
+}
+
+fn World.reported_faults(self, report: [Text]) -> List<Complaint> {
+  var found = List<Complaint>()
+  for (street, run, below) in runs_in(report) {
+    [_, _, _, _, kind, ..] = run.words().list() else panic("a run has those words")
+    for door in @doors_in(street, run) {
+      found.push(Complaint {
+        home: door.id,
+        kind: kind.trim_suffix(","),
+        service: if run.contains("trash") { "trash" } else { "recycling" },
+        weeks: weeks_named(run),
+        causes: if kind == "SKIPPED," { [] } else { below },  // Suggestions aren't modeled.
+      })
     }
   }
 
@@ -345,7 +427,7 @@ fn report_on(town_file: Str, address_file: Str, sheet_file: Str) -> List<Text> {
   lines(checked, checked.findings())
 }
 
-test "the report names just the homes that a plain model does" (world: World) {
+test "the report names just the homes, weeks and lines that a plain model does" (world: World) {
   report = report_on(world.town_file(), world.address_file(), world.sheet_file())
   expected = world.expected_faults()
   expect world.reported_faults(report) == expected
@@ -355,10 +437,8 @@ test "the report names just the homes that a plain model does" (world: World) {
     == world.jobs().count(job => job.entry.written == :unknown)
 
   if not expected.is_empty() {
-    [skipped, twice, truck] = [" SKIPPED", " SERVED", " UNSUITABLE"].map(kind => {
-      Set.of(
-        expected.filter(fault => fault.contains(kind)).map(fault => copy fault.cut_text(kind).0)
-      ).size
+    [skipped, twice, truck] = ["SKIPPED", "SERVED", "UNSUITABLE"].map(kind => {
+      Set.of(expected.filter(fault => fault.kind == kind).map(fault => fault.home)).size
     }) else panic("there are three")
 
     expect report.has(
