@@ -1,0 +1,415 @@
+// Makes up small towns, writes out their files, and works out what should be found in them with a
+// plain model that walks each street house by house for a year. It uses none of the program.
+
+type Number = Int where 1 <= it <= 12
+type Landmark = Int where 0 <= it <= 3
+type Interval = Int where 1 <= it <= 4
+type Which = Int where 0 <= it <= 1
+type Houses = Int where 0 <= it <= 3
+
+const landmarks: List<Text> = ["the start", "First Avenue", "the bridge", "the end"]
+const streets: List<Text> = ["Mill Street", "Mill Lane"]
+
+// How many house numbers each side has in its first two blocks.
+data Blocks { odd: (Houses, Houses), even: (Houses, Houses) }
+
+pub table Written | text: Str     | means: Int? {
+  street          | "Mill St"     | 0
+  street_too      | "MILL STREET" | 0
+  lane            | "Mill Lane"   | 1
+  lane_too        | "mill ln."    | 1
+  ambiguous       | "Mill"        | none
+  unknown         | "Mill Road"   | none
+}
+
+table Hand | text: Str      | has_odd: Bool | has_even: Bool {
+  odd      | "odd numbers"  | true          | false
+  even     | "even numbers" | false         | true
+  both     | "both sides"   | true          | true
+}
+
+type Ends =
+  | by_landmarks(Landmark, Landmark)
+  | by_numbers(Number, Number)
+  | number_first(Number, Landmark)
+  | landmark_first(Landmark, Number)
+
+data Part { hand: Hand, ends: Ends }
+
+table Aspect | big: Str     | mini: Str {
+  weight     | "26 t"       | "16000 lb"
+  width      | "2.5 m wide" | "6.5 ft wide"
+  height     | "12 ft high" | "3.7 m high"
+  length     | "9 m long"   | "20 ft long"
+}
+
+// Which truck each limit bars was worked out by hand. Most are at or just under a truck's size.
+table Bound | text: Str        | aspect: Aspect | bars_big: Bool | bars_mini: Bool {
+  tonnes    | "7.5 t"          | :weight        | true           | false
+  kilos     | "7257 kg"        | :weight        | true           | true
+  tons      | "8 tons"         | :weight        | true           | false
+  pounds    | "57321 lb"       | :weight        | false          | false
+  narrow    | "1.98 m wide"    | :width         | true           | true
+  wide      | "8.2 ft wide"    | :width         | true           | false
+  low       | "12 ft high"     | :height        | false          | true
+  high      | "3.7 m high"     | :height        | false          | false
+  short     | "6.096 m long"   | :length        | true           | false
+  shorter   | "19.999 ft long" | :length        | true           | true
+}
+
+data Restriction { street: Which, bound: Bound, part: Part }
+
+type Choice =
+  | unsaid
+  | every_so_often(Interval)
+  | starting(Interval, delay: Houses)
+  | week_a
+  | week_b
+
+table Weekday | title: Str {
+  monday      | "Monday"
+  friday      | "Friday"
+}
+
+data Heading { is_trash: Bool, is_big: Bool, day: Weekday, weeks: Choice }
+pub data Entry { written: Written, part: Part, weeks: Choice }
+data Round { heading: Heading, entries: List<Entry> }
+type Rounds = List<Round> where it.size <= 6
+
+// In the order that they stand in along a street. A second home with the same suffix is a flat.
+table Suffix | written: Str | shown: Str {
+  plain      | ""           | ""
+  a          | "A"          | "A"
+  b          | "-b"         | "B"
+  half       | " 1/2"       | "½"
+}
+
+data Address { street: Which, number: Number, suffix: Suffix }
+
+pub data World {
+  blocks: Blocks,
+  missing: List<Number>,  // numbers that have no home, unless it's one of the extras
+  extras: List<Address>,
+  trash_due: Interval,
+  recycling_due: Interval,
+  restrictions: List<Restriction>,
+  rounds: Rounds,
+}
+
+fn Part.range(self) -> Text {
+  match @ends {
+    :by_landmarks(a, b) => "from {landmarks[a]} to {landmarks[b]}"
+    :by_numbers(a, b) => "from {a} to {b}"
+    :number_first(a, b) => "from {a} to {landmarks[b]}"
+    :landmark_first(a, b) => "between {landmarks[a]} and {b}"
+  }
+}
+
+pub fn World.town_file(self) -> Text {
+  odd = @blocks.odd
+  even = @blocks.even
+  crossings = "First Avenue at {2 * odd.0 + 1} odd, {2 * even.0 + 2} even\n"
+    + "the bridge at {2 * (odd.0 + odd.1) + 1} odd, {2 * (even.0 + even.1) + 2} even"
+  var file = "collect trash {how_often(@trash_due)}\n"
+    + "collect recycling {how_often(@recycling_due)}\n"
+    + "truck Big: {Aspect.all.map(aspect => aspect.big).join(", ")}\n"
+    + "truck Mini: {Aspect.all.reversed().map(aspect => aspect.mini).join(", ")}\n"
+  for at, street in streets {
+    file.add("street {street}\n{crossings}\n")
+    for restriction in @restrictions {
+      if restriction.street == at { file.add("{restriction.line()}\n") }
+    }
+  }
+
+  file
+}
+
+fn Restriction.line(self) -> Text { "limit {@bound.text} on {@part.hand.text} {@part.range()}" }
+
+// Returns a street's restrictions with their lines in the town file, where there are four lines at
+// the top and three more for each street.
+fn World.restrictions_on(self, street: Int) -> List<(Int, Restriction)> {
+  above = 4 + 3 * (street + 1) + @restrictions.count(restriction => restriction.street < street)
+  var found = List<(Int, Restriction)>()
+  for restriction in @restrictions {
+    if restriction.street == street { found.push((above + found.size + 1, restriction)) }
+  }
+
+  found
+}
+
+fn Restriction.bars(self, is_big: Bool) -> Bool {
+  if is_big { @bound.bars_big } else { @bound.bars_mini }
+}
+
+fn how_often(interval: Interval) -> Text {
+  if interval == 1 { "every week" } else { "every {interval} weeks" }
+}
+
+// Number 6 always has a home, since an empty address list is refused.
+fn World.addresses(self) -> List<Address> {
+  var all = @extras
+  for number in reverse 1..13 {
+    if number != 6 and @missing.any(missing => missing == number) { continue }
+    for street in 0..streets.size { all.push(Address { street, number, suffix: :plain }) }
+  }
+
+  all
+}
+
+pub fn World.address_file(self) -> Text {
+  rows = @addresses().map(home => "{home.number}{home.suffix.written},{streets[home.street]}")
+  "number,street\n{rows.join("\n")}"
+}
+
+// `id` tells flats apart.
+data Door { id: Text, number: Int, label: Text }
+
+// Returns the homes that someone would pass on a walk up one side of a street.
+fn World.doors(self, street: Int, side: Str) -> List<Door> {
+  homes = @addresses()
+    .filter(home => home.street == street and (home.number % 2 == 1) == (side == "odd"))
+    .sorted_by(home => (home.number, Int(home.suffix)))
+  var doors = List<Door>()
+  for at, home in homes {
+    label = "{home.number}{home.suffix.shown}"
+    doors.push(Door { id: "{streets[street]} {label} #{at}", number: home.number, label })
+  }
+
+  doors
+}
+
+fn Choice.clause(self) -> Text {
+  match self {
+    :unsaid => ""
+    :every_so_often(interval) => ", {how_often(interval)}"
+    :starting(interval, delay) => ", {how_often(interval)} starting week {delay % interval + 1}"
+    :week_a => ", week A"
+    :week_b => ", week B"
+  }
+}
+
+fn Choice.interval(self) -> Int? {
+  match self {
+    :unsaid => none
+    :every_so_often(interval) | :starting(interval, _) => interval
+    :week_a | :week_b => 2
+  }
+}
+
+// Counts from 0.
+fn Choice.first_week(self) -> Int? {
+  match self {
+    :unsaid | :every_so_often(_) => none
+    :starting(interval, delay) => delay % interval
+    :week_a => 0
+    :week_b => 1
+  }
+}
+
+fn Heading.service(self) -> Text {
+  if @is_trash { "trash" } else { "recycling" }
+}
+
+fn Heading.truck(self) -> Text {
+  if @is_big { "Big" } else { "Mini" }
+}
+
+fn Entry.line(self) -> Text {
+  "{@part.hand.text} on {@written.text} {@part.range()}{@weeks.clause()}"
+}
+
+pub fn World.sheet_file(self) -> Text {
+  var file = ""
+  for at, round in @rounds {
+    heading = round.heading
+    file.add("R{at}: {heading.service()}, {heading.day.title}, truck {heading.truck()}")
+    file.add("{heading.weeks.clause()}\n")
+    for entry in round.entries { file.add("{entry.line()}\n") }
+  }
+
+  file
+}
+
+// A line of the sheet, with the heading that it's under.
+pub data Job { line_number: Int, route: Text, heading: Heading, entry: Entry }
+
+pub fn World.jobs(self) -> List<Job> {
+  var jobs = List<Job>()
+  for at, round in @rounds {
+    for entry in round.entries {
+      jobs.push(Job {
+        line_number: at + jobs.size + 2,
+        route: "R{at}",
+        heading: round.heading,
+        entry,
+      })
+    }
+  }
+
+  jobs
+}
+
+fn Job.interval(self) -> Int {
+  @entry.weeks.interval() else @heading.weeks.interval() else 1
+}
+
+fn Job.comes_in(self, week: Int) -> Bool {
+  first = @entry.weeks.first_week() else @heading.weeks.first_week() else 0
+  (week - first) % @interval() == 0
+}
+
+fn Job.citation(self) -> Text {
+  is_assumed =
+    @interval() > 1 and (@entry.weeks.first_week() else @heading.weeks.first_week()) is none
+  note = if is_assumed { ", assumed to start in week 1" } else { "" }
+  "sheet:{@line_number} ({@route}, {@heading.day.title}{note}): {@entry.line()}"
+}
+
+// Block 0 lies between landmarks 0 and 1.
+fn World.block_of(self, number: Int) -> Int {
+  (first, second) = if number % 2 == 1 { @blocks.odd } else { @blocks.even }
+  houses_before = (number - 1) / 2
+  if houses_before < first { 0 } else if houses_before < first + second { 1 } else { 2 }
+}
+
+fn World.passes_by(self, part: Part, number: Int) -> Bool {
+  is_odd = number % 2 == 1
+  if not (if is_odd { part.hand.has_odd } else { part.hand.has_even }) { return false }
+
+  block = @block_of(number)
+  match part.ends {
+    :by_landmarks(a, b) => min(a, b) <= block < max(a, b)
+    :by_numbers(a, b) => min(a, b) <= number <= max(a, b)
+    :number_first(house, landmark) | :landmark_first(landmark, house) => if @block_of(house)
+        < landmark {
+      number >= house and block < landmark
+    } else {
+      number <= house and block >= landmark
+    }
+  }
+}
+
+const year: List<Int> = List.filled_by(52, week => week)
+
+// `weeks` are those of the year that the fault names, and `causes` are the lines under it.
+pub data Complaint { home: Text, kind: Text, service: Text, weeks: List<Int>, causes: List<Text> }
+
+Complaint is Ordered
+
+fn World.jobs_at(self, street: Int, door: Door) -> List<Job> {
+  @jobs()
+    .filter(job => job.entry.written.means == street and @passes_by(job.entry.part, door.number))
+}
+
+pub fn World.expected_faults(self) -> List<Complaint> {
+  var found = List<Complaint>()
+  for street in 0..streets.size {
+    for door in @doors(street, "odd") + @doors(street, "even") {
+      jobs = @jobs_at(street, door)
+      for (service, due) in [("trash", @trash_due), ("recycling", @recycling_due)] {
+        serving = jobs.filter(job => job.heading.service() == service)
+        about = Complaint { home: door.id, kind: "", service, weeks: [], causes: [] }
+
+        visited = year.filter(week => serving.any(job => job.comes_in(week)))
+        if longest_wait(visited) >= due {
+          found.push(Complaint { ..about, kind: "SKIPPED", weeks: visited })
+        }
+
+        doubled = year.filter(week => serving.count(job => job.comes_in(week)) > 1)
+        clashing = serving.filter(job => doubled.any(week => job.comes_in(week)))
+        if not doubled.is_empty() {
+          causes = clashing.map(job => job.citation())
+          found.push(Complaint { ..about, kind: "SERVED", weeks: doubled, causes })
+        }
+
+        breaches = serving.flat_map(job => @breaches(job, street, door))
+        if not breaches.is_empty() {
+          found.push(Complaint { ..about, kind: "UNSUITABLE", causes: breaches })
+        }
+      }
+    }
+  }
+
+  found.sorted()
+}
+
+fn longest_wait(visited: [Int]) -> Int {
+  var wait = 0, longest = 0
+  for week in year {
+    wait = if visited.has(week) { 0 } else { wait + 1 }
+    longest = max(longest, wait)
+  }
+
+  longest
+}
+
+// Returns the job's line and each limit that it breaks at this door, or nothing if it breaks none.
+fn World.breaches(self, job: Job, street: Int, door: Door) -> List<Text> {
+  var causes = List<Text>()
+  for (line_number, limit) in @restrictions_on(street) {
+    if not (limit.bars(job.heading.is_big) and @passes_by(limit.part, door.number)) { continue }
+    size = if job.heading.is_big { limit.bound.aspect.big } else { limit.bound.aspect.mini }
+    causes.push(
+      "truck {job.heading.truck()} is {size}, but the limit is {limit.bound.text}"
+        + " (town file, line {line_number})"
+    )
+  }
+
+  if not causes.is_empty() { causes.insert(0, job.citation()) }
+  causes
+}
+
+// Reads "odd 1-5A (3 homes)" as a person would, to mean every home from the first to the last.
+fn World.doors_in(self, street: Int, run: Str) -> List<Door> {
+  [side, labels, count, ..] = run.words().list() else panic("a run has those words")
+  (from, to) = labels.cut('-')
+  doors = @doors(street, side)
+  first = doors.find_where(door => door.label == from) else panic("no home is {from}")
+  last = doors.find_last_where(door => door.label == (to else from)) else panic("none ends {run}")
+  expect count == "({last - first + 1}"
+  doors[first..last + 1]
+}
+
+// Reads the weeks that a fault's line ends with, as in "in weeks 1, 2 of every 4".
+fn weeks_named(line: Str) -> List<Int> {
+  (_, some(phrase)) = line.cut_text(" comes ") else return []
+  if phrase.ends_with("every week") { return year }
+  numbers = phrase.words().filter_map(word => word.trim_suffix(",").to_int())
+  length = numbers[numbers.size - 1]
+  year.filter(week => numbers[..numbers.size - 1].has(week % length + 1))
+}
+
+fn is_run(line: Str) -> Bool { line.starts_with("  odd ") or line.starts_with("  even ") }
+
+// Returns each run with its street, and the lines that are indented below it.
+fn runs_in(output: [Text]) -> List<(Int, Text, List<Text>)> {
+  var found = List<(Int, Text, List<Text>)>(), street = 0
+  for line in output {
+    street = streets.find(line) else street
+    if is_run(line) { found.push((street, line, [])) }
+    if line.starts_with("    ") and not found.is_empty() {
+      found[found.size - 1].2.push(line.trim())
+    }
+  }
+
+  found
+}
+
+pub fn World.reported_faults(self, report: [Text]) -> List<Complaint> {
+  var found = List<Complaint>()
+  for (street, run, below) in runs_in(report) {
+    [_, _, _, _, kind, ..] = run.words().list() else panic("a run has those words")
+    for door in @doors_in(street, run) {
+      found.push(Complaint {
+        home: door.id,
+        kind: kind.trim_suffix(","),
+        service: if run.contains("trash") { "trash" } else { "recycling" },
+        weeks: weeks_named(run),
+        causes: if kind == "SKIPPED," { [] } else { below },  // Suggestions aren't modeled.
+      })
+    }
+  }
+
+  found.sorted()
+}
