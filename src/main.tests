@@ -1,5 +1,6 @@
 // These tests run the real main on a simulated machine.
 import server/scenarios { CommandResult, run_command, start_command, write_file }
+import ./worlds { World }
 
 const example_town: Str = embed "../example/town.txt"
 const example_addresses: Str = embed "../example/addresses.csv"
@@ -118,5 +119,36 @@ test "a reader that goes away ends the tool with 141" with scenarios {
     process = start_command("check {files}")
     process.close_output()
     expect process.wait_for_exit(1m) == 141
+  })
+}
+
+// Runs a command on a generated town, and returns its exit code and its lines.
+fn run_in(world: World, command: Str) -> (Int, List<Text>) {
+  write_file("town.txt", world.town_file())
+  write_file("addresses.csv", world.address_file())
+  write_file("sheet", world.sheet_file())
+  result = run_command("{command} town.txt addresses.csv sheet")
+  expect result.stderr == ""
+  (result.exit_code, result.stdout.lines().map(line => copy line))
+}
+
+test "check finds what a plain model does, and exits accordingly" (world: World) with scenarios {
+  with_example(() => {
+    (exit_code, report) = run_in(world, "check")
+    faults = world.expected_faults()
+    unplaced = world.expected_unplaced()
+    expect world.reported_faults(report) == faults
+    expect worlds.reported_unplaced(report) == unplaced
+    expect exit_code == if faults.is_empty() and unplaced.is_empty() { 0 } else { 1 }
+    expect report.any(line => line.ends_with(" over a {world.cycle()}-week cycle."))
+  })
+}
+
+test "visits lists what a plain model does" (world: World) with scenarios {
+  with_example(() => {
+    (exit_code, listing) = run_in(world, "visits")
+    expect exit_code == 0
+    expect world.reported_visits(listing) == world.expected_visits()
+    expect worlds.reported_unplaced(listing) == world.expected_unplaced()
   })
 }

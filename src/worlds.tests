@@ -413,3 +413,51 @@ pub fn World.reported_faults(self, report: [Text]) -> List<Complaint> {
 
   found.sorted()
 }
+
+// Returns the lines that should be raised, as they should be quoted.
+pub fn World.expected_unplaced(self) -> List<Text> {
+  @jobs().filter(job => job.entry.written.means is none).map(job => job.citation())
+}
+
+pub fn reported_unplaced(output: [Text]) -> List<Text> {
+  output.filter(line => line.starts_with("  sheet:")).map(line => copy line.trim())
+}
+
+// Returns the fewest weeks after which every placed line repeats.
+pub fn World.cycle(self) -> Int {
+  placed = @jobs().filter(job => job.entry.written.means is not none)
+  var weeks = 1
+  while placed.any(job => weeks % job.interval() != 0) { weeks += 1 }
+  weeks
+}
+
+// Returns each home with a line for each week of the cycle.
+pub fn World.expected_visits(self) -> List<(Text, List<Text>)> {
+  cycle = @cycle()
+  var found = List<(Text, List<Text>)>()
+  for street in 0..streets.size {
+    for door in @doors(street, "odd") + @doors(street, "even") {
+      jobs =
+        @jobs_at(street, door).sorted_by(job => (Int(job.heading.day), not job.heading.is_trash))
+      weeks = year[..cycle].map(week => {
+        visits = jobs
+          .filter(job => job.comes_in(week))
+          .map(job => "{job.heading.service()} on {job.heading.day.title} ({job.route})")
+        "week {week + 1}: {if visits.is_empty() { "nothing" } else { visits.join(", ") }}"
+      })
+
+      found.push((door.id, weeks))
+    }
+  }
+
+  found
+}
+
+pub fn World.reported_visits(self, output: [Text]) -> List<(Text, List<Text>)> {
+  var found = List<(Text, List<Text>)>()
+  for (street, run, below) in runs_in(output) {
+    for door in @doors_in(street, run) { found.push((door.id, below)) }
+  }
+
+  found
+}
