@@ -1,6 +1,6 @@
 // These tests run the real main on a simulated machine.
 import server/scenarios { CommandResult, run_command, start_command, write_file }
-import ./worlds { World }
+import ./worlds { BusyWorld, World }
 
 const example_town: Str = embed "../example/town.txt"
 const example_addresses: Str = embed "../example/addresses.csv"
@@ -140,15 +140,40 @@ test "check finds what a plain model does, and exits accordingly" (world: World)
     expect world.reported_faults(report) == faults
     expect worlds.reported_unplaced(report) == unplaced
     expect exit_code == if faults.is_empty() and unplaced.is_empty() { 0 } else { 1 }
-    expect report.any(line => line.ends_with(" over a {world.cycle()}-week cycle."))
+
+    summary = world.expected_summary()
+    expect report.last_items(summary.size) == summary
   })
 }
 
+fn expect_models_visits(world: World) {
+  (exit_code, listing) = run_in(world, "visits")
+  expect exit_code == 0
+  expect world.reported_visits(listing) == world.expected_visits()
+  expect worlds.reported_unplaced(listing) == world.expected_unplaced()
+}
+
 test "visits lists what a plain model does" (world: World) with scenarios {
+  with_example(() => expect_models_visits(world))
+}
+
+test "so does visits in a town with many lines" (busy: BusyWorld) with scenarios {
+  with_example(() => expect_models_visits(busy.world()))
+}
+
+test "every sheet counts, and one skipped home is enough to exit with 1" with scenarios {
   with_example(() => {
-    (exit_code, listing) = run_in(world, "visits")
-    expect exit_code == 0
-    expect world.reported_visits(listing) == world.expected_visits()
-    expect worlds.reported_unplaced(listing) == world.expected_unplaced()
+    write_file("town.txt", "collect trash weekly\ntruck T: 9 t\nstreet Oak Road")
+    var rows = "number,street\n", sheets = ""
+    for number in 1..=12 {
+      rows.add("{number},Oak Road\n")
+      write_file("{number}.txt", "R: trash, Monday, truck T\nOak Road from {number} to {number}")
+      if number > 1 { sheets.add(" {number}.txt") }
+    }
+
+    write_file("addresses.csv", rows)
+    expect run_command("check town.txt addresses.csv{sheets} 1.txt").exit_code == 0
+    result = run_command("check town.txt addresses.csv{sheets}")
+    expect result.exit_code == 1 and result.stdout.contains("Homes skipped: 1. ")
   })
 }

@@ -1,6 +1,6 @@
 import ./addresses
 import ./sheets
-import ./worlds { World }
+import ./worlds { BusyWorld, World }
 
 fn report_on(town_file: Str, address_file: Str, sheet_file: Str) -> List<Text> {
   sample = town.read(town_file)
@@ -13,24 +13,39 @@ fn report_on(town_file: Str, address_file: Str, sheet_file: Str) -> List<Text> {
   lines(checked, checked.findings())
 }
 
-test "the report names just the homes, weeks and lines that a plain model does" (world: World) {
+fn expect_models_report(world: World) {
   report = report_on(world.town_file(), world.address_file(), world.sheet_file())
-  expected = world.expected_faults()
-  expect world.reported_faults(report) == expected
+  expect world.reported_faults(report) == world.expected_faults()
   expect report.count(line => line.contains("is ambiguous"))
     == world.jobs().count(job => job.entry.written == :ambiguous)
   expect report.count(line => line.contains("no street called"))
     == world.jobs().count(job => job.entry.written == :unknown)
 
-  if not expected.is_empty() {
-    [skipped, twice, truck] = ["SKIPPED", "SERVED", "UNSUITABLE"].map(kind => {
-      Set.of(expected.filter(fault => fault.kind == kind).map(fault => fault.home)).size
-    }) else panic("there are three")
+  summary = world.expected_summary()
+  expect report.last_items(summary.size) == summary
+}
 
-    expect report.has(
-      "Homes skipped: {skipped}. Served twice: {twice}. Sent an unsuitable truck: {truck}."
-    )
-  }
+test "the report names just the homes, weeks and lines that a plain model does" (world: World) {
+  expect_models_report(world)
+}
+
+test "so does the report on a town with many lines" (busy: BusyWorld) {
+  expect_models_report(busy.world())
+}
+
+test "an ambiguous line is raised with every candidate, even if no home suffers for it" {
+  report = report_on(
+    "collect trash weekly\ntruck T: 1 t\nstreet Elm St\nstreet Elm Rd\nstreet Elm Walk",
+    "number,street\n1,Elm St",
+    "R: trash, Monday, truck T\nElm St\nElm",
+  )
+  expect report[2..] == [
+    `    "Elm" is ambiguous: it could be Elm St, Elm Rd or Elm Walk`,
+    "",
+    "Checked trash for 1 home over a 1-week cycle.",
+    "Homes skipped: 0. Served twice: 0. Sent an unsuitable truck: 0.",
+    "Route lines not placed: 1.",
+  ]
 }
 
 const example_town: Str = embed "../example/town.txt"

@@ -8,6 +8,11 @@ type Which = Int where 0 <= it <= 1
 type Houses = Int where 0 <= it <= 3
 
 const landmarks: List<Text> = ["the start", "First Avenue", "the bridge", "the end"]
+
+const promises: List<Text> = [
+  "every week", "every other week", "every third week", "every fourth week",
+]
+
 const streets: List<Text> = ["Mill Street", "Mill Lane"]
 
 // How many house numbers each side has in its first two blocks.
@@ -71,7 +76,7 @@ table Weekday | title: Str {
   friday      | "Friday"
 }
 
-data Heading { is_trash: Bool, is_big: Bool, day: Weekday, weeks: Choice }
+pub data Heading { is_trash: Bool, is_big: Bool, day: Weekday, weeks: Choice }
 pub data Entry { written: Written, part: Part, weeks: Choice }
 data Round { heading: Heading, entries: List<Entry> }
 type Rounds = List<Round> where it.size <= 6
@@ -94,6 +99,16 @@ pub data World {
   recycling_due: Interval,
   restrictions: List<Restriction>,
   rounds: Rounds,
+}
+
+// A World is usually drawn with few lines, so that they seldom pile up on one home.
+pub data BusyWorld { base: World, rounds: [(Heading, [Entry; 8]); 5] }
+
+pub fn BusyWorld.world(self) -> World {
+  World {
+    ..@base,
+    rounds: @rounds.map(((heading, entries)) => Round { heading, entries: copy entries[..] }),
+  }
 }
 
 fn Part.range(self) -> Text {
@@ -292,7 +307,8 @@ fn World.passes_by(self, part: Part, number: Int) -> Bool {
 
 const year: List<Int> = List.filled_by(52, week => week)
 
-// `weeks` are those of the year that the fault names, and `causes` are the lines under it.
+// `weeks` are those of the year that the fault names, and `causes` are the lines under it, or for a
+// skipped home, the promise that it quotes. The suggestions for a skipped home aren't modeled.
 pub data Complaint { home: Text, kind: Text, service: Text, weeks: List<Int>, causes: List<Text> }
 
 Complaint is Ordered
@@ -313,7 +329,8 @@ pub fn World.expected_faults(self) -> List<Complaint> {
 
         visited = year.filter(week => serving.any(job => job.comes_in(week)))
         if longest_wait(visited) >= due {
-          found.push(Complaint { ..about, kind: "SKIPPED", weeks: visited })
+          causes: List<Text> = if visited.is_empty() { [] } else { [promises[due - 1]] }
+          found.push(Complaint { ..about, kind: "SKIPPED", weeks: visited, causes })
         }
 
         doubled = year.filter(week => serving.count(job => job.comes_in(week)) > 1)
@@ -406,7 +423,11 @@ pub fn World.reported_faults(self, report: [Text]) -> List<Complaint> {
         kind: kind.trim_suffix(","),
         service: if run.contains("trash") { "trash" } else { "recycling" },
         weeks: weeks_named(run),
-        causes: if kind == "SKIPPED," { [] } else { below },  // Suggestions aren't modeled.
+        causes: if kind == "SKIPPED," {
+          promises.filter(due => run.contains("due {due} but"))
+        } else {
+          below
+        },
       })
     }
   }
@@ -424,11 +445,30 @@ pub fn reported_unplaced(output: [Text]) -> List<Text> {
 }
 
 // Returns the fewest weeks after which every placed line repeats.
-pub fn World.cycle(self) -> Int {
+fn World.cycle(self) -> Int {
   placed = @jobs().filter(job => job.entry.written.means is not none)
   var weeks = 1
   while placed.any(job => weeks % job.interval() != 0) { weeks += 1 }
   weeks
+}
+
+// Returns the lines that the report should end with.
+pub fn World.expected_summary(self) -> List<Text> {
+  checked =
+    "Checked trash and recycling for {@addresses().size} homes over a {@cycle()}-week cycle."
+  faults = @expected_faults()
+  unplaced = @expected_unplaced().size
+  if faults.is_empty() and unplaced == 0 { return [checked, "No faults."] }
+
+  [skipped, twice, truck] = ["SKIPPED", "SERVED", "UNSUITABLE"].map(kind => {
+    Set.of(faults.filter(fault => fault.kind == kind).map(fault => fault.home)).size
+  }) else panic("there are three")
+
+  [
+    checked,
+    "Homes skipped: {skipped}. Served twice: {twice}. Sent an unsuitable truck: {truck}.",
+    "Route lines not placed: {unplaced}.",
+  ]
 }
 
 // Returns each home with a line for each week of the cycle.
