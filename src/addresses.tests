@@ -19,6 +19,11 @@ test "homes are sorted along each side" {
   expect summary(file) == ["0 odd: 9", "0 even: 2 2B 2½ 10", "1 odd: 3"]
 }
 
+test "each way to write a suffix is read" {
+  expect summary("number,street\n{each("12a", "12 A", "12-A")},Mill St") == ["0 even: 12A"]
+  expect summary("number,street\n{each("12½", "12 ½", "12 1/2")},Mill St") == ["0 even: 12½"]
+}
+
 test "rows with one address are homes in one building" {
   expect summary("number,unit,street\n1,A,Mill St\n1,B,Mill St") == ["0 odd: 1 1"]
 }
@@ -37,6 +42,12 @@ test "no row is dropped or guessed at" {
     "6: the street is missing",
     `7: "" isn't a house number such as 12, 12A or 12 1/2`,
   ]
+}
+
+test "a row with a cell too few or too many is refused" {
+  expect summary("number,street\n1,Mill St\n{each("3", "3,Mill St,Flat 2")}")
+      .map(mistake => copy mistake[..2])
+    == ["3:"]
 }
 
 test "a file that isn't an address list is refused" {

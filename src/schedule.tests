@@ -12,6 +12,10 @@ test "phrases about weeks are read" {
   expect read_timing("every fourth week") == Timing { period: 4 }
 }
 
+test "a period is described in words that read back as that period" (period: Period) {
+  expect read_timing(describe_period(period)) == Timing { period }
+}
+
 test "other phrases are refused" {
   phrase = each(
     "",

@@ -29,6 +29,11 @@ test "the spec's line is read" {
   expect line.schedule == Schedule { period: 2, start: 0 } and line.is_start_assumed
 }
 
+test "each day is shown as it's written" {
+  day = each("Monday", "Tuesday", "Wednesday", "Thursday", "Friday", "Saturday", "Sunday")
+  expect read_sheet("R: trash, {day}, truck Big\nA St")[0].route.day.title == day
+}
+
 test "a street alone is all of it, even if its name has a keyword" {
   lines = read_sheet("{heading}\nAvenue of the Elms\nthe even side of Stow on the Wold Rd.")
   expect lines.map(line => (line.sides, line.street.text))

@@ -47,7 +47,14 @@ test "a range with no length covers nothing" {
 
 test "an end that's unknown or ambiguous is refused" {
   expect covered("all", "from Ninth Avenue to the end") fails LostEnd.unknown("Ninth Avenue")
+  expect covered("all", "from 1 to ...") fails LostEnd.unknown("...")
   expect covered("all", "from 1 to Elm Crescent") fails LostEnd.ambiguous("Elm Crescent", _)
   expect covered("all", "from 9 to Elm Crescent (east end)") == [9, 10, 11]
   expect covered("all", "from First Avenue") fails Unreadable { .. }
+}
+
+test "each way to name the sides means those sides" {
+  expect covered(each("odd", "Odds", "odd numbers", "the odd side"), "from 1 to 4") == [1, 3]
+  expect covered(each("even", "Evens", "even numbers", "the even side"), "from 1 to 4") == [2, 4]
+  expect covered(each("all", "All numbers", "both sides"), "from 1 to 4") == [1, 2, 3, 4]
 }

@@ -21,5 +21,13 @@ diff report.txt out
 expect_exit 2 check town.txt addresses.csv missing.txt
 grep -q 'no such file or folder' err
 
+# A report that couldn't be written mustn't pass for one that was.
+if [ -w /dev/full ]; then
+  code=0
+  "$PROGRAM" visits town.txt addresses.csv routes.txt > /dev/full 2> err || code=$?
+  [ "$code" = 3 ]
+  grep -q 'the output is incomplete' err
+fi
+
 expect_exit 0 --help
 grep -q usage out
