@@ -56,6 +56,7 @@ proof fn gaps_let_down(visited: Weeks, passes: [Pass], promise: Promise, number:
   claim (any first in 0..full_cycle { schedule.is_gap(visited, first, promise.due) })
     == any first: Size { is_let_down(passes, promise, number, first) }
 
+  // A home is let down just where its visits have a gap, and each gap recurs in the first cycle.
   prove every first: Size {
     is_let_down(passes, promise, number, first) == schedule.is_gap(visited, first, promise.due)
   }

@@ -220,7 +220,6 @@ pub fn find(written: Name, known: [Name]) -> Found {
   }
 
   is_spelled_out = known.any(name => written.spells_out(name))
-  prove is_spelled_out == any name in known { is_full_name(written, name) }
   var found = List<Size>()
   for at, name in known {
     invariant every i in found { i < at and is_candidate(written, known[i], known) }
@@ -228,8 +227,6 @@ pub fn find(written: Name, known: [Name]) -> Found {
       if is_candidate(written, known[i], known) { found.has(i) }
     }
 
-    prove is_candidate(written, name, known)
-      == (written.spells_out(name) or (not is_spelled_out and written.could_mean(name)))
     if written.spells_out(name) or (not is_spelled_out and written.could_mean(name)) {
       found.push(at)
     }

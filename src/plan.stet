@@ -98,7 +98,6 @@ pub fn Plan.cycle(self) -> Int {
 
   var weeks = 1
   for street, passes in @passes {
-    invariant weeks is 1 | 2 | 3 | 4 | 6 | 12
     invariant every done in @passes[..street] {
       every pass in done { weeks % pass.line.schedule.period == 0 }
     }

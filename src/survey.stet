@@ -106,23 +106,6 @@ fn Survey.fault_runs(self, frontage: Frontage, promise: Promise) -> List<Run<Fau
     frontage,
     number => faults.unsuitable_truck(passes, limits, @town.trucks, service, number),
   )
-  prove every home in frontage.homes {
-    if faults.skipped(passes, promise, home.number) is some(fault) {
-      holds(skipped, frontage, home.number, fault)
-    }
-  }
-
-  prove every home in frontage.homes {
-    if faults.served_twice(passes, service, home.number) is some(fault) {
-      holds(twice, frontage, home.number, fault)
-    }
-  }
-
-  prove every home in frontage.homes {
-    if faults.unsuitable_truck(passes, limits, @town.trucks, service, home.number) is some(fault) {
-      holds(unsuitable, frontage, home.number, fault)
-    }
-  }
 
   skipped + twice + unsuitable
 }

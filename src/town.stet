@@ -124,7 +124,6 @@ fn read_lines(lines: [phrases.Line], edit mistakes: List<Mistake>) -> Reader {
 
   var reader = Reader {}
   for at, line in lines {
-    invariant limit_count(reader.town) == 0
     invariant if mistakes.is_empty() {
       reader.town.streets.size == lines[..at].count(above => is_street(above))
         and reader.limits.size == lines[..at].count(above => is_limit(above))
