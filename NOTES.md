@@ -40,6 +40,9 @@
   with its line. A mistake in the town file is listed before the other files are read.
 - In the town file, `Street Road at 100` is a crossing and not a street. A crossing whose name starts
   with another keyword is refused unless it's written as in `the Limit Road at 100`.
+- A name is shortened by leaving out its directions, its kind or its district, and a last word that
+  isn't a known kind may be left out as if it were one. It's ambiguous if two streets can be
+  shortened to it, as Park West Drive and Park Avenue West both are to "Park West".
 - Cross streets are never used to settle an ambiguous street, and a misspelling is never corrected.
 - A skipped run shows up to three lines of its service: first unplaced ones that may cover it, then
   ones that come too seldom, then the closest on the street, and then ones on a street of the same

@@ -67,21 +67,57 @@ Other columns are ignored. A number may look like `12`, `12A` or `12 1/2`.
   unknown or ambiguous, the line is raised and serves nobody.
 
 ## What's proved
-Given the stretches and schedules that were read from the files:
+The proofs start from phrases that have already been read, stop before the report is put into
+words, and cover the runs that finish.
+
+**Names**, once they're split into a core, directions, a kind and a district:
+- A line is put on a street only if that's the one candidate for its name, and a line with several
+  candidates is always raised. A range ends at a crossing only if that's the one candidate too.
+- A name is never taken for one with the same core and a different direction, kind or district, so
+  Main Street NW is never Main Street SW. Which shortened names read with another core, as Park
+  West does for Park West Drive, is only tested.
+
+**Lines and limits:**
+- Each route line is either placed once or raised once. It's placed whenever its street and both of
+  its ends are found, and it keeps its own sides and range.
+- A stretch covers no home outside its ends, and a stretch for one side covers none on the other.
+- It covers every home between its ends, whichever is written first, given that the crossings are
+  in order. Two stretches between crossings that meet at one cover each home along them exactly
+  once. For a range from a house to a crossing, this is proved only for that house's side.
+- In a town file that's accepted, every `limit` line reaches the street that it's under, no street
+  has any other limit, and every truck gives each size that's limited. Telling which lines are
+  limits and streets is only tested.
+
+**Faults:**
 - A home is judged skipped exactly when it has no visit for as many weeks in a row as it's promised
   one in, and served twice exactly when two visits for a service share a week. So week A and week B
   never clash.
 - A home is judged to have an unsuitable truck exactly when one that serves it is over a limit that
   covers it.
-- A stretch for one side covers no home on the other. Two stretches between crossings that meet at
-  one cover each home along them exactly once.
-- The runs for a fault hold every home that's judged to have it and no other, and neighbors
-  whose faults have the same details share a run.
-- A line is put on a street only if that's the one candidate for its name, and a line with several
-  candidates is always raised.
+- A skipped home's fault holds just the weeks that have a visit. A home that's served twice has just
+  the weeks with a second visit and the lines that come in them, and an unsuitable truck has just
+  the lines and limits that are at odds.
+- Sorting the homes onto the sides of their streets loses none, flats included.
+- The findings that the report is written from have a run for every fault of every home, for each
+  promised service, and every home between a run's numbers has that run's fault. Neighbors whose
+  faults have the same details share a run when the runs are made.
+- The visits that are worked out for a home are those of the lines that cover it, each once, and
+  every placed line repeats within the cycle.
+
+## What's checked at run time
+That each street's crossings are in order, and that its name tells it from every other street. A
+town file that breaks either is refused.
 
 ## What's only tested
-Reading the files, converting units, which spellings make a street a candidate, ranges that end at
-a house or a street's end, applying the rules to every street, the suggested lines, `visits`, and
-the report's words and counts. Reports for generated towns are compared with a plain model's
-answers, and a script checks a city of a million homes, which takes about 10 seconds.
+- Reading the files and their phrases: abbreviations, sides, ends, weeks and which heading gives
+  them, house numbers and units.
+- That main hands all that was read to the proved steps, and its exit code.
+- The words and counts of the report and of `visits`, including the order of the runs and that none
+  is listed twice.
+- The suggested lines and spellings, which have only examples.
+
+Both commands are run on generated towns and compared with a plain model (src/worlds.tests), home by
+home, down to the weeks, lines and limits that they name. Those towns have flats, homes such as 12A,
+limits in every unit, and lines that take their weeks from a heading. Names are compared with a
+model of their own, and every abbreviation is tried against the others of its sort. A script checks
+a city of a million homes, which takes a few seconds.
