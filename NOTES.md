@@ -38,8 +38,8 @@
   unknown or ambiguous, or whose number is like 12-14, is a mistake in the file.
 - A mistake in a file, such as a phrase that can't be read, stops the check, and each is listed
   with its line. A mistake in the town file is listed before the other files are read.
-- In the town file, `Street Road at 100` is a crossing and not a street. A crossing whose name starts
-  with another keyword is refused unless it's written as in `the Limit Road at 100`.
+- In the town file, `Street Road at 100` is a crossing and not a street. A crossing whose name
+  starts with another keyword is refused unless it's written as in `the Limit Road at 100`.
 - A name is shortened by leaving out its directions, its kind or its district, and a last word that
   isn't a known kind may be left out as if it were one. It's ambiguous if two streets can be
   shortened to it, as Park West Drive and Park Avenue West both are to "Park West".
