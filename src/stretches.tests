@@ -40,6 +40,11 @@ test "a range from a house to a crossing doesn't spill past it on the other side
   expect covered("both sides", "from the bridge to 6") == [6]
 }
 
+test "a range for one side may end at a number from the other" {
+  expect covered("odd numbers", each("from 6 to the bridge", "from the bridge to 6")) == [7]
+  expect covered("even numbers", each("from 7 to the bridge", "from the bridge to 7")) == [6]
+}
+
 test "a range with no length covers nothing" {
   range = each("from the bridge to the bridge", "from end to end", "from start to start")
   expect covered("all", range) == []
