@@ -123,8 +123,8 @@ pub fn Stretch.covers(self, number: HouseNumber) -> Bool {
   @sides.has(side) and @along(side) is some(span) and span.first <= number <= span.last
 }
 
-// Whether two ends are sure to come in the same order for this home as they do for the stretch. A
-// house is only put before or after a crossing by the numbers on its own side.
+// Whether two ends are sure to come in the same order for this home as they do for a stretch along
+// both sides. That puts a house before or after a crossing by the numbers on the house's own side.
 spec fn have_one_order(a: End, b: End, home: Int) -> Bool {
   match (a, b) {
     (:house(number), :crossing(_)) | (:crossing(_), :house(number)) => number % 2 == home % 2
@@ -139,7 +139,7 @@ pub proof fn covers_what_lies_between(sides: Sides, a: End, b: End, home: HouseN
   spec is_covered = between(sides, a, b).covers(home)
   spec lies_between = is_on(sides, home) and (goes_by(a, b, home) or goes_by(b, a, home))
   claim if is_covered { lies_between }
-  claim if lies_between and have_one_order(a, b, home) { is_covered }
+  claim if lies_between and (sides != :both or have_one_order(a, b, home)) { is_covered }
 }
 
 // Two stretches that meet at a crossing cover each home of the whole once between them, whichever

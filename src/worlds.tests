@@ -296,11 +296,11 @@ fn World.passes_by(self, part: Part, number: Int) -> Bool {
   match part.ends {
     :by_landmarks(a, b) => min(a, b) <= block < max(a, b)
     :by_numbers(a, b) => min(a, b) <= number <= max(a, b)
-    :number_first(house, landmark) | :landmark_first(landmark, house) => if @block_of(house)
-        < landmark {
-      number >= house and block < landmark
-    } else {
-      number <= house and block >= landmark
+    :number_first(house, landmark) | :landmark_first(landmark, house) => {
+      is_on_way_up = number >= house and block < landmark
+      is_on_way_down = number <= house and block >= landmark
+      if part.hand != :both { return is_on_way_up or is_on_way_down }
+      if @block_of(house) < landmark { is_on_way_up } else { is_on_way_down }
     }
   }
 }
