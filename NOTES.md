@@ -12,6 +12,10 @@
   that's driven, so a limit counts only for the homes along it.
 - **Is "Main Street" ambiguous where there's also a North Main Street?** No: a street's full name
   means that street, or it could never be named.
+- **What does "both sides from 100 to the bridge" cover across the street from 100?** It never
+  spills past the crossing. With the bridge at 111 odd and 100 even, 100 is past the bridge and
+  101-109 aren't, so neither a line nor a limit with that range covers them. It could instead mean
+  the numbers from 100 to the bridge on each side, as it does when one side is named.
 - **Can a route be monthly?** No. Schedules repeat every one to four weeks.
 
 ## Rules that must always hold
@@ -31,8 +35,7 @@
 - A visit by an unsuitable truck still counts as a visit.
 - A truck that's exactly at a limit fits. Every truck has to give each dimension that any lane limits.
 - Odd numbers are one side of a street, and even numbers the other. 12A goes wherever 12 does.
-- A house at the end of a range stands for its number on the other side too, but a range from a
-  house to a crossing never spills past the crossing there.
+- A house at the end of a range stands for its number on the other side too.
 - Rows with the same address are separate homes, as in a building of flats.
 - An address has to give its street's full name, though it may abbreviate. One whose street is
   unknown or ambiguous, or whose number is like 12-14, is a mistake in the file.

@@ -83,7 +83,8 @@ words, and cover the runs that finish.
 - A stretch covers no home outside its ends, and a stretch for one side covers none on the other.
 - It covers every home between its ends, whichever is written first, given that the crossings are
   in order. Two stretches between crossings that meet at one cover each home along them exactly
-  once. For a range from a house to a crossing, this is proved only for that house's side.
+  once. For a range along both sides from a house to a crossing, this holds only on that house's
+  side.
 - In a town file that's accepted, every `limit` line reaches the street that it's under, no street
   has any other limit, and every truck gives each size that's limited. Telling which lines are
   limits and streets is only tested.

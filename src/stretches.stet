@@ -35,13 +35,17 @@ pub data Crossing { name: Name, boundary: Boundary }
 // One end of a stretch. A house at an end is part of the stretch.
 pub type End = street_start | street_end | house(HouseNumber) | crossing(Boundary)
 
-fn End.is_at_or_before(self, other: End) -> Bool {
+// The sides of a street may disagree about the order of two ends. A stretch for one side goes by
+// that side, and one for both goes by the side that its house is on.
+fn End.is_at_or_before(self, other: End, sides: Sides) -> Bool {
+  only_side: Side? = if sides is :only(side) { side } else { none }
   match (self, other) {
     (:street_start, _) | (_, :street_end) => true
     (:street_end, _) | (_, :street_start) => false
     (:house(a), :house(b)) => a <= b
-    (:house(a), :crossing(b)) => a < b.on(side_of(a))
-    (:crossing(a), :house(b)) => a.on(side_of(b)) <= b
+    (:house(a), :crossing(b)) => a < b.on(only_side else side_of(a))
+    (:crossing(a), :house(b)) => a.on(only_side else side_of(b)) <= b
+    (:crossing(a), :crossing(b)) if only_side is some(side) => a.on(side) <= b.on(side)
     (:crossing(a), :crossing(b)) => a.is_at_or_before(b)
   }
 }
@@ -50,7 +54,7 @@ pub data Stretch { sides: Sides, low: End, high: End }
 
 // The ends may come in either order, since a truck can drive either way.
 pub fn between(sides: Sides, a: End, b: End) -> Stretch {
-  if a.is_at_or_before(b) {
+  if a.is_at_or_before(b, sides) {
     Stretch { sides, low: a, high: b }
   } else {
     Stretch { sides, low: b, high: a }
