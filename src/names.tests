@@ -48,6 +48,16 @@ test "a part that differs is never overlooked" {
   expect search("E Street", ["East Street"]) == :nothing
 }
 
+test "a landmark isn't taken for the street that's named after it" {
+  expect search("the bridge", [each("Bridge Street", "Bridge Walk")]) == :nothing
+  expect search("the bridge", ["Bridge Street", "the bridge"]) == :one(1)
+  expect search("the High Street", ["High Street"]) == :one(0)
+}
+
+test "a name without its The is a shortened name" {
+  expect search("Green", ["The Green", "Green Lane"]) == :several([0, 1])
+}
+
 test "a name needs a word" { expect read(each("", " . ", "(Docks)")) is none }
 
 test "any name finds itself" (text: Text) {
