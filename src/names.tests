@@ -110,7 +110,7 @@ test "no numbered street is taken for another" {
 
 // The rest compares `find` with a plain model, which lists the ways to write each street's name and
 // only ever compares whole texts.
-data Sign { full: List<Text>, shortened: List<Text>, name: Name }
+data Sign { full: List<Text>, decisive: List<Text>, shortened: List<Text>, name: Name }
 
 fn phrase(words: [Str]) -> Text { words.filter(word => not word.is_empty()).join(" ") }
 
@@ -119,13 +119,32 @@ fn sign(before: Str, core: Str, kind: Str, after: Str, district: Str) -> Sign {
   for a in [before, ""] {
     for b in [kind, ""] {
       for c in [after, ""] {
-        for d in [district, ""] { _ = shortened.push_unique(phrase([a, core, b, c, d])) }
+        for d in [district, ""] {
+          _ = shortened.push_unique(phrase([a, core, b, c, d]))
+
+          // Anyone may add a "the", but not in place of the name's only kind.
+          if b == kind or core.ends_with("Terrace") {
+            _ = shortened.push_unique(phrase(["the", a, core, b, c, d]))
+          }
+        }
       }
     }
   }
 
-  full = [district, ""].map(d => phrase([before, core, kind, after, d]))
-  Sign { name: name(full[0]), full, shortened }
+  bare = [district, ""].map(d => phrase([before, core, kind, after, d]))
+  full = bare + bare.map(text => "the {text}")
+  Sign { name: name(full[0]), decisive: full, full, shortened }
+}
+
+// A landmark has a "the" and no kind. Without the "the", its name is still whole, but it no longer
+// rules out the longer names.
+fn landmark(before: Str, core: Str, district: Str) -> Sign {
+  bare = sign(before, core, "", "", district)
+  Sign {
+    ..bare,
+    name: name("the {bare.full[0]}"),
+    decisive: bare.full.filter(text => text.starts_with("the ")),
+  }
 }
 
 // Most of these start or end with a word that could also be a direction or a kind.
@@ -149,13 +168,17 @@ fn every_sign() -> List<Sign> {
     }
   }
 
+  for before in ["", "North", "South"] {
+    for district in ["", "(Docks)", "(Hill)"] { all.push(landmark(before, "Park", district)) }
+  }
+
   all
 }
 
 const signs = every_sign()
 
 fn expected_search(written: Str, town: [Sign]) -> Found {
-  is_anyones_full_name = town.any(street => street.full.has(written))
+  is_anyones_full_name = town.any(street => street.decisive.has(written))
   var found = List<Size>()
   for at, street in town {
     ways = if is_anyones_full_name { street.full } else { street.shortened }
@@ -181,10 +204,19 @@ test "a name fits a street just when it's that street's with some parts left out
   }
 }
 
-test "a search of a town agrees with the model" (picks: List<u16>) {
-  town = picks.map(pick => signs[Int(pick) % signs.size])
+fn expect_models_searches(town: [Sign]) {
   known = town.map(street => street.name)
   for written in Set.of(town.flat_map(street => street.shortened)) {
     expect (written, find(name(written), known)) == (written, expected_search(written, town))
+  }
+}
+
+test "a search of a town agrees with the model" (picks: List<u16>) {
+  expect_models_searches(picks.map(pick => signs[Int(pick) % signs.size]))
+}
+
+test "so does a search of a landmark and any one street" {
+  for street in signs {
+    expect_models_searches([landmark("", "Park", "(Docks)"), street])
   }
 }
