@@ -46,6 +46,8 @@
 - A name is shortened by leaving out its directions, its kind or its district, and a last word that
   isn't a known kind may be left out as if it were one. It's ambiguous if two streets can be
   shortened to it, as Park West Drive and Park Avenue West both are to "Park West".
+- A name with a "the" and no kind is a landmark, so "the bridge" never means Bridge Street. Leaving
+  out the "the" shortens it, so "Green" is ambiguous between The Green and Green Lane.
 - Cross streets are never used to settle an ambiguous street, and a misspelling is never corrected.
 - A skipped run shows up to three lines of its service: first unplaced ones that may cover it, then
   ones that come too seldom, then the closest on the street, and then ones on a street of the same

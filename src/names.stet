@@ -13,7 +13,8 @@ pub data Parts {
 pub data Name {
   text: Text,  // as it was written
   parts: Parts,
-  district: Text?,  // as in "Mill Street (Old Town)"
+  district: Text?,    // as in "Mill Street (Old Town)"
+  is_landmark: Bool,  // It has a "the" and no kind, as "the bridge" and "The Green" do.
 
   // Leaving parts out can change the core, as when Park West Drive becomes Park West, which reads
   // as Park with a direction. These are the shortened names that have another core.
@@ -25,12 +26,14 @@ pub fn read(text: Str) -> Name? {
   (main, bracketed) = if text.ends_with(")") { text.cut_last('(') } else { (text, none) }
   var words = plain_words(main)
   if words.is_empty() { return none }
-  if words.size > 1 and words[0] == "the" { _ = words.remove(0) }
+  has_the = words.size > 1 and words[0] == "the"
+  if has_the { _ = words.remove(0) }
 
   parts = split(words)
   Name {
     text: text.words().list().join(" "),
     district: bracketed.map(district => plain_words(district).join(" ")),
+    is_landmark: has_the and parts.kind is none,
     short_forms: shorten(words, parts).filter(form => form.core != parts.core),
     parts,
   }
@@ -142,6 +145,8 @@ fn standard_word(word: Str) -> Text {
 pub fn Name.could_mean(self, known: Name) -> Bool {
   claim result == is_short_for(self, known)
 
+  if @is_landmark and not known.is_landmark and @leaves_out_kind(known) { return false }
+
   fits = if @parts.core == known.parts.core {
     is_same_or_left_out(@parts.direction_before, known.parts.direction_before)
       and is_same_or_left_out(@parts.kind, known.parts.kind)
@@ -153,7 +158,12 @@ pub fn Name.could_mean(self, known: Name) -> Bool {
   fits and is_same_or_left_out(@district, known.district)
 }
 
-// Returns whether this is all of `known`, apart from its district.
+// With no kind that's listed here, the last word of `known` counts as one.
+fn Name.leaves_out_kind(self, known: Name) -> Bool {
+  @parts.kind != known.parts.kind or not known.parts.core.ends_with(@parts.core)
+}
+
+// Returns whether this is all of `known`, apart from its district or a "the".
 pub fn Name.spells_out(self, known: Name) -> Bool {
   claim result == is_full_name(self, known)
 
@@ -190,7 +200,11 @@ spec fn is_full_name(written: Name, name: Name) -> Bool {
 
 spec fn is_short_for(written: Name, name: Name) -> Bool {
   opaque
-  if written.parts.core == name.parts.core {
+  keeps_kind =
+    written.detail(:kind) == name.detail(:kind) and name.parts.core.ends_with(written.parts.core)
+  if written.is_landmark and not (name.is_landmark or keeps_kind) {
+    false
+  } else if written.parts.core == name.parts.core {
     every detail in Detail.all { not contradicts(written, name, detail) }
   } else {
     name.short_forms.has(written.parts) and not contradicts(written, name, :district)
@@ -198,10 +212,15 @@ spec fn is_short_for(written: Name, name: Name) -> Bool {
 }
 
 // A name that's spelled out beats the longer ones that it's part of, since otherwise no sheet could
-// name Main Street in a town that also has North Main Street.
+// name Main Street in a town that also has North Main Street. But "Green" doesn't beat Green Lane,
+// since a sheet can say "The Green".
+spec fn is_decisive(written: Name, name: Name) -> Bool {
+  is_full_name(written, name) and if name.is_landmark { written.is_landmark } else { true }
+}
+
 pub spec fn is_candidate(written: Name, name: Name, known: [Name]) -> Bool {
   is_full_name(written, name)
-    or (is_short_for(written, name) and every other in known { not is_full_name(written, other) })
+    or (is_short_for(written, name) and every other in known { not is_decisive(written, other) })
 }
 
 pub fn find(written: Name, known: [Name]) -> Found {
@@ -219,7 +238,13 @@ pub fn find(written: Name, known: [Name]) -> Found {
     every detail in Detail.all { not contradicts(written, known[found], detail) }
   }
 
-  is_spelled_out = known.any(name => written.spells_out(name))
+  // Nor is "the bridge" ever taken for Bridge Street.
+  claim if result is :one(found) and written.is_landmark and not known[found].is_landmark {
+    known[found].parts.kind == written.parts.kind
+  }
+
+  is_spelled_out =
+    known.any(name => written.spells_out(name) and (written.is_landmark or not name.is_landmark))
   var found = List<Size>()
   for at, name in known {
     invariant every i in found { i < at and is_candidate(written, known[i], known) }
