@@ -58,6 +58,20 @@ test "a name without its The is a shortened name" {
   expect search("Green", ["The Green", "Green Lane"]) == :several([0, 1])
 }
 
+test "a name is ambiguous however its streets are spelled" {
+  expect search("Main Street", ["N.W. Main Street", "N. Main Street"]) == :several([0, 1])
+  expect search("Main Street", ["North West Main Street", "N. Main Street"]) == :several([0, 1])
+  expect search("13th", ["Thirteenth Street", "13th Avenue"]) == :several([0, 1])
+  expect search("Ave A", ["North Avenue A", "S Ave A"]) == :several([0, 1])
+  expect search("A", ["Avenue A", "A Street"]) == :several([0, 1])
+}
+
+test "a street that's named by a letter keeps it" {
+  expect search("N E St", ["North E Street", "South E Street"]) == :one(0)
+  expect search("E St", ["N E St", "S E St"]) == :several([0, 1])
+  expect search("Avenue N", ["Avenue N W", "Avenue N East"]) == :several([0, 1])
+}
+
 test "a name needs a word" { expect read(each("", " . ", "(Docks)")) is none }
 
 test "any name finds itself" (text: Text) {
