@@ -95,14 +95,11 @@ fn expect_only_synonyms_match(pattern: Str, groups: Str) {
 }
 
 test "no kind of street is taken for another" {
-  expect_only_synonyms_match(
-    "Main *",
-    """
-      Alley Aly, Avenue Ave Av, Boulevard Blvd, Circle Cir, Close Cl, Court Ct, Crescent Cres,
-      Drive Dr, Highway Hwy, Lane Ln, Parkway Pkwy, Place Pl, Road Rd, Square Sq, Street St,
-      Terrace Ter, Trail Trl, Way, Walk, Mews
-      """,
-  )
+  expect_only_synonyms_match(each("Main *", "Main * Extension", "Old * 9"), """
+    Alley Aly, Avenue Ave Av, Boulevard Blvd, Circle Cir, Close Cl, Court Ct, Crescent Cres,
+    Drive Dr, Highway Hwy, Lane Ln, Parkway Pkwy, Place Pl, Road Rd, Square Sq, Street St,
+    Terrace Ter, Trail Trl, Way, Walk, Mews
+    """)
 }
 
 test "no direction is taken for another" {
@@ -110,6 +107,34 @@ test "no direction is taken for another" {
     each("* Main Street", "Main Street *"),
     "North N, South S, East E, West W, Northeast NE, Northwest NW, Southeast SE, Southwest SW",
   )
+}
+
+test "a direction may be in two pieces, or inside a name" {
+  expect_only_synonyms_match(
+    each("* Main Street", "Main Street *", "Broadway *", "Park * Drive"),
+    "North N., West W., Northeast NE N.E., Northwest NW N.W., SE S.E. S-E, SW S.W.",
+  )
+  expect_only_synonyms_match("Main Street *", "NW North-West, SE South–East, N, E, W")
+}
+
+test "a kind may come first" {
+  expect_only_synonyms_match(each("* A", "* N", "East * 9"), "Avenue Ave Av, Highway Hwy, Road Rd")
+}
+
+test "every numbered street up to 99th may be in words" {
+  units = "First Second Third Fourth Fifth Sixth Seventh Eighth Ninth"
+  var ordinals = "{units} Tenth Eleventh Twelfth"
+  for stem in "Thir Four Fif Six Seven Eigh Nine".words() { ordinals.add(" {stem}teenth") }
+  for stem in "Twen Thir For Fif Six Seven Eigh Nine".words() {
+    ordinals.add(" {stem}tieth")
+    for unit in units.words() { ordinals.add(" {stem}ty-{unit}") }
+  }
+
+  known = ordinals.words().map(word => name("East {word} Street"))
+  for number in 1..=99 {
+    ending = ["th", "st", "nd", "rd"].get(if number / 10 == 1 { 0 } else { number % 10 }) else "th"
+    expect find(name("{number}{ending}"), known) == :one(number - 1)
+  }
 }
 
 test "no numbered street is taken for another" {
