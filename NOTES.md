@@ -48,6 +48,9 @@
   shortened to it, as Park West Drive and Park Avenue West both are to "Park West".
 - A name with a "the" and no kind is a landmark, so "the bridge" never means Bridge Street. Leaving
   out the "the" shortens it, so "Green" is ambiguous between The Green and Green Lane.
+- Directions, the common kinds, Saint, Mount and the numbers up to 99th may be written either way.
+  Other spellings are different names: "Ft" isn't "Fort", and "North West Main Street" doesn't
+  find NW Main Street, though "N.W. Main Street" does.
 - Cross streets are never used to settle an ambiguous street, and a misspelling is never corrected.
 - A skipped run shows up to three lines of its service: first unplaced ones that may cover it, then
   ones that come too seldom, then the closest on the street, and then ones on a street of the same

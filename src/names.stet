@@ -29,14 +29,70 @@ pub fn read(text: Str) -> Name? {
   has_the = words.size > 1 and words[0] == "the"
   if has_the { _ = words.remove(0) }
 
+  words = join_pairs(words)
   parts = split(words)
   Name {
     text: text.words().list().join(" "),
     district: bracketed.map(district => plain_words(district).join(" ")),
     is_landmark: has_the and parts.kind is none,
-    short_forms: shorten(words, parts).filter(form => form.core != parts.core),
+    short_forms: readings(words, parts)
+      .flat_map(reading => shorten(reading))
+      .filter(form => form.core != parts.core),
     parts,
   }
+}
+
+// Makes one word of "N.W." or "Twenty-First".
+fn join_pairs(take words: List<Text>) -> List<Text> {
+  var at = 0
+  while at + 1 < words.size {
+    if as_one_word(words[at], words[at + 1]) is some(word) and not may_be_two_parts(words, at) {
+      words[at] = word
+      _ = words.remove(at + 1)
+    }
+
+    at += 1
+  }
+
+  words
+}
+
+fn as_one_word(first: Str, second: Str) -> Text? {
+  if tens.find(first) is some(ten) and ordinals[..9].find(second) is some(unit) {
+    return in_digits(21 + 10 * ten + unit)
+  }
+
+  direction("{try direction(first)}{try direction(second)}")
+}
+
+// Of two directions in a row, one may belong to the core, as in "Avenue N West", "N E Street" and
+// "North West End Road".
+fn may_be_two_parts(words: [Text], at: Int) -> Bool {
+  if direction(words[at]) is none { return false }
+  match at {
+    0 => words[1].size > 1 or not split(words).core.has(' ')
+    1 => street_kind(words[0]) is not none
+    else => false
+  }
+}
+
+// Returns the words of a name, and any other way to take them. "North West Main Street" may have
+// one direction, and "Avenue A" may start with its kind, which can then be left out.
+fn readings(words: [Text], parts: Parts) -> List<List<Text>> {
+  var found: List<List<Text>> = [words]
+  if words.size > 2 and as_one_word(words[0], words[1]) is some(word) {
+    found.push([word] + words[2..])
+  }
+
+  start = if parts.direction_before is none { 0 } else { 1 }
+  if parts.kind is none
+      and words[start..] is [kind, label, ..]
+      and street_kind(kind) is not none
+      and (label.size == 1 or label.to_int() is not none) {
+    found.push(words[..start] + words[start + 1..])
+  }
+
+  found
 }
 
 // One word is always left as the core, so North Street is a street called North.
@@ -57,13 +113,14 @@ fn split(take words: List<Text>) -> Parts {
     _ = words.remove(0)
   }
 
-  parts.core = words.map(word => standard_word(word)).join(" ")
+  parts.core = List.filled_by(words.size, at => standard_word(words, at)).join(" ")
   parts
 }
 
 // Returns how a name reads with each choice of its parts left out. With no kind that's listed here,
 // the last word may still be one, as in Park Walk.
-fn shorten(words: [Text], parts: Parts) -> List<Parts> {
+fn shorten(words: [Text]) -> List<Parts> {
+  parts = split(words)
   start = if parts.direction_before is none { 0 } else { 1 }
   end = if parts.direction_after is none { words.size } else { words.size - 1 }
   var forms = List<Parts>()
@@ -81,7 +138,8 @@ fn plain_words(text: Str) -> List<Text> {
   var plain = ""
   for char in text_search.fold(text).chars {
     if char is '\'' | '’' { continue }
-    plain.push_char(if char is '.' | ',' | '-' | '(' | ')' or char.is_space() { ' ' } else { char })
+    is_gap = char is '.' | ',' | '(' | ')' | '-' | '‐'..='—' or char.is_space()
+    plain.push_char(if is_gap { ' ' } else { char })
   }
 
   plain.words().map(word => copy word)
@@ -121,23 +179,42 @@ table street_kind(word: Str) -> Text? {
   else                      => none
 }
 
-fn standard_word(word: Str) -> Text {
-  match word {
-    "saint" => "st"
-    "mount" => "mt"
-    "first" => "1st"
-    "second" => "2nd"
-    "third" => "3rd"
-    "fourth" => "4th"
-    "fifth" => "5th"
-    "sixth" => "6th"
-    "seventh" => "7th"
-    "eighth" => "8th"
-    "ninth" => "9th"
-    "tenth" => "10th"
-    "eleventh" => "11th"
-    "twelfth" => "12th"
-    else => word
+// Returns the one spelling of a word of a core. "St" is a saint at the start, and E Street isn't
+// East Street.
+fn standard_word(core: [Text], at: Int) -> Text {
+  word = core[at]
+  if word is "saint" | "st" {
+    return if at == 0 { "st" } else { "street" }
+  }
+
+  if word == "mount" { return "mt" }
+  if ordinals.find(word) is some(index) { return in_digits(index + 1) }
+  if round_ordinals.find(word) is some(index) { return in_digits(20 + 10 * index) }
+  if core.size > 1 and direction(word) is some(standard) { return standard }
+  street_kind(word) else word
+}
+
+const ordinals: List<Text> = [
+  "first", "second", "third", "fourth", "fifth", "sixth", "seventh", "eighth", "ninth", "tenth",
+  "eleventh", "twelfth", "thirteenth", "fourteenth", "fifteenth", "sixteenth", "seventeenth",
+  "eighteenth", "nineteenth",
+]
+
+const round_ordinals: List<Text> = [
+  "twentieth", "thirtieth", "fortieth", "fiftieth", "sixtieth", "seventieth", "eightieth",
+  "ninetieth",
+]
+
+const tens: List<Text> = [
+  "twenty", "thirty", "forty", "fifty", "sixty", "seventy", "eighty", "ninety",
+]
+
+fn in_digits(ordinal: Int) -> Text {
+  match if ordinal / 10 == 1 { 0 } else { ordinal % 10 } {
+    1 => "{ordinal}st"
+    2 => "{ordinal}nd"
+    3 => "{ordinal}rd"
+    else => "{ordinal}th"
   }
 }
 

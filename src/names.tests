@@ -45,6 +45,7 @@ test "a district or a full name settles it" {
 test "a part that differs is never overlooked" {
   expect search(each("Mill Road", "East Mill Street", "Mil Street", "Street"), ["Mill Street"])
     == :nothing
+  expect search("Johns Walk", ["St Johns Walk"]) == :nothing
   expect search("E Street", ["East Street"]) == :nothing
 }
 
