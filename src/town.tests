@@ -54,6 +54,15 @@ test "a crossing whose name starts with Street doesn't take the limits below it"
     == [("Mill Street", 1, 1), ("Stop at Joe's", 1, 0)]
 }
 
+test "a slip in such a crossing's numbers is a mistake, and doesn't begin a street" {
+  expect mistakes_in("{start}Street Road at 111 odd\nlimit 3 t")
+    == [`4: expected numbers such as "at 100" or "at 141 odd, 128 even"`]
+}
+
+test "a comment that ends with a lone CR doesn't hide the limit below it" {
+  expect read("{start}# The bridge is weak.\rlimit 3 t").streets[0].limits.size == 1
+}
+
 test "a crossing whose name starts with another keyword is refused until it has a The" {
   name = each("Limit Road", "Truck Route", "Collect Lane")
   expect mistakes_in("{start}{name} at 10").size == 1
