@@ -63,6 +63,21 @@ test "a comment that ends with a lone CR doesn't hide the limit below it" {
   expect read("{start}# The bridge is weak.\rlimit 3 t").streets[0].limits.size == 1
 }
 
+test "a street keeps its limit, or the file is refused, whatever follows a crossing's number" (
+  number: u16,
+  rest: Text,
+) {
+  name = each("Elm Road", "Street Road", "Limit Road", "Truck Route", "Collect Lane")
+  line = "{name} at {number}{rest}".words().list().join(" ")
+  file = "{start}{line}\n# A comment\nlimit 3 t"
+  town = read(file.replace("\n", each("\n", "\r\n", "\r"))) catch _ {
+    expect not (rest.is_empty() and name is "Elm Road" | "Street Road")
+    return
+  }
+
+  expect town.streets.map(street => street.limits.size) == [1]
+}
+
 test "a crossing whose name starts with another keyword is refused until it has a The" {
   name = each("Limit Road", "Truck Route", "Collect Lane")
   expect mistakes_in("{start}{name} at 10").size == 1
