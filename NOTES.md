@@ -16,6 +16,8 @@
   spills past the crossing. With the bridge at 111 odd and 100 even, 100 is past the bridge and
   101-109 aren't, so neither a line nor a limit with that range covers them. It could instead mean
   the numbers from 100 to the bridge on each side, as it does when one side is named.
+- **May a crossing's name start with Limit, Truck or Collect?** Only as in `the Limit Road at 100`.
+  If the "the" weren't needed, the slip `limit 3 t at 100` would pass for a crossing.
 - **Can a route be monthly?** No. Schedules repeat every one to four weeks.
 
 ## Rules that must always hold
@@ -41,8 +43,8 @@
   unknown or ambiguous, or whose number is like 12-14, is a mistake in the file.
 - A mistake in a file, such as a phrase that can't be read, stops the check, and each is listed
   with its line. A mistake in the town file is listed before the other files are read.
-- In the town file, `Street Road at 100` is a crossing and not a street. A crossing whose name
-  starts with another keyword is refused unless it's written as in `the Limit Road at 100`.
+- In the town file, a line with "at" and a number never begins a street, so `Street Road at 100`
+  is a crossing.
 - A name is shortened by leaving out its directions, its kind or its district, and a last word that
   isn't a known kind may be left out as if it were one. It's ambiguous if two streets can be
   shortened to it, as Park West Drive and Park Avenue West both are to "Park West".

@@ -5,8 +5,9 @@ pub data Line { number: Int, text: Text }
 
 // Returns the lines that aren't blank or comments, with one space between their words.
 pub fn lines(file: Str) -> List<Line> {
+  plain = file.trim_prefix("\u{feff}").replace("\r\n", "\n").replace("\r", "\n")
   var found = List<Line>()
-  for index, line in file.trim_prefix("\u{feff}").lines() {
+  for index, line in plain.lines() {
     text = line.replace("\u{a0}", " ").words().list().join(" ")
     if text.is_empty() or text.starts_with("#") { continue }
     found.push(Line { number: index + 1, text })

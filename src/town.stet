@@ -152,7 +152,10 @@ fn classify(text: Str) -> Entry {
   if phrases.after(text, "limit") is some(rest) { return :limit(rest) }
 
   // If "Street Road at 100" began a street, that would take the limits below it from the real one.
-  if phrases.after(text, "street") is some(rest) and not is_crossing(text) { return :street(rest) }
+  if phrases.after(text, "street") is some(rest) and not looks_like_crossing(text) {
+    return :street(rest)
+  }
+
   :crossing(text)
 }
 
@@ -227,9 +230,10 @@ fn read_crossing(text: Str) -> Crossing {
   Crossing { name: read_name(text[..at]), boundary }
 }
 
-fn is_crossing(text: Str) -> Bool {
-  _ = read_crossing(text) catch _ { return false }
-  true
+// Returns whether a number follows an "at", even if the rest can't be read.
+fn looks_like_crossing(text: Str) -> Bool {
+  lower = text.lower_ascii()
+  "0123456789".bytes.any(digit => lower.contains(" at {Char(digit)}"))
 }
 
 fn Street.add_crossing(edit self, take crossing: Crossing) {
