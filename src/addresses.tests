@@ -33,6 +33,11 @@ test "a spreadsheet's export is read" {
     == ["3 odd: 7"]
 }
 
+test "other columns are ignored even if they share a name, and so is a line of spaces" {
+  expect summary("number,street,Note,note\n1,Mill St,a,b") == ["0 odd: 1"]
+  expect summary("number,street\n1,Mill St\n  \n3,Mill St") == ["0 odd: 1 3"]
+}
+
 test "no row is dropped or guessed at" {
   file = "number,street\n1,High St\n3,High St\n5,Oak Lane\n12-14,Mill St\n7,\n,Mill St"
   expect summary(file) == [
