@@ -38,6 +38,23 @@ test "other columns are ignored even if they share a name, and so is a line of s
   expect summary("number,street\n1,Mill St\n  \n3,Mill St") == ["0 odd: 1 3"]
 }
 
+type Column = number | street | note | unit
+
+test "any columns will do, if just one is the number and one the street" (others: List<Column>) {
+  columns = each(others, others + [Column.street, Column.number] + others)
+  header = columns.map(column => column.name).join(",")
+  row = columns.map(column => match column {
+    :number => "7"
+    :street => "Mill St"
+    :note | :unit => "8"
+  })
+
+  is_clear = columns.count(column => column == :number) == 1
+    and columns.count(column => column == :street) == 1
+  found = summary("{header}\n{row.join(",")}\n{each("", " ", ",", ",,,,")}")
+  expect if is_clear { found == ["0 odd: 7"] } else { found is [only] and only.starts_with("1: ") }
+}
+
 test "no row is dropped or guessed at" {
   file = "number,street\n1,High St\n3,High St\n5,Oak Lane\n12-14,Mill St\n7,\n,Mill St"
   expect summary(file) == [
