@@ -71,17 +71,26 @@ fn split_sides(by_street: [List<Home>]) -> List<Frontage> {
 }
 
 fn read_rows(file: Str, streets: [Name]) -> List<List<Home>> {
-  var rows = csv.named_reader(file, csv.guess_separator(file))
-  rows.rename_columns(name => name.trim().lower_ascii())
-  (some(number_column), some(street_column)) = (
-    rows.names.find("number"),
-    rows.names.find("street"),
-  ) else fail whole_file("expected columns called number and street")
+  var rows = csv.reader(file, csv.guess_separator(file))
+  header: List<Text> = if rows.next() {
+    rows.row.map(name => name.trim().lower_ascii())
+  } else {
+    []
+  }
+
+  number_column = find_column("number", header)
+  street_column = find_column("street", header)
 
   var by_street = List.filled(streets.size, List<Home>()), mistakes = List<Mistake>()
   var spellings = Map<Text, Size?>()  // Each spelling is looked up, and reported, just once.
   while rows.next() {
     if rows.row.all(cell => cell.is_blank()) { continue }  // Spreadsheets leave such rows.
+    if rows.row.size != header.size {
+      why = "expected {header.size} cells, as the header has"
+      mistakes.push(Mistake { line_number: rows.line, why })
+      continue
+    }
+
     number = unicode.trim(rows.row[number_column])
     written = unicode.trim(rows.row[street_column])
     if not spellings.has(written) {
@@ -103,6 +112,11 @@ fn read_rows(file: Str, streets: [Name]) -> List<List<Home>> {
   phrases.refuse_any(mistakes)
   if by_street.all(homes => homes.is_empty()) { fail whole_file("there are no addresses") }
   by_street
+}
+
+fn find_column(name: Str, header: [Text]) -> Size {
+  if header.count(column => column == name) > 1 { fail whole_file("two columns are called {name}") }
+  header.find(name) else fail whole_file("expected columns called number and street")
 }
 
 fn whole_file(why: Str) -> BadFile { BadFile { mistakes: [Mistake { line_number: 1, why }] } }

@@ -31,6 +31,7 @@ test "rows with one address are homes in one building" {
 test "a spreadsheet's export is read" {
   expect summary("\u{feff}Owner; Street ;NUMBER\r\nAnn;High St (Hill); 7 \r\n;;\r\n")
     == ["3 odd: 7"]
+  expect summary("\u{feff}number,street\r\n7,Mill St") == ["0 odd: 7"]
 }
 
 test "other columns are ignored even if they share a name, and so is a line of spaces" {
