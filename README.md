@@ -72,7 +72,8 @@ words, and cover the runs that finish.
 
 **Names**, once they're split into a core, directions, a kind and a district:
 - A line is put on a street only if that's the one candidate for its name, and a line with several
-  candidates is always raised. A range ends at a crossing only if that's the one candidate too.
+  candidates is always raised. A range ends at a named crossing exactly when that's the one
+  candidate, and otherwise its line is raised.
 - A name is never taken for one with the same core and a different direction, kind or district, so
   Main Street NW is never Main Street SW. Which shortened names read with another core, as Park
   West does for Park West Drive, is only tested.

@@ -208,6 +208,10 @@ pub fn Range.locate(self, sides: Sides, crossings: [Crossing]) -> Stretch {
   between(sides, find_end(@from, crossings), find_end(@to, crossings))
 }
 
+spec fn is_word_for(written: Str, end: Str) -> Bool {
+  written.lower_ascii().trim_prefix("the ") == end
+}
+
 fn find_end(written: Str, crossings: [Crossing]) -> End {
   claim if read_house_number(written) is some(number) { succeeds and result == :house(number) }
 
@@ -216,6 +220,15 @@ fn find_end(written: Str, crossings: [Crossing]) -> End {
     names.read(written) is some(name)
       and names.find(name, crossings.map(crossing => crossing.name)) is :one(at)
       and crossings[at].boundary == boundary
+  }
+
+  // Nor does a lost crossing become a house or an end of the street, and one that's found is used.
+  spec is_name = read_house_number(written) is none
+    and not is_word_for(written, "start")
+    and not is_word_for(written, "end")
+  claim if is_name and succeeds { result is :crossing(_) }
+  claim if is_name and names.read(written) is some(name) {
+    succeeds == (names.find(name, crossings.map(crossing => crossing.name)) is :one(_))
   }
 
   if read_house_number(written) is some(number) { return :house(number) }

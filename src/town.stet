@@ -17,7 +17,11 @@ pub data Street { name: Name, crossings: List<Crossing> = [], limits: List<Limit
 
 pub data Town { promises: List<Promise> = [], trucks: List<Truck> = [], streets: List<Street> = [] }
 
-pub fn Town.street_names(self) -> List<Name> { @streets.map(street => street.name) }
+pub fn Town.street_names(self) -> List<Name> {
+  claim result.size == @streets.size and every at, street in @streets { result[at] == street.name }
+
+  @streets.map(street => street.name)
+}
 
 pub fn Town.find_truck(self, name: Str) -> Size? {
   key = unicode.name_key(name)
