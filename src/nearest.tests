@@ -65,3 +65,30 @@ test "other streets and other services aren't suggested" {
   expect hints_among(["Oak Road", "Elm Road"]) == []
   expect hints_among(["Mill Street"], :recycling) == []
 }
+
+type Number = Int where 0 <= it <= 35
+
+test "the lines given are the closest by a count of the homes between" (
+  ranges: List<(Bool, Number, Number)>,
+) {
+  var lines = List<Text>(), by_distance = List<(Int, Bool, Int)>()
+  for (is_across, a, b) in ranges {
+    line = "{if is_across { "evens" } else { "odds" }} on Mill St from {a} to {b}"
+    (low, high) = (min(a, b), max(a, b))
+    if lines.has(line) { continue }
+    lines.push(line)
+
+    covers = not is_across and [21, 25].any(home => low <= home <= high)
+    between = [3, 13, 27, 29, 31].count(home => high < home < 21 or 25 < home < low)
+    by_distance.push((if covers { -1 } else { between }, is_across, lines.size - 1))
+  }
+
+  found = hints_among(lines.map(line => line[..]))
+  expect found.size == min(lines.size, 3)
+  for place, (homes, is_across, at) in by_distance.sorted().first_items(3) {
+    expect found[place].starts_with("{at} ")
+    expect found[place].contains("other side") == is_across
+    expect found[place].contains("comes here") == (homes < 0)
+    expect found[place].contains(" {homes} home") == (homes > 0)
+  }
+}
