@@ -18,6 +18,10 @@
   the numbers from 100 to the bridge on each side, as it does when one side is named.
 - **May a crossing's name start with Limit, Truck or Collect?** Only as in `the Limit Road at 100`.
   If the "the" weren't needed, the slip `limit 3 t at 100` would pass for a crossing.
+- **Can a range end at 12A?** No, its line is raised. Reading it as 12 would make "2 to 12" and
+  "12A to 20" overlap. The alternative is to judge 12 and 12A apart.
+- **Should a slip that still reads properly be refused?** These are taken as written: a limit that
+  covers no home, a crossing `at 108 odd, 111 even`, and a sheet that's named twice.
 - **Can a route be monthly?** No. Schedules repeat every one to four weeks.
 
 ## Rules that must always hold
@@ -38,6 +42,9 @@
 - A truck that's exactly at a limit fits. Every truck has to give each dimension that any lane limits.
 - Odd numbers are one side of a street, and even numbers the other. 12A goes wherever 12 does.
 - A house at the end of a range stands for its number on the other side too.
+- A bare number, "the start" or "the end" in a range never means a crossing of that name.
+- A range is cut at its first "to" or "and", so one that starts at Lewis and Clark Road is raised
+  unless it's written with "from".
 - Rows with the same address are separate homes, as in a building of flats.
 - An address has to give its street's full name, though it may abbreviate. One whose street is
   unknown or ambiguous, or whose number is like 12-14, is a mistake in the file.

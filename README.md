@@ -21,7 +21,7 @@ week by week. `check` prints [a report](example/report.txt), with entries like t
 
 A run means every listed home on that side from its first number to its last. The exit code is 1 if
 `check` finds a fault or can't place a line, 2 for a mistake in a file or the command line, 3 if
-output was lost, and otherwise 0.
+output was lost, 141 if it went to a pipe that was closed, and otherwise 0.
 
 ## The files
 All are UTF-8. In the town file and the sheets, case and indentation don't matter, and a line that
@@ -77,6 +77,7 @@ words, and cover the runs that finish.
 - A name is never taken for one with the same core and a different direction, kind or district, so
   Main Street NW is never Main Street SW. Which shortened names read with another core, as Park
   West does for Park West Drive, is only tested.
+- A landmark is never taken for a street of a known kind, so "the bridge" is never Bridge Street.
 
 **Lines and limits:**
 - Each route line is either placed once or raised once. It's placed whenever its street and both of
