@@ -177,3 +177,78 @@ test "every sheet counts, and one skipped home is enough to exit with 1" with sc
     expect result.exit_code == 1 and result.stdout.contains("Homes skipped: 1. ")
   })
 }
+
+// Writes the files of a town whose one route takes a 26 t truck for the trash every week.
+fn write_town(streets: Str, homes: Str, route_lines: Str) {
+  write_file("town.txt", "collect trash every week\ntruck Packer: 26 t\n{streets}\n")
+  write_file("addresses.csv", "number,street\n{homes}\n")
+  write_file("routes.txt", "Route 1: trash, Monday, truck Packer\n{route_lines}\n")
+}
+
+test "a limit that covers no home is raised, unless its street has none" with scenarios {
+  with_example(() => {
+    streets = """
+      street Mill Street
+        limit 7.5 t from 1010 to 1050
+      street Quarry Track
+        limit 3 t
+      """
+    write_town(streets, "101,Mill Street\n103,Mill Street\n105,Mill Street", "Mill Street")
+    stdout = """
+      Limits that cover no listed home, and so stop no truck
+        Mill Street (town file, line 4): limit 7.5 t from 1010 to 1050
+
+      Checked trash for 3 homes over a 1-week cycle.
+      Homes skipped: 0. Served twice: 0. Sent an unsuitable truck: 0.
+      Route lines not placed: 0.
+      Limits that cover no home: 1.
+
+      """
+    expect run_command("check {files}") == CommandResult { exit_code: 1, stdout }
+
+    listing = """
+      Mill Street
+        odd 101-105 (3 homes)
+          week 1: trash on Monday (Route 1)
+
+      The visits repeat after 1 week.
+
+      """
+    expect run_command("visits {files}") == CommandResult { stdout: listing }
+  })
+}
+
+test "such limits come after the unplaced lines and before the streets" with scenarios {
+  with_example(() => {
+    streets = """
+      street Mill Street
+        the 5 at 100 odd, 108 even
+        End Road at 120
+        limit 7.5 t on the even side from the 5 to End Road
+        limit 7.5 t on the odd side from the 5 to End Road
+        limit 40 t from End Road to End Road
+      """
+    write_town(streets, "101,Mill Street\n102,Mill Street", "Mill Street\nNowhere Road")
+    stdout = """
+      Route lines that couldn't be placed, and so serve nobody
+        routes.txt:3 (Route 1, Monday): Nowhere Road
+          there's no street called "Nowhere Road"
+
+      Limits that cover no listed home, and so stop no truck
+        Mill Street (town file, line 6): limit 7.5 t on the even side from the 5 to End Road
+        Mill Street (town file, line 8): limit 40 t from End Road to End Road
+
+      Mill Street
+        odd 101 (1 home): UNSUITABLE TRUCK for trash
+          routes.txt:2 (Route 1, Monday): Mill Street
+            truck Packer is 26 t, but the limit is 7.5 t (town file, line 7)
+
+      Checked trash for 2 homes over a 1-week cycle.
+      Homes skipped: 0. Served twice: 0. Sent an unsuitable truck: 1.
+      Route lines not placed: 1.
+      Limits that cover no home: 2.
+
+      """
+    expect run_command("check {files}") == CommandResult { exit_code: 1, stdout }
+  })
+}
