@@ -70,20 +70,31 @@ data Outcome { lines: List<Text>, exit_code: u8 }
 
 fn run(command: Command) -> Outcome {
   match command {
-    :check(town_file, address_file, sheet_files) => {
-      survey = read_survey(town_file, address_file, sheet_files)
-      findings = survey.findings()
-      is_clean = findings.is_empty() and survey.plan.unplaced.is_empty()
-      Outcome {
-        lines: report.lines(survey, findings),
-        exit_code: if is_clean { 0 } else { exit_faults },
-      }
-    }
+    :check(town_file, address_file, sheet_files) =>
+      check(read_survey(town_file, address_file, sheet_files))
     :visits(town_file, address_file, sheet_files, options) => {
       survey = read_survey(town_file, address_file, sheet_files)
       street = options.street.map(name => choose_street(name, survey.town))
       Outcome { lines: calendar.lines(survey, street), exit_code: 0 }
     }
+  }
+}
+
+fn check(survey: Survey) -> Outcome {
+  // A town never passes while a limit misses every home of its street.
+  claim every at, street in survey.town.streets {
+    every limit in street.limits {
+      if survey.is_idle(at, limit) {
+        result.exit_code == 1 and result.lines.last() != "No faults."
+      }
+    }
+  }
+
+  findings = survey.findings()
+  is_clean = findings.is_empty() and survey.plan.unplaced.is_empty()
+  Outcome {
+    lines: report.lines(survey, findings),
+    exit_code: if is_clean { 0 } else { exit_faults },
   }
 }
 

@@ -137,9 +137,11 @@ test "check finds what a plain model does, and exits accordingly" (world: World)
     (exit_code, report) = run_in(world, "check")
     faults = world.expected_faults()
     unplaced = world.expected_unplaced()
+    idle = world.expected_idle_limits()
     expect world.reported_faults(report) == faults
     expect worlds.reported_unplaced(report) == unplaced
-    expect exit_code == if faults.is_empty() and unplaced.is_empty() { 0 } else { 1 }
+    expect worlds.reported_idle_limits(report) == idle
+    expect exit_code == if faults.size + unplaced.size + idle.size == 0 { 0 } else { 1 }
 
     summary = world.expected_summary()
     expect report.last_items(summary.size) == summary
@@ -151,6 +153,7 @@ fn expect_models_visits(world: World) {
   expect exit_code == 0
   expect world.reported_visits(listing) == world.expected_visits()
   expect worlds.reported_unplaced(listing) == world.expected_unplaced()
+  expect worlds.reported_idle_limits(listing) == []
 }
 
 test "visits lists what a plain model does" (world: World) with scenarios {

@@ -4,7 +4,7 @@ import ./faults { Fault }
 import ./plan { Plan }
 import ./runs { Run }
 import ./stretches { HouseNumber }
-import ./town { Promise, Service, Town }
+import ./town { Limit, Promise, Service, Town }
 
 // All that was read from the files.
 pub data Survey { town: Town, frontages: List<Frontage>, plan: Plan }
@@ -108,6 +108,16 @@ fn Survey.fault_runs(self, frontage: Frontage, promise: Promise) -> List<Run<Fau
   )
 
   skipped + twice + unsuitable
+}
+
+// Whether the street has listed homes, and the limit covers none of them.
+pub spec fn Survey.is_idle(self, street: Int, limit: Limit) -> Bool {
+  (any frontage in @frontages { frontage.street == street and frontage.homes.size > 0 })
+    and every frontage in @frontages {
+      if frontage.street == street {
+        every home in frontage.homes { not limit.stretch.covers(home.number) }
+      }
+    }
 }
 
 pub fn Survey.home_count(self) -> Int { @frontages.sum(frontage => frontage.homes.size) }

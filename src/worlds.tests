@@ -4,7 +4,7 @@
 type Number = Int where 1 <= it <= 12
 type Landmark = Int where 0 <= it <= 3
 type Interval = Int where 1 <= it <= 4
-type Which = Int where 0 <= it <= 1
+type Which = Int where 0 <= it <= 2
 type Houses = Int where 0 <= it <= 3
 
 const landmarks: List<Text> = ["the start", "First Avenue", "the bridge", "the end"]
@@ -13,7 +13,7 @@ const promises: List<Text> = [
   "every week", "every other week", "every third week", "every fourth week",
 ]
 
-const streets: List<Text> = ["Mill Street", "Mill Lane"]
+const streets: List<Text> = ["Mill Street", "Mill Lane", "Quarry Track"]
 
 // How many house numbers each side has in its first two blocks.
 data Blocks { odd: (Houses, Houses), even: (Houses, Houses) }
@@ -161,12 +161,13 @@ fn how_often(interval: Interval) -> Text {
   if interval == 1 { "every week" } else { "every {interval} weeks" }
 }
 
-// Number 6 always has a home, since an empty address list is refused.
+// Number 6 always has a home, since an empty address list is refused. But Quarry Track has only the
+// extras, so it often has no home on one side or both.
 fn World.addresses(self) -> List<Address> {
   var all = @extras
   for number in reverse 1..13 {
     if number != 6 and @missing.any(missing => missing == number) { continue }
-    for street in 0..streets.size { all.push(Address { street, number, suffix: :plain }) }
+    for street in 0..2 { all.push(Address { street, number, suffix: :plain }) }
   }
 
   all
@@ -444,6 +445,24 @@ pub fn reported_unplaced(output: [Text]) -> List<Text> {
   output.filter(line => line.starts_with("  sheet:")).map(line => copy line.trim())
 }
 
+// Returns the limits that miss every home of a street that has some, as they should be quoted.
+pub fn World.expected_idle_limits(self) -> List<Text> {
+  var found = List<Text>()
+  for street, name in streets {
+    homes = @addresses().filter(home => home.street == street)
+    for (line_number, limit) in @restrictions_on(street) {
+      if homes.is_empty() or homes.any(home => @passes_by(limit.part, home.number)) { continue }
+      found.push("{name} (town file, line {line_number}): {limit.line()}")
+    }
+  }
+
+  found
+}
+
+pub fn reported_idle_limits(output: [Text]) -> List<Text> {
+  output.filter(line => line.contains("): limit ")).map(line => copy line.trim())
+}
+
 // Returns the fewest weeks after which every placed line repeats.
 fn World.cycle(self) -> Int {
   placed = @jobs().filter(job => job.entry.written.means is not none)
@@ -458,17 +477,20 @@ pub fn World.expected_summary(self) -> List<Text> {
     "Checked trash and recycling for {@addresses().size} homes over a {@cycle()}-week cycle."
   faults = @expected_faults()
   unplaced = @expected_unplaced().size
-  if faults.is_empty() and unplaced == 0 { return [checked, "No faults."] }
+  idle = @expected_idle_limits().size
+  if faults.is_empty() and unplaced == 0 and idle == 0 { return [checked, "No faults."] }
 
   [skipped, twice, truck] = ["SKIPPED", "SERVED", "UNSUITABLE"].map(kind => {
     Set.of(faults.filter(fault => fault.kind == kind).map(fault => fault.home)).size
   }) else panic("there are three")
 
-  [
+  var summary: List<Text> = [
     checked,
     "Homes skipped: {skipped}. Served twice: {twice}. Sent an unsuitable truck: {truck}.",
     "Route lines not placed: {unplaced}.",
   ]
+  if idle > 0 { summary.push("Limits that cover no home: {idle}.") }
+  summary
 }
 
 // Returns each home with a line for each week of the cycle.
