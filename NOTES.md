@@ -20,8 +20,8 @@
   If the "the" weren't needed, the slip `limit 3 t at 100` would pass for a crossing.
 - **Can a range end at 12A?** No, its line is raised. Reading it as 12 would make "2 to 12" and
   "12A to 20" overlap. The alternative is to judge 12 and 12A apart.
-- **Should a slip that still reads properly be refused?** These are taken as written: a limit that
-  covers no home, a crossing `at 108 odd, 111 even`, and a sheet that's named twice.
+- **Should a slip that still reads properly be refused?** These are taken as written: a crossing
+  `at 108 odd, 111 even`, and a sheet that's named twice.
 - **Can a route be monthly?** No. Schedules repeat every one to four weeks.
 
 ## Rules that must always hold
@@ -33,6 +33,8 @@
 4. The two sides of a street are judged separately: a line for one side does nothing for the other.
 5. The reported runs contain every affected address and no unaffected one.
 6. An ambiguous street name is raised, and its line is given no homes.
+7. `check` never says "No faults." while a limit on a street with listed homes covers none of them,
+   and never raises a limit that covers one.
 
 ## Other rules
 - Only a service with a `collect` line is checked, and a route for any other is refused.
@@ -40,6 +42,8 @@
 - Each line is a visit, so two lines of one route that overlap serve those homes twice.
 - A visit by an unsuitable truck still counts as a visit.
 - A truck that's exactly at a limit fits. Every truck has to give each dimension that any lane limits.
+- A limit that covers no home is raised even if every truck is within it.
+- A quoted limit or route line keeps its case, and has one space between its words.
 - Odd numbers are one side of a street, and even numbers the other. 12A goes wherever 12 does.
 - A house at the end of a range stands for its number on the other side too.
 - A bare number, "the start" or "the end" in a range never means a crossing of that name.

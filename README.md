@@ -19,9 +19,12 @@ week by week. `check` prints [a report](example/report.txt), with entries like t
         routes.txt:4 (Route 1, Monday): even numbers on Mill St between 1st Ave and the bridge
           stops next to these homes
 
-A run means every listed home on that side from its first number to its last. The exit code is 1 if
-`check` finds a fault or can't place a line, 2 for a mistake in a file or the command line, 3 if
-output was lost, 141 if it went to a pipe that was closed, and otherwise 0.
+A run means every listed home on that side from its first number to its last. `check` also raises
+each limit that covers no listed home, unless its street has none at all.
+
+The exit code is 1 if `check` finds a fault, can't place a line or raises a limit, 2 for a mistake
+in a file or the command line, 3 if output was lost, 141 if it went to a pipe that was closed, and
+otherwise 0.
 
 ## The files
 All are UTF-8. In the town file and the sheets, case and indentation don't matter, and a line that
@@ -67,8 +70,8 @@ Other columns are ignored. A number may look like `12`, `12A` or `12 1/2`.
   unknown or ambiguous, the line is raised and serves nobody.
 
 ## What's proved
-The proofs start from phrases that have already been read, stop before the report is put into
-words, and cover the runs that finish.
+The proofs start from phrases that have already been read, and cover the runs that finish. They say
+nothing of the report's words, except where those are quoted here.
 
 **Names**, once they're split into a core, directions, a kind and a district:
 - A line is put on a street only if that's the one candidate for its name, and a line with several
@@ -90,6 +93,8 @@ words, and cover the runs that finish.
 - In a town file that's accepted, every `limit` line reaches the street that it's under, no street
   has any other limit, and every truck gives each size that's limited. Telling which lines are
   limits and streets is only tested.
+- A limit is raised exactly when its street has listed homes and it covers none of them. While
+  there's one, `check` has the exit code 1, and its report doesn't end with "No faults."
 
 **Faults:**
 - A home is judged skipped exactly when it has no visit for as many weeks in a row as it's promised
@@ -114,9 +119,9 @@ town file that breaks either is refused.
 ## What's only tested
 - Reading the files and their phrases: abbreviations, sides, ends, weeks and which heading gives
   them, house numbers and units.
-- That main hands all that was read to the proved steps, and its exit code.
-- The words and counts of the report and of `visits`, including the order of the runs and that none
-  is listed twice.
+- That main hands all that was read to the proved steps, and its exit code in every other case.
+- The words and counts of the report and of `visits`, including the order of the runs and of the
+  raised limits, and that none is listed twice.
 - The suggested lines and spellings. The order of a street's own lines is compared with a count of
   the homes between, and the rest have only examples.
 

@@ -91,10 +91,10 @@ fn check(survey: Survey) -> Outcome {
   }
 
   findings = survey.findings()
-  is_clean = findings.is_empty() and survey.plan.unplaced.is_empty()
+  idle_limits = survey.idle_limits()
   Outcome {
-    lines: report.lines(survey, findings),
-    exit_code: if is_clean { 0 } else { exit_faults },
+    lines: report.lines(survey, findings, idle_limits),
+    exit_code: if report.is_clean(survey, findings, idle_limits) { 0 } else { exit_faults },
   }
 }
 

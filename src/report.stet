@@ -7,12 +7,12 @@ import ./phrases
 import ./plan { Pass, Unplaced }
 import ./schedule { Weeks }
 import ./sheets { RouteLine }
-import ./survey { Finding, Survey }
+import ./survey { Finding, IdleLimit, Survey }
 import ./town { Service, Street, Town }
 import ./typos
 
-pub fn lines(survey: Survey, findings: [Finding]) -> List<Text> {
-  var out = unplaced_lines(survey)
+pub fn lines(survey: Survey, findings: [Finding], idle_limits: [IdleLimit]) -> List<Text> {
+  var out = unplaced_lines(survey) + idle_limit_lines(idle_limits, survey.town)
   for on_street in findings.chunks_by(finding => survey.frontages[finding.frontage].street) {
     street = survey.frontages[on_street[0].frontage].street
     suspects = nearest.suspects(survey, street)
@@ -21,7 +21,11 @@ pub fn lines(survey: Survey, findings: [Finding]) -> List<Text> {
     out.push("")
   }
 
-  out + summary(survey, findings)
+  out + summary(survey, findings, idle_limits)
+}
+
+pub fn is_clean(survey: Survey, findings: [Finding], idle_limits: [IdleLimit]) -> Bool {
+  findings.is_empty() and survey.plan.unplaced.is_empty() and idle_limits.is_empty()
 }
 
 pub fn unplaced_lines(survey: Survey) -> List<Text> {
@@ -32,6 +36,19 @@ pub fn unplaced_lines(survey: Survey) -> List<Text> {
   for unplaced in survey.plan.unplaced {
     out.push("  {cite(unplaced.line)}")
     out.push("    {explain_doubt(unplaced, street_names)}")
+  }
+
+  out.push("")
+  out
+}
+
+fn idle_limit_lines(idle_limits: [IdleLimit], town: Town) -> List<Text> {
+  if idle_limits.is_empty() { return [] }
+
+  var out: List<Text> = ["Limits that cover no listed home, and so stop no truck"]
+  for idle in idle_limits {
+    line = idle.limit.line
+    out.push("  {town.streets[idle.street].name.text} (town file, line {line.number}): {line.text}")
   }
 
   out.push("")
@@ -114,7 +131,7 @@ fn describe_breaches(breaches: [Breach], passes: [Pass], street: Street, town: T
       size = truck.measure(limit.most.dimension) else panic("it's over the limit in that dimension")
       out.push(
         "  truck {truck.name} is {size.text}, but the limit is {limit.most.text}"
-          + " (town file, line {limit.line_number})"
+          + " (town file, line {limit.line.number})"
       )
     }
   }
@@ -122,20 +139,25 @@ fn describe_breaches(breaches: [Breach], passes: [Pass], street: Street, town: T
   out
 }
 
-fn summary(survey: Survey, findings: [Finding]) -> List<Text> {
+fn summary(survey: Survey, findings: [Finding], idle_limits: [IdleLimit]) -> List<Text> {
   services = survey.town.promises.map(promise => promise.service.name).join(" and ")
   homes = survey.home_count().with_noun("home", "homes")
   checked = "Checked {services} for {homes} over a {survey.plan.cycle()}-week cycle."
-  if findings.is_empty() and survey.plan.unplaced.is_empty() { return [checked, "No faults."] }
+  if is_clean(survey, findings, idle_limits) { return [checked, "No faults."] }
 
   skipped = count_homes(findings, fault => fault is :skipped(_)).with_commas()
   twice = count_homes(findings, fault => fault is :served_twice(_, _)).with_commas()
   unsuitable = count_homes(findings, fault => fault is :unsuitable_truck(_)).with_commas()
-  [
+  var out: List<Text> = [
     checked,
     "Homes skipped: {skipped}. Served twice: {twice}. Sent an unsuitable truck: {unsuitable}.",
     "Route lines not placed: {survey.plan.unplaced.size.with_commas()}.",
   ]
+  if not idle_limits.is_empty() {
+    out.push("Limits that cover no home: {idle_limits.size.with_commas()}.")
+  }
+
+  out
 }
 
 // A home counts once, even if it has the fault for both trash and recycling.

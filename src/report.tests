@@ -10,7 +10,7 @@ fn report_on(town_file: Str, address_file: Str, sheet_file: Str) -> List<Text> {
     town: sample,
   }
 
-  lines(checked, checked.findings())
+  lines(checked, checked.findings(), checked.idle_limits())
 }
 
 fn expect_models_report(world: World) {

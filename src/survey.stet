@@ -1,5 +1,5 @@
 // Applies the rules to every side of every street.
-import ./addresses { Frontage }
+import ./addresses { Frontage, Home }
 import ./faults { Fault }
 import ./plan { Plan }
 import ./runs { Run }
@@ -11,6 +11,9 @@ pub data Survey { town: Town, frontages: List<Frontage>, plan: Plan }
 
 // `frontage` is a position in the survey's frontages.
 pub data Finding { frontage: Size, service: Service, run: Run<Fault> }
+
+// A limit that covers none of its street's homes. `street` is a position in the town's streets.
+pub data IdleLimit { street: Size, limit: Limit }
 
 // Whether the rules give this very fault for a home, by its own street's passes and limits.
 spec fn Survey.has_fault(
@@ -118,6 +121,39 @@ pub spec fn Survey.is_idle(self, street: Int, limit: Limit) -> Bool {
         every home in frontage.homes { not limit.stretch.covers(home.number) }
       }
     }
+}
+
+// Returns them in the order of the town file.
+pub fn Survey.idle_limits(self) -> List<IdleLimit> {
+  claim every at, street in @town.streets {
+    every limit in street.limits {
+      if @is_idle(at, limit) { result.has(IdleLimit { street: at, limit }) }
+    }
+  }
+
+  // A limit that covers a home is never raised, and nor is one on a street with no homes.
+  claim every idle in result {
+    @is_idle(idle.street, idle.limit)
+      and @town.streets.get(idle.street) is some(street)
+      and street.limits.has(idle.limit)
+  }
+
+  var found = List<IdleLimit>()
+  for at, street in @town.streets {
+    if street.limits.is_empty() { continue }  // This saves a search for its homes.
+    homes = @homes_on(at)
+    for limit in street.limits {
+      if not homes.is_empty() and not homes.any(home => limit.stretch.covers(home.number)) {
+        found.push(IdleLimit { street: at, limit })
+      }
+    }
+  }
+
+  found
+}
+
+fn Survey.homes_on(self, street: Size) -> List<Home> {
+  @frontages.filter(frontage => frontage.street == street).flat_map(frontage => frontage.homes)
 }
 
 pub fn Survey.home_count(self) -> Int { @frontages.sum(frontage => frontage.homes.size) }

@@ -11,7 +11,7 @@ pub type Service = trash | recycling
 // Every home is owed this service at least once in any `due` weeks.
 pub data Promise { service: Service, due: Period }
 
-pub data Limit { most: Measure, stretch: Stretch, line_number: Int }
+pub data Limit { most: Measure, stretch: Stretch, line: phrases.Line }
 
 pub data Street { name: Name, crossings: List<Crossing> = [], limits: List<Limit> = [] }
 
@@ -33,7 +33,7 @@ pub fn Town.collects(self, service: Service) -> Bool {
 }
 
 // A limit waits until the file ends, since it may name crossings and affect trucks that come later.
-data WrittenLimit { street: Size, most: Measure, sides: Sides, range: Range, line_number: Int }
+data WrittenLimit { street: Size, most: Measure, sides: Sides, range: Range, line: phrases.Line }
 
 type Reader {
   town: Town = Town {},
@@ -90,7 +90,7 @@ spec fn limit_at(lines: [phrases.Line], at: Int) -> WrittenLimit? {
   opaque
   line = try lines.get(at)
   street = try Size.of(lines[..at].count(above => is_street(above)) - 1)
-  if classify(line.text) is :limit(text) and read_limit(text, street, line.number) returns written {
+  if classify(line.text) is :limit(text) and read_limit(text, street, line) returns written {
     written
   } else {
     none
@@ -102,7 +102,7 @@ spec fn limit_count(town: Town) -> Int { town.streets.sum(street => street.limit
 spec fn has_limit(town: Town, written: WrittenLimit) -> Bool {
   street = town.streets.get(written.street) else return false
   written.range.locate(written.sides, street.crossings) returns stretch
-    and street.limits.has(Limit { most: written.most, stretch, line_number: written.line_number })
+    and street.limits.has(Limit { most: written.most, stretch, line: written.line })
 }
 
 spec fn gives_limited_sizes(town: Town) -> Bool {
@@ -172,8 +172,7 @@ fn Reader.read_line(edit self, line: phrases.Line) {
 
   claim if succeeds and not is_limit(line) { @limits == old @limits }
   claim if succeeds and classify(line.text) is :limit(text) {
-    streets_above > 0
-      and @limits == old @limits + [read_limit(text, streets_above - 1, line.number)]
+    streets_above > 0 and @limits == old @limits + [read_limit(text, streets_above - 1, line)]
   }
 
   match classify(line.text) {
@@ -183,7 +182,7 @@ fn Reader.read_line(edit self, line: phrases.Line) {
       @town.streets.push(Street { name: read_name(name) })
       @street_lines.push(line.number)
     }
-    :limit(text) => @limits.push(read_limit(text, @town.last_street(), line.number))
+    :limit(text) => @limits.push(read_limit(text, @town.last_street(), line))
     :crossing(text) => @town.streets[@town.last_street()].add_crossing(read_crossing(text))
   }
 }
@@ -266,16 +265,14 @@ fn read_boundary(text: Str) -> Boundary? {
 }
 
 // Reads "7.5 t" or "2 m wide on the odd side from 1 to the bridge".
-fn read_limit(text: Str, street: Size, line_number: Int) -> WrittenLimit {
-  claim if succeeds {
-    result.street == street and result.line_number == line_number
-  }
+fn read_limit(text: Str, street: Size, line: phrases.Line) -> WrittenLimit {
+  claim if succeeds { result.street == street and result.line == line }
 
   (before, range) = stretches.split_range(text)
   (measure, sides_text) = phrases.around(before, "on") else (before, "both sides")
   sides = stretches.read_sides(sides_text)
     else fail Unreadable { why: "expected \"on the odd side\" or \"on the even side\"" }
-  WrittenLimit { street, most: trucks.read_measure(measure), sides, range, line_number }
+  WrittenLimit { street, most: trucks.read_measure(measure), sides, range, line }
 }
 
 fn Town.add_limits(edit self, limits: [WrittenLimit], edit mistakes: List<Mistake>) {
@@ -288,7 +285,7 @@ fn Town.add_limits(edit self, limits: [WrittenLimit], edit mistakes: List<Mistak
   claim if mistakes.is_empty() { limit_count(self) == limit_count(old self) + limits.size }
 
   for written in limits {
-    @add_limit(written) catch e { mistakes.push(e.at(written.line_number)) }
+    @add_limit(written) catch e { mistakes.push(e.at(written.line.number)) }
   }
 }
 
@@ -306,5 +303,5 @@ fn Town.add_limit(edit self, written: WrittenLimit) {
     fail Unreadable { why: lost.explain(street.name) }
   }
 
-  street.limits.push(Limit { most: written.most, stretch, line_number: written.line_number })
+  street.limits.push(Limit { most: written.most, stretch, line: written.line })
 }

@@ -20,6 +20,8 @@ with open("town.txt", "w") as town:
         town.writelines(f"Cross{block} Avenue at {20 * block + 1}\n" for block in range(6))
         if street % 100 == 2:
             town.write("limit 10 t from Cross4 to Cross5\n")
+        if street % 10 == 4:
+            town.write("Limit 10 t from 1010 to 1050\n")
 
 with open("addresses.csv", "w") as addresses:
     addresses.write("number,street\n")
@@ -48,11 +50,13 @@ def run(command):
 
 check = run("check")
 assert check.returncode == 1, check.stderr
-assert check.stdout.splitlines()[-3:] == [
+assert check.stdout.splitlines()[-4:] == [
     "Checked trash and recycling for 1,000,000 homes over a 2-week cycle.",
     "Homes skipped: 11,000. Served twice: 1,000. Sent an unsuitable truck: 2,000.",
     "Route lines not placed: 100.",
+    "Limits that cover no home: 1,000.",
 ], check.stdout[-300:]
+assert f"  {name(4)} (town file, line 41): Limit 10 t from 1010 to 1050\n" in check.stdout
 
 visits = run("visits")
 assert visits.returncode == 0, visits.stderr
