@@ -255,3 +255,17 @@ test "such limits come after the unplaced lines and before the streets" with sce
     expect run_command("check {files}") == CommandResult { exit_code: 1, stdout }
   })
 }
+
+test "a crossing that a range would take for a house number has to be renamed" with scenarios {
+  with_example(() => {
+    stop = each("", ".")  // A route line loses its full stop, so "to 9." ends at a house too.
+    streets = "street Mill Street\n5{stop} at 100\n9{stop} at 110\nlimit 7.5 t from 5 to 9"
+    write_town(streets, "101,Mill Street\n103,Mill Street", "Mill Street")
+    stderr = """
+      town.txt:4: a range would read "5{stop}" as a house number, so rename this crossing
+      town.txt:5: a range would read "9{stop}" as a house number, so rename this crossing
+
+      """
+    expect run_command("check {files}") == CommandResult { exit_code: 2, stderr }
+  })
+}
