@@ -39,3 +39,26 @@ test "the cycle is as long as it takes every line to repeat" {
   expect plan_of("Mill St, week B\nMill Ln, every fourth week").cycle() == 4
   expect plan_of("Mill St, every third week\nMill Ln, every fourth week").cycle() == 12
 }
+
+// Returns where a line from the start to `name` ends, on a street that has these crossings.
+fn end_called(name: Str, crossings: Str) -> stretches.End? {
+  sample = town.read("collect trash weekly\ntruck Big: 26 t\nstreet Mill Street\n{crossings}")
+  sheet = "R: trash, Monday, truck Big\nMill Street from the start to {name}"
+  make(sample, sheets.read("sheet", sheet, sample)).passes[0].first()?.stretch.high
+}
+
+test "a range ends at the crossing that it names, unless the name was taken" (number: u32) {
+  before = each("", "the ", "THE ", "0", "Route ")
+  word = each("{number}", "start", "Start", "end", "END", "bridge")
+  after = each("", ".", " .", "..", "A", " Road", " (west)")
+  name = "{before}{word}{after}"
+
+  // A name is taken if a range can end at it on a street with no crossings.
+  is_taken = end_called(name, "") is not none
+  end = end_called(name, "{name} at 100") catch bad {
+    expect is_taken and bad.mistakes.map(mistake => mistake.why.contains("rename")) == [true]
+    return
+  }
+
+  expect not is_taken and end == :crossing(stretches.Boundary { odd: 100, even: 100 })
+}
