@@ -46,7 +46,9 @@
 - A quoted limit or route line keeps its case, and has one space between its words.
 - Odd numbers are one side of a street, and even numbers the other. 12A goes wherever 12 does.
 - A house at the end of a range stands for its number on the other side too.
-- A bare number, "the start" or "the end" in a range never means a crossing of that name.
+- A bare number, "the start" or "the end" in a range never means a crossing, so "5" is a house even
+  on a street that "the 5" crosses.
+- A crossing called "9." or "End." has to be renamed too, since a route line loses its full stop.
 - A range is cut at its first "to" or "and", so one that starts at Lewis and Clark Road is raised
   unless it's written with "from".
 - Rows with the same address are separate homes, as in a building of flats.

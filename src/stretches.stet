@@ -187,6 +187,15 @@ pub fn read_house_number(digits: Str) -> HouseNumber? {
   HouseNumber.of(try digits.parse_digits(10))
 }
 
+// Reads the ends that a range can have on any street: a house number, the start or the end.
+pub fn read_unnamed_end(written: Str) -> End? {
+  match written.lower_ascii().trim_prefix("the ") {
+    "start" => :street_start
+    "end" => :street_end
+    else => :house(try read_house_number(written))
+  }
+}
+
 // Why the end of a range couldn't be found on a street.
 pub type LostEnd = unknown(written: Text) | ambiguous(written: Text, candidates: List<Text>)
 
@@ -231,10 +240,7 @@ fn find_end(written: Str, crossings: [Crossing]) -> End {
     succeeds == (names.find(name, crossings.map(crossing => crossing.name)) is :one(_))
   }
 
-  if read_house_number(written) is some(number) { return :house(number) }
-  keyword = written.lower_ascii()
-  if keyword.trim_prefix("the ") == "start" { return :street_start }
-  if keyword.trim_prefix("the ") == "end" { return :street_end }
+  if read_unnamed_end(written) is some(end) { return end }
 
   name = names.read(written) else fail LostEnd.unknown(written)
   match names.find(name, crossings.map(crossing => crossing.name)) {

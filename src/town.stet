@@ -230,7 +230,14 @@ fn read_crossing(text: Str) -> Crossing {
     else fail Unreadable { why: "expected a crossing such as \"First Avenue at 100\"" }
   boundary = read_boundary(text[at + 4..])
     else fail Unreadable { why: "expected numbers such as \"at 100\" or \"at 141 odd, 128 even\"" }
-  Crossing { name: read_name(text[..at]), boundary }
+  Crossing { name: read_crossing_name(text[..at]), boundary }
+}
+
+fn read_crossing_name(text: Str) -> Name {
+  // A name loses its full stop when it ends a route line.
+  end = stretches.read_unnamed_end(text.trim_suffix(".").trim()) else return read_name(text)
+  meaning = if end is :house(_) { "a house number" } else { "an end of the street" }
+  fail Unreadable { why: "a range would read \"{text}\" as {meaning}, so rename this crossing" }
 }
 
 // Returns whether a number follows an "at", even if the rest can't be read.

@@ -84,6 +84,13 @@ test "a crossing whose name starts with another keyword is refused until it has 
   expect mistakes_in("{start}the {name} at 10\nlimit 3 t from 1 to {name}") == []
 }
 
+test "a crossing can't be called the start or the end, but its name may contain one or a number" {
+  name = each("start", "The End")
+  expect mistakes_in("{start}{name} at 10")
+    == ["4: a range would read \"{name}\" as an end of the street, so rename this crossing"]
+  expect mistakes_in("{start}the 5 at 10\nRoute 9 at 20\nEnd Road at 30") == []
+}
+
 test "crossings have to be in order on both sides" {
   expect mistakes_in("{start}A Road at 10\nB Road at 11 odd, 8 even")
     == ["5: B Road comes after A Road, but has a lower number"]
