@@ -269,3 +269,14 @@ test "a crossing that a range would take for a house number has to be renamed" w
     expect run_command("check {files}") == CommandResult { exit_code: 2, stderr }
   })
 }
+
+test "a crossing whose odd and even numbers are swapped is a mistake" with scenarios {
+  with_example(() => {
+    streets = "street Mill Street\nthe bridge at 108 odd, 111 even"
+    write_town(streets, "109,Mill Street\n110,Mill Street", "Mill Street")
+    expect run_command("check {files}") == CommandResult {
+      exit_code: 2,
+      stderr: "town.txt:4: the sides look swapped: 108 is even, and 111 is odd\n",
+    }
+  })
+}
