@@ -91,6 +91,21 @@ test "a crossing can't be called the start or the end, but its name may contain 
   expect mistakes_in("{start}the 5 at 10\nRoute 9 at 20\nEnd Road at 30") == []
 }
 
+test "each side keeps its number at a crossing, unless both belong to the other side" (
+  odd: u32,
+  even: u32,
+) {
+  numbers = each("{odd} odd, {even} even", "{even} Even {odd} Odd")
+  has_own_number = odd % 2 == 1 or even % 2 == 0
+  town = read("{start}the bridge at {numbers}") catch bad {
+    expect not has_own_number
+    expect bad.mistakes.map(mistake => mistake.why.contains("swapped")) == [true]
+    return
+  }
+
+  expect has_own_number and town.streets[0].crossings[0].boundary == Boundary { odd, even }
+}
+
 test "crossings have to be in order on both sides" {
   expect mistakes_in("{start}A Road at 10\nB Road at 11 odd, 8 even")
     == ["5: B Road comes after A Road, but has a lower number"]
