@@ -20,8 +20,7 @@
   If the "the" weren't needed, the slip `limit 3 t at 100` would pass for a crossing.
 - **Can a range end at 12A?** No, its line is raised. Reading it as 12 would make "2 to 12" and
   "12A to 20" overlap. The alternative is to judge 12 and 12A apart.
-- **Should a slip that still reads properly be refused?** These are taken as written: a crossing
-  `at 108 odd, 111 even`, and a sheet that's named twice.
+- **Should a slip that still reads properly be refused?** A sheet that's named twice is read twice.
 - **Can a route be monthly?** No. Schedules repeat every one to four weeks.
 
 ## Rules that must always hold

@@ -43,7 +43,8 @@ order and its limits.
       limit 2.2 m wide from the bridge to the end
       limit 7.5 t on the odd side from 101 to 105
 
-- A crossing's number is the first one past it. Give each side its own if they differ.
+- A crossing's number is the first one past it. Give each side its own if they differ. If both
+  belong to the other side, as in `at 108 odd, 111 even`, they're refused as swapped.
 - A crossing that a range would read as a house number, the start or the end has to be renamed.
   `5` and `The End` are refused, while `the 5`, `Route 9` and `End Road` are good.
 - Sizes are `wide`, `high` or `long` in `m` or `ft`. Weights are in `t`, `kg`, `lb` or US `tons`.

@@ -230,6 +230,12 @@ fn read_crossing(text: Str) -> Crossing {
     else fail Unreadable { why: "expected a crossing such as \"First Avenue at 100\"" }
   boundary = read_boundary(text[at + 4..])
     else fail Unreadable { why: "expected numbers such as \"at 100\" or \"at 141 odd, 128 even\"" }
+  if stretches.side_of(boundary.odd) == :even and stretches.side_of(boundary.even) == :odd {
+    fail Unreadable {
+      why: "the sides look swapped: {boundary.odd} is even, and {boundary.even} is odd",
+    }
+  }
+
   Crossing { name: read_crossing_name(text[..at]), boundary }
 }
 
