@@ -280,3 +280,11 @@ test "a crossing whose odd and even numbers are swapped is a mistake" with scena
     }
   })
 }
+
+test "a sheet that's named twice is refused" with scenarios {
+  with_example(() => {
+    write_town("street Mill Street", "1,Mill Street\n2,Mill Street", "Mill Street")
+    expect run_command("{each("check", "visits")} {files} routes.txt")
+      == CommandResult { exit_code: 2, stderr: "routes.txt: this sheet is named twice\n" }
+  })
+}
