@@ -288,3 +288,27 @@ test "a sheet that's named twice is refused" with scenarios {
       == CommandResult { exit_code: 2, stderr: "routes.txt: this sheet is named twice\n" }
   })
 }
+
+const sheet_names: List<Text> = ["a.txt", "A.txt", "./a.txt", "b.txt"]
+
+type SheetName = Int where 0 <= it <= 3
+type SheetNames = List<SheetName> where 1 <= it.size <= 5
+
+test "each sheet counts once, or each name that's repeated as typed is refused once" (
+  chosen: SheetNames,
+) with scenarios {
+  with_example(() => {
+    write_town("street Mill Street", "1,Mill Street", "")
+    typed = chosen.map(at => sheet_names[at])
+    for name in typed {
+      write_file(name.trim_prefix("./"), "R: trash, Monday, truck Packer\nMill Street\nElm Road")
+    }
+
+    result = run_command("{each("check", "visits")} town.txt addresses.csv {typed.join(" ")}")
+    repeated = sheet_names.filter(name => typed.count(other => other == name) > 1)
+    expect result.stderr.lines().map(line => copy line).sorted()
+      == repeated.map(name => "{name}: this sheet is named twice").sorted()
+    expect (result.exit_code == 2) == not repeated.is_empty()
+    expect result.stdout.count("): Elm Road") == if repeated.is_empty() { typed.size } else { 0 }
+  })
+}
