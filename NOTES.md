@@ -20,7 +20,6 @@
   If the "the" weren't needed, the slip `limit 3 t at 100` would pass for a crossing.
 - **Can a range end at 12A?** No, its line is raised. Reading it as 12 would make "2 to 12" and
   "12A to 20" overlap. The alternative is to judge 12 and 12A apart.
-- **Should a slip that still reads properly be refused?** A sheet that's named twice is read twice.
 - **Can a route be monthly?** No. Schedules repeat every one to four weeks.
 
 ## Rules that must always hold
@@ -55,6 +54,7 @@
   unknown or ambiguous, or whose number is like 12-14, is a mistake in the file.
 - A mistake in a file, such as a phrase that can't be read, stops the check, and each is listed
   with its line. A mistake in the town file is listed before the other files are read.
+- A sheet that's named twice or more is listed once, before any file is read.
 - In the town file, a line with "at" and a number never begins a street, so `Street Road at 100`
   is a crossing.
 - A name is shortened by leaving out its directions, its kind or its district, and a last word that

@@ -26,6 +26,9 @@ The exit code is 1 if `check` finds a fault, can't place a line or raises a limi
 in a file or the command line, 3 if output was lost, 141 if it went to a pipe that was closed, and
 otherwise 0.
 
+Both commands refuse a sheet that's named twice. The names are compared exactly as typed, so
+`routes.txt` and `./routes.txt` count as two sheets, and their homes would be served twice.
+
 ## The files
 All are UTF-8. In the town file and the sheets, case and indentation don't matter, and a line that
 starts with `#` is a comment.

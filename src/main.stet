@@ -45,7 +45,18 @@ fn load<T: Owned>(file: cli.File, parse: fn(Str) -> T fails BadFile) -> T {
   }
 }
 
+fn refuse_repeats(sheet_files: [cli.File]) {
+  var counts = Map<Text, Int>(), messages = List<Text>()
+  for file in sheet_files { counts.increment(file.text()) }
+  for name, count in counts {
+    if count > 1 { messages.push("{name}: this sheet is named twice") }
+  }
+
+  if not messages.is_empty() { fail BadInput { messages } }
+}
+
 fn read_survey(town_file: cli.File, address_file: cli.File, sheet_files: [cli.File]) -> Survey {
+  refuse_repeats(sheet_files)
   the_town = load(town_file, text => town.read(text))
 
   // The other files depend only on the town's, so the mistakes in all of them are given together.
