@@ -312,3 +312,81 @@ test "each sheet counts once, or each name that's repeated as typed is refused o
     expect result.stdout.count("): Elm Road") == if repeated.is_empty() { typed.size } else { 0 }
   })
 }
+
+test "an ambiguous line is suggested only for its candidates" with scenarios {
+  with_example(() => {
+    streets = "street Mill Street\nstreet Mill Lane\nstreet Hill Street"
+    write_town(streets, "1,Mill Lane\n1,Hill Street", "Mill")
+    stdout = """
+      Route lines that couldn't be placed, and so serve nobody
+        routes.txt:2 (Route 1, Monday): Mill
+          "Mill" is ambiguous: it could be Mill Street or Mill Lane
+
+      Mill Lane
+        odd 1 (1 home): SKIPPED, trash is never collected
+          routes.txt:2 (Route 1, Monday): Mill
+            couldn't be placed, but would cover homes here
+
+      Hill Street
+        odd 1 (1 home): SKIPPED, trash is never collected
+          no trash line comes near
+
+      Checked trash for 2 homes over a 1-week cycle.
+      Homes skipped: 2. Served twice: 0. Sent an unsuitable truck: 0.
+      Route lines not placed: 1.
+
+      """
+    expect run_command("check {files}") == CommandResult { exit_code: 1, stdout }
+  })
+}
+
+test "a line with a lost end isn't taken for a misspelling of another street" with scenarios {
+  with_example(() => {
+    streets = "street Mill Street\nstreet Hill Street"
+    write_town(streets, "1,Mill Street\n1,Hill Street", "Mill Street from 1 to the ford")
+    stdout = """
+      Route lines that couldn't be placed, and so serve nobody
+        routes.txt:2 (Route 1, Monday): Mill Street from 1 to the ford
+          "the ford" doesn't cross Mill Street
+
+      Mill Street
+        odd 1 (1 home): SKIPPED, trash is never collected
+          routes.txt:2 (Route 1, Monday): Mill Street from 1 to the ford
+            couldn't be placed
+
+      Hill Street
+        odd 1 (1 home): SKIPPED, trash is never collected
+          no trash line comes near
+
+      Checked trash for 2 homes over a 1-week cycle.
+      Homes skipped: 2. Served twice: 0. Sent an unsuitable truck: 0.
+      Route lines not placed: 1.
+
+      """
+    expect run_command("check {files}") == CommandResult { exit_code: 1, stdout }
+  })
+}
+
+test "a street's own nearby lines come before a namesake's" with scenarios {
+  with_example(() => {
+    write_town(
+      "street Mill Street\nstreet Mill Lane",
+      "1,Mill Street\n3,Mill Street\n5,Mill Street\n1,Mill Lane",
+      "Mill Lane\nMill Street from 1 to 3",
+    )
+    stdout = """
+      Mill Street
+        odd 5 (1 home): SKIPPED, trash is never collected
+          routes.txt:3 (Route 1, Monday): Mill Street from 1 to 3
+            stops next to these homes
+          routes.txt:2 (Route 1, Monday): Mill Lane
+            names a similar street
+
+      Checked trash for 4 homes over a 1-week cycle.
+      Homes skipped: 1. Served twice: 0. Sent an unsuitable truck: 0.
+      Route lines not placed: 0.
+
+      """
+    expect run_command("check {files}") == CommandResult { exit_code: 1, stdout }
+  })
+}
