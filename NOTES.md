@@ -69,5 +69,7 @@
 - A skipped run shows up to three lines of its service: first unplaced ones that may cover it, then
   ones that come too seldom, then the closest on the street, and then ones on a street of the same
   name, as Mill Lane is to Mill Street. The other faults show every line that causes them.
+- An ambiguous line is suggested only for its candidates. A line whose street was found, but not its
+  end, is suggested only there and for streets of the same name.
 - A run ends wherever the details change, such as the weeks missed or the lines that clash.
 - The summary counts a home once for each kind of fault, even if both services have it.

@@ -128,8 +128,8 @@ town file that breaks either is refused.
 - That main hands all that was read to the proved steps, and its exit code in every other case.
 - The words and counts of the report and of `visits`, including the order of the runs and of the
   raised limits, and that none is listed twice.
-- The suggested lines and spellings. The order of a street's own lines is compared with a count of
-  the homes between, and the rest have only examples.
+- The suggested lines and spellings. Which lines are suggested, and their order, are compared with a
+  model. Suggested spellings have only examples.
 
 Both commands are run on generated towns and compared with a plain model (src/worlds.tests), home by
 home, down to the weeks, lines and limits that they name. Those towns have flats, homes such as 12A,

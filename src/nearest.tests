@@ -1,23 +1,24 @@
+import random
 import ./addresses { Home }
 import ./plan
 import ./sheets
 
-// Returns the hints for 21 and 25 Mill Street, with each line's position among `lines`.
-fn hints_among(lines: [Str], service: Service = :trash) -> List<Text> {
-  sample = town.read("""
-    collect trash weekly
-    collect recycling weekly
-    truck T: 9 t
-    street Mill Street
-      the bridge at 20
-    street Mill Lane
-    street Oak Road
-    """)
-  sheet = sheets.read("sheet", "R: trash, Monday, truck T\n{lines.join("\n")}", sample)
-  survey = Survey { town: sample, frontages: [], plan: plan.make(sample, sheet) }
+fn survey_of(streets: Str, lines: Str) -> Survey {
+  sample = town.read("collect trash weekly\ncollect recycling weekly\ntruck T: 9 t\n{streets}")
+  sheet = sheets.read("sheet", "R: trash, Monday, truck T\n{lines}", sample)
+  Survey { town: sample, frontages: [], plan: plan.make(sample, sheet) }
+}
+
+// Returns the hints for numbers 21 and 25.
+fn hints_from(found: [Suspect], service: Service) -> List<Hint> {
   frontage = Frontage(0, :odd, [3, 13, 21, 25, 27, 29, 31].map(number => Home { number }))
-  run = Run { first: 2, last: 3, verdict: Fault.skipped([false; 12]) }
-  hints(suspects(survey, 0), service, frontage, run)
+  hints(found, service, frontage, Run { first: 2, last: 3, verdict: Fault.skipped([false; 12]) })
+}
+
+// Returns those for Mill Street, with each line's position among `lines`.
+fn hints_among(lines: [Str], service: Service = :trash) -> List<Text> {
+  streets = "street Mill Street\nthe bridge at 20\nstreet Mill Lane\nstreet Oak Road"
+  hints_from(suspects(survey_of(streets, lines.join("\n")), 0), service)
     .map(hint => "{lines.find(hint.line.text) else panic("it's one of them")} {hint.explain()}")
 }
 
@@ -61,6 +62,14 @@ test "a line that covers nobody may still have been meant" {
     == ["1 stops next to these homes", "0 covers no numbers on this side"]
 }
 
+test "an unplaced line for one side is tried by that side's numbers" {
+  survey = survey_of(
+    "street Mill Street\nthe bridge at 27 odd, 10 even",
+    "odds on Mil St from 10 to the bridge",
+  )
+  expect hints_from(suspects(survey, 0), :trash).map(hint => hint.reach) == [Reach.covers]
+}
+
 test "other streets and other services aren't suggested" {
   expect hints_among(["Oak Road", "Elm Road"]) == []
   expect hints_among(["Mill Street"], :recycling) == []
@@ -91,4 +100,127 @@ test "the lines given are the closest by a count of the homes between" (
     expect found[place].contains("comes here") == (homes < 0)
     expect found[place].contains(" {homes} home") == (homes > 0)
   }
+}
+
+// A model of the suggestions for 21 and 25, with every kind of line on every kind of street.
+table Place | title: Str        | family: Str | has_bridge: Bool {
+  mill      | "Mill Street"     | "Mill"      | true
+  hill      | "Hill Street"     | "Hill"      | false
+  north     | "North Mill Road" | "Mill"      | false
+  south     | "South Mill Road" | "Mill"      | true
+  oak       | "Oak Road"        | "Oak"       | true
+}
+
+// Worked out by hand: the streets that each name finds, and those that it's a letter away from.
+table Spelling | text: Str   | family: Str | finds: List<Place>      | near: List<Place> {
+  mill         | "Mill St"   | "Mill"      | [:mill]                 | [:hill]
+  hill         | "Hill"      | "Hill"      | [:hill]                 | [:mill, :north, :south]
+  north        | "N Mill Rd" | "Mill"      | [:north]                | [:hill]
+  south        | "S Mill Rd" | "Mill"      | [:south]                | [:hill]
+  any_mill     | "Mill"      | "Mill"      | [:mill, :north, :south] | [:hill]
+  either_road  | "Mill Road" | "Mill"      | [:north, :south]        | [:hill]
+  wrong_kind   | "Hill Lane" | "Hill"      | []                      | [:mill, :north, :south]
+  misspelled   | "Hil St"    | "Hil"       | []                      | [:hill]
+  unheard_of   | "Elm Road"  | "Elm"       | []                      | []
+}
+
+// `gap` counts the homes between the range and the run. It's -1 if they overlap.
+table Extent | text: Str                       | gap: Int? {
+  over       | "from 1 to 21"                  | -1
+  past       | "from the bridge to the end"    | -1
+  up_to      | "from 1 to the bridge"          | 0
+  just_above | "from 27 to 99"                 | 0
+  below      | "from 1 to 9"                   | 1
+  above      | "from 31 to 99"                 | 2
+  far_above  | "from 101 to 200"               | 3
+  empty      | "from the bridge to the bridge" | none
+}
+
+data Trial { spelling: Spelling, extent: Extent, is_across: Bool }
+
+fn Trial.text(self) -> Text {
+  "{if @is_across { "evens" } else { "odds" }} on {@spelling.text} {@extent.text}"
+}
+
+// The likeliest come first in each of these.
+type Tier = may_cover | end_lost | too_seldom | nearby | namesake | remote
+type Origin = own | unplaced | misspelled | elsewhere
+
+fn Trial.fits(self, place: Place) -> Bool {
+  place.has_bridge or not @extent.text.contains("bridge")
+}
+
+fn Trial.origin(self, here: Place) -> Origin? {
+  is_same_name = @spelling.family == here.family
+  match @spelling.finds {
+    [place] if @fits(place) and place == here => :own
+    [place] if @fits(place) and is_same_name => :elsewhere
+    [] | [_] if is_same_name => :unplaced
+    [] if @spelling.near.has(here) => :misspelled
+    [_, _, ..] if @spelling.finds.has(here) => :unplaced
+    else => none
+  }
+}
+
+// Returns none if the line shouldn't be suggested.
+fn Trial.tier(self, here: Place, origin: Origin) -> Tier? {
+  covers = @fits(here) and @extent.gap == -1 and not @is_across
+  match origin {
+    :elsewhere if covers => :namesake
+    :elsewhere => none
+    :own if covers => :too_seldom
+    _ if covers => :may_cover
+    _ if not @fits(here) and not @is_across => :end_lost
+    _ if @fits(here) and @extent.gap is not none => :nearby
+    else => :remote
+  }
+}
+
+fn expected_order(trials: [Trial], here: Place) -> List<Text> {
+  var ranked = List<(List<Int>, Text)>()
+  for at, trial in trials {
+    origin = trial.origin(here) else continue
+    tier = trial.tier(here, origin) else continue
+    var key: List<Int> = [Int(tier)]
+    if tier == :nearby and trial.extent.gap is some(gap) {
+      key += [max(gap, 0), if trial.is_across { 1 } else { 0 }]
+    }
+
+    if tier == :namesake { key.push(Int(trial.spelling.finds[0])) }
+    ranked.push((key + [Int(origin), at], trial.text()))
+  }
+
+  ranked.sorted().map(((_, text)) => text)
+}
+
+test "every kind of line is suggested for just the streets that a model says, in its order" (
+  here: Place,
+  seed: u32,
+) {
+  var trials = List<Trial>(), rng = random.new(seed)
+  for spelling in Spelling.all {
+    for extent in Extent.all {
+      for is_across in [false, true] { trials.push(Trial { spelling, extent, is_across }) }
+    }
+  }
+
+  rng.shuffle(edit trials)
+  streets = Place.all.map(place => {
+    "street {place.title}{if place.has_bridge { "\nthe bridge at 20" } else { "" }}"
+  })
+
+  lines = trials.map(trial => trial.text())
+  var left = suspects(survey_of(streets.join("\n"), lines.join("\n")), Int(here))
+  expect hints_from(left, :recycling) == []
+
+  // Only three are shown, so each three are taken away to bring up the next.
+  for expected in expected_order(trials, here).chunks(3) {
+    shown = hints_from(left, :trash)
+    expect shown.map(hint => hint.line.text) == expected
+    for hint in shown {
+      left.retain(suspect => suspect.line.text != hint.line.text or suspect.link != hint.link)
+    }
+  }
+
+  expect hints_from(left, :trash) == []
 }
