@@ -1,26 +1,8 @@
 # Notes
 
 ## Open questions
-- **Which week is "every other week"?** The phrase doesn't say. It starts in the week that its
-  route starts in, and otherwise in week 1, which the report says wherever it quotes the line. So
-  two such lines that were meant to alternate are reported as duplicates until one names its week.
-- **Are the homes of an ambiguous line skipped?** The line serves nobody, so they're reported as
-  skipped unless another line serves them, with the ambiguous line as one that may have been meant.
 - **Is a second visit in one week ever wanted?** Here it's always a fault, even on another day, so
   a town that collects twice a week can't be described.
-- **Does a lane's limit matter to a truck that only passes through?** Sheets don't give the path
-  that's driven, so a limit counts only for the homes along it.
-- **Is "Main Street" ambiguous where there's also a North Main Street?** No: a street's full name
-  means that street, or it could never be named.
-- **What does "both sides from 100 to the bridge" cover across the street from 100?** It never
-  spills past the crossing. With the bridge at 111 odd and 100 even, 100 is past the bridge and
-  101-109 aren't, so neither a line nor a limit with that range covers them. It could instead mean
-  the numbers from 100 to the bridge on each side, as it does when one side is named.
-- **May a crossing's name start with Limit, Truck or Collect?** Only as in `the Limit Road at 100`.
-  If the "the" weren't needed, the slip `limit 3 t at 100` would pass for a crossing.
-- **Can a range end at 12A?** No, its line is raised. Reading it as 12 would make "2 to 12" and
-  "12A to 20" overlap. The alternative is to judge 12 and 12A apart.
-- **Can a route be monthly?** No. Schedules repeat every one to four weeks.
 
 ## Rules that must always hold
 1. A home that waits longer than it's promised for trash or recycling is reported, and no other
@@ -36,14 +18,23 @@
 
 ## Other rules
 - Only a service with a `collect` line is checked, and a route for any other is refused.
+- Schedules repeat every one to four weeks, so a route can't be monthly.
+- "Every other week" starts in the week that its route starts in, and otherwise in week 1, which the
+  report says wherever it quotes the line. So two such lines that were meant to alternate are
+  duplicates until one names its week.
+- The homes of an ambiguous line are reported as skipped, unless another line serves them.
 - Coming more often than promised is no fault, as long as the visits are in different weeks.
 - Each line is a visit, so two lines of one route that overlap serve those homes twice.
 - A visit by an unsuitable truck still counts as a visit.
 - A truck that's exactly at a limit fits. Every truck has to give each dimension that any lane limits.
+- A limit counts only for the homes along it, and not for a truck that only passes through.
 - A limit that covers no home is raised even if every truck is within it.
 - A quoted limit or route line keeps its case, and has one space between its words.
 - Odd numbers are one side of a street, and even numbers the other. 12A goes wherever 12 does.
 - A house at the end of a range stands for its number on the other side too.
+- A range for both sides never spills past its crossing. With the bridge at 111 odd and 100 even,
+  100 is past the bridge, so a line or a limit "from 100 to the bridge" doesn't cover 101-109.
+- A range can't end at 12A: such a line is raised, and such a limit is a mistake in the town file.
 - A bare number, "the start" or "the end" in a range never means a crossing, so "5" is a house even
   on a street that "the 5" crosses.
 - A crossing called "9." or "End." has to be renamed too, since a route line loses its full stop.
@@ -57,6 +48,9 @@
 - A sheet that's named twice or more is listed once, before any file is read.
 - In the town file, a line with "at" and a number never begins a street, so `Street Road at 100`
   is a crossing.
+- A crossing whose name starts with Limit, Truck or Collect needs a "the", as in
+  `the Limit Road at 100`.
+- A street's full name means that street, so "Main Street" isn't ambiguous beside North Main Street.
 - A name is shortened by leaving out its directions, its kind or its district, and a last word that
   isn't a known kind may be left out as if it were one. It's ambiguous if two streets can be
   shortened to it, as Park West Drive and Park Avenue West both are to "Park West".
