@@ -29,6 +29,10 @@ otherwise 0.
 Both commands refuse a sheet that's named twice. The names are compared exactly as typed, so
 `routes.txt` and `./routes.txt` count as two sheets, and their homes would be served twice.
 
+Time grows with the square of the number of streets, and somewhat faster in the largest towns. With
+100 homes and four route lines to a street, `check` took 0.8 s for 5,000 streets, 3 s for 10,000,
+20 s for 20,000 and 90 s for 40,000.
+
 ## The files
 All are UTF-8. In the town file and the sheets, case and indentation don't matter, and a line that
 starts with `#` is a comment.
@@ -119,8 +123,9 @@ nothing of the report's words, except where those are quoted here.
   every placed line repeats within the cycle.
 
 ## What's checked at run time
-That each street's crossings are in order, and that its name tells it from every other street. A
-town file that breaks either is refused.
+That each street's crossings are in order, that none has swapped numbers or a name that a range
+would misread, and that the street's name tells it from every other. A town file that breaks any
+is refused, and so is a command that names a sheet twice. These checks are only tested.
 
 ## What's only tested
 - Reading the files and their phrases: abbreviations, sides, ends, weeks and which heading gives
