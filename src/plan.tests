@@ -47,9 +47,8 @@ fn end_called(name: Str, crossings: Str) -> stretches.End? {
   make(sample, sheets.read("sheet", sheet, sample)).passes[0].first()?.stretch.high
 }
 
-test "a range ends at the crossing that it names, unless the name was taken" (number: u32) {
+fn expect_found_or_refused(word: Str) {
   before = each("", "the ", "THE ", "0", "Route ")
-  word = each("{number}", "start", "Start", "end", "END", "bridge")
   after = each("", ".", " .", "..", "A", " Road", " (west)")
   name = "{before}{word}{after}"
 
@@ -61,4 +60,12 @@ test "a range ends at the crossing that it names, unless the name was taken" (nu
   }
 
   expect not is_taken and end == :crossing(stretches.Boundary { odd: 100, even: 100 })
+}
+
+test "a range ends at the crossing that it names, unless the name was taken" {
+  expect_found_or_refused(each("0", "start", "Start", "end", "END", "bridge"))
+}
+
+test "so does a range to a crossing with a number in its name" (number: u32) {
+  expect_found_or_refused("{number}")
 }
