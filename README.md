@@ -103,8 +103,9 @@ nothing of the report's words, except where those are quoted here.
 - In a town file that's accepted, every `limit` line reaches the street that it's under, no street
   has any other limit, and every truck gives each size that's limited. Telling which lines are
   limits and streets is only tested.
-- A limit is raised exactly when its street has listed homes and it covers none of them. While
-  there's one, `check` has the exit code 1, and its report doesn't end with "No faults."
+- The limits that are picked out for the report are exactly those that cover no home of a street
+  that has some. While there's one, `check` has the exit code 1, and its report doesn't end with
+  "No faults." Listing them is only tested.
 
 **Faults:**
 - A home is judged skipped exactly when it has no visit for as many weeks in a row as it's promised
