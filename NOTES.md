@@ -1,20 +1,29 @@
 # Notes
 
 ## Open questions
-- **Is a second visit in one week ever wanted?** Here it's always a fault, even on another day, so
-  a town that collects twice a week can't be described.
+- **Should an `owed` line be raised on a street with no listed homes at all?** Here it isn't, since
+  it's raised "just like a limit", and such a limit isn't.
+- **What should a suggestion say of a line that excepts some homes of a run, and visits others?**
+  Here it "comes here, but not often enough", as a line does whose range covers part of the run.
 
 ## Rules that must always hold
-1. A home that waits longer than it's promised for trash or recycling is reported, and no other
-   home is called skipped.
-2. A home is served twice only when two visits for one service fall in the same week. Visits in
-   alternating weeks never count as duplicates.
+1. A home that waits longer than it's owed for trash or recycling, or that's visited on too few
+   days of some week, is reported, and no other home is called skipped.
+2. A home is served twice only when one service has more visits in a week than the home is owed
+   (and at least two), or two on one day. Visits in alternating weeks never count as duplicates.
 3. A home is reported whenever it's sent a truck that's over a limit of its lane, and only then.
 4. The two sides of a street are judged separately: a line for one side does nothing for the other.
 5. The reported runs contain every affected address and no unaffected one.
 6. An ambiguous street name is raised, and its line is given no homes.
 7. `check` never says "No faults." while a limit on a street with listed homes covers none of them,
-   and never raises a limit that covers one.
+   and never raises a limit that covers one. The same goes for an `owed` line and where it wins.
+8. A home that gets just what it's owed is never called skipped, served twice or not owed.
+9. A home that's owed none of a service is never skipped or served twice for it, and any visit is
+   reported as not owed.
+10. An `owed` line changes no fault of another service, or of a home that it doesn't cover.
+11. A line never visits a home that it excepts, and no suggestion says that it does.
+12. Files with no `owed` line, `except`, list of days or "times a week" get the same answers as they
+    did before those could be written.
 
 ## Other rules
 - Only a service with a `collect` line is checked, and a route for any other is refused.
@@ -23,13 +32,23 @@
   report says wherever it quotes the line. So two such lines that were meant to alternate are
   duplicates until one names its week.
 - The homes of an ambiguous line are reported as skipped, unless another line serves them.
-- Coming more often than promised is no fault, as long as the visits are in different weeks.
-- Each line is a visit, so two lines of one route that overlap serve those homes twice.
+- For a home that's owed a visit every two to four weeks, coming more often is no fault, as long as
+  the visits are in different weeks.
+- Each line is a visit on each of its days, so two lines of one route that overlap serve those homes
+  twice.
+- A heading's days stand together. Their "and" may be left out or follow a comma, as may that of an
+  `except`.
+- Only the town file can say "twice a week", since a sheet has to name the days. "2 times a week"
+  and `collect no trash` are mistakes.
+- "except" begins a list only where a digit follows it, so Except Lane is still a name, and
+  "Mill Street except the flats" is raised as an unknown street.
+- An `owed` line's `at` takes one plain house number, in place of a range and after any side.
 - A visit by an unsuitable truck still counts as a visit.
 - A truck that's exactly at a limit fits. Every truck has to give each dimension that any lane limits.
-- A limit counts only for the homes along it, and not for a truck that only passes through.
+- A limit counts only for the homes along it, and not for a truck that only passes through or whose
+  line excepts them.
 - A limit that covers no home is raised even if every truck is within it.
-- A quoted limit or route line keeps its case, and has one space between its words.
+- A quoted limit, `owed` line or route line keeps its case, and has one space between its words.
 - Odd numbers are one side of a street, and even numbers the other. 12A goes wherever 12 does.
 - A house at the end of a range stands for its number on the other side too.
 - A range for both sides never spills past its crossing. With the bridge at 111 odd and 100 even,
@@ -49,7 +68,8 @@
 - In the town file, a line with "at" and a number never begins a street, so `Street Road at 100`
   is a crossing.
 - A crossing whose name starts with Limit, Truck or Collect needs a "the", as in
-  `the Limit Road at 100`.
+  `the Limit Road at 100`. `Owed Road at 100` is a crossing, unless it has one of the words no,
+  none, nothing, trash, recycling, week, weeks or weekly. Then it's an `owed` line or a mistake.
 - A street's full name means that street, so "Main Street" isn't ambiguous beside North Main Street.
 - A name is shortened by leaving out its directions, its kind or its district, and a last word that
   isn't a known kind may be left out as if it were one. It's ambiguous if two streets can be
@@ -65,5 +85,7 @@
   name, as Mill Lane is to Mill Street. The other faults show every line that causes them.
 - An ambiguous line is suggested only for its candidates. A line whose street was found, but not its
   end, is suggested only there and for streets of the same name.
+- An unplaced line that excepts all the homes of a run that it would cover just "couldn't be placed".
+  Where a line stops, and which side it serves, are told by its range alone.
 - A run ends wherever the details change, such as the weeks missed or the lines that clash.
 - The summary counts a home once for each kind of fault, even if both services have it.
