@@ -36,11 +36,11 @@ pub fn lines(survey: Survey, only_street: Size?) -> List<Text> {
 }
 
 fn visits_to(number: HouseNumber, passes: [Pass]) -> List<Visit> {
-  // Each line that covers the home is listed once, with its own day, service, route and weeks.
+  // Each line that covers the home is listed once for each of its days, with its own details.
   claim every visit: Visit {
     result.count_of(visit) == passes.count(
       pass => pass.stretch.covers(number)
-        and pass.line.route.day == visit.day
+        and pass.line.route.days.has(visit.day)
         and pass.line.route.service == visit.service
         and pass.line.route.name == visit.route
         and pass.line.schedule == visit.schedule
@@ -51,12 +51,14 @@ fn visits_to(number: HouseNumber, passes: [Pass]) -> List<Visit> {
   for pass in passes {
     if not pass.stretch.covers(number) { continue }
     route = pass.line.route
-    visits.push(Visit {
-      day: route.day,
-      service: route.service,
-      route: route.name,
-      schedule: pass.line.schedule,
-    })
+    for day in route.days {
+      visits.push(Visit {
+        day,
+        service: route.service,
+        route: route.name,
+        schedule: pass.line.schedule,
+      })
+    }
   }
 
   visits.sort_by(visit => (Int(visit.day), Int(visit.service), visit.route[..]))

@@ -24,7 +24,11 @@ spec fn is_visit(pass: Pass, service: Service, number: HouseNumber, week: Int) -
 
 // How many trucks come for this home's trash, or its recycling, in one week.
 spec fn visits(passes: [Pass], service: Service, number: HouseNumber, week: Int) -> Int {
-  passes.count(pass => is_visit(pass, service, number, week))
+  passes.sum(pass => if is_visit(pass, service, number, week) {
+    pass.line.route.days.size
+  } else {
+    0
+  })
 }
 
 fn weeks_with_at_least(count: Int, passes: [Pass], service: Service, number: HouseNumber) -> Weeks {
@@ -38,7 +42,12 @@ fn weeks_with_at_least(count: Int, passes: [Pass], service: Service, number: Hou
       == visits(passes, service, number, week.floor_mod(full_cycle))
   }
 
-  schedules = passes.filter(pass => pass.serves(service, number)).map(pass => pass.line.schedule)
+  var schedules = List<Schedule>()
+  for pass in passes {
+    if not pass.serves(service, number) { continue }
+    for _ in pass.line.route.days { schedules.push(pass.line.schedule) }
+  }
+
   schedule.weeks_with_at_least(count, schedules)
 }
 
@@ -112,12 +121,16 @@ pub fn served_twice(passes: [Pass], service: Service, number: HouseNumber) -> Fa
   :served_twice(weeks, clashing)
 }
 
-// A home with one line in week A and another in week B is never called served twice or skipped.
+// A home with one line in week A and another in week B is never called skipped, and is served twice
+// only if one of them would do that alone, by having several days.
 pub proof fn alternating_weeks_are_fine(a: Pass, b: Pass, promise: Promise, number: HouseNumber) {
   require a.line.schedule == Schedule { period: 2, start: 0 }
   require b.line.schedule == Schedule { period: 2, start: 1 }
 
-  claim served_twice([a, b], promise.service, number) is none
+  claim if a.line.route.days.size == 1 and b.line.route.days.size == 1 {
+    served_twice([a, b], promise.service, number) is none
+  }
+
   claim if a.serves(promise.service, number) and b.serves(promise.service, number) {
     skipped([a, b], promise, number) is none
   }

@@ -390,3 +390,38 @@ test "a street's own nearby lines come before a namesake's" with scenarios {
     expect run_command("check {files}") == CommandResult { exit_code: 1, stdout }
   })
 }
+
+const mill_homes: Str = """
+  101,Mill Street
+  103,Mill Street
+  105,Mill Street
+  102,Mill Street
+  104,Mill Street
+  104A,Mill Street
+  106,Mill Street
+  108,Mill Street
+  """
+
+// Runs a command on a town that has those eight homes.
+fn run_on_mill(command: Str, town_file: Str, sheet: Str) -> CommandResult {
+  write_file("town.txt", town_file)
+  write_file("addresses.csv", "number,street\n{mill_homes}\n")
+  write_file("routes.txt", sheet)
+  run_command("{command} {files}")
+}
+
+test "a day that's repeated in a heading is refused" with scenarios {
+  with_example(() => {
+    town_file = """
+      collect trash every week
+      truck Big: 26 t
+      street Mill Street
+      """
+    sheet = """
+      Route 1: trash, Monday, Thursday and Monday, truck Big
+        Mill Street
+      """
+    result = run_on_mill("check", town_file, sheet)
+    expect result.exit_code == 2 and result.stdout == "" and result.stderr.contains("twice")
+  })
+}

@@ -31,11 +31,14 @@ pub fn around(text: Str, keyword: Str) -> (Text, Text)? {
 pub fn clauses(text: Str) -> List<Text> { text.split(',').map(clause => copy clause.trim()) }
 
 // Joins the choices as in "a, b or c".
-pub fn either(choices: [Text]) -> Text {
-  require not choices.is_empty()
+pub fn either(choices: [Text]) -> Text { list(choices, "or") }
 
-  last = choices.size - 1
-  if last == 0 { choices[0] } else { "{choices[..last].join(", ")} or {choices[last]}" }
+// Joins the items as in "a, b and c".
+pub fn list(items: [Text], conjunction: Str) -> Text {
+  require not items.is_empty()
+
+  last = items.size - 1
+  if last == 0 { items[0] } else { "{items[..last].join(", ")} {conjunction} {items[last]}" }
 }
 
 // Why a phrase was refused, for whoever wrote it.

@@ -57,7 +57,8 @@ fn idle_limit_lines(idle_limits: [IdleLimit], town: Town) -> List<Text> {
 
 fn cite(line: RouteLine) -> Text {
   assumed = if line.is_start_assumed { ", assumed to start in week 1" } else { "" }
-  "{line.source} ({line.route.name}, {line.route.day.title}{assumed}): {line.text}"
+  days = phrases.list(line.route.days.map(day => copy day.title), "and")
+  "{line.source} ({line.route.name}, {days}{assumed}): {line.text}"
 }
 
 fn explain_doubt(unplaced: Unplaced, street_names: [Name]) -> Text {

@@ -15,8 +15,11 @@ pub table Day | title: Str {
   sunday      | "Sunday"
 }
 
-// `truck` is a position in the town's trucks.
-pub data Route { name: Text, service: Service, day: Day, truck: Size, timing: Timing }
+pub type Days = List<Day>
+  where it.size > 0 and every day in it { it.count(other => other == day) == 1 }
+
+// The days are in order from Monday, and `truck` is a position in the town's trucks.
+pub data Route { name: Text, service: Service, days: Days, truck: Size, timing: Timing }
 
 pub data RouteLine {
   source: Text,  // the file and the line number, as in "north.txt:12"
@@ -60,17 +63,19 @@ const heading_example: Str = "\"Route 1: trash, Monday, truck Big\""
 
 fn read_route(name: Str, details: Str, town: Town) -> Route {
   var services = List<Service>(), days = List<Day>(), trucks = List<Size>()
-  var timings = List<Timing>()
+  var timings = List<Timing>(), day_lists = 0, follows_day = false
   for clause in phrases.clauses(details) {
     word = clause.lower_ascii()
+    named_days = read_days(if follows_day { word.trim_prefix("and ") } else { word })
     if Service.from_name(word) is some(service) {
       if not town.collects(service) {
         fail Unreadable { why: "the town file doesn't say how often to collect {service.name}" }
       }
 
       services.push(service)
-    } else if Day.from_name(word.trim_suffix("s")) is some(day) {
-      days.push(day)
+    } else if named_days is some(named) {
+      if not follows_day { day_lists += 1 }
+      days += named
     } else if phrases.after(clause, "truck") is some(truck) {
       trucks.push(town.find_truck(truck)
         else fail Unreadable { why: "the town file has no truck {truck}" })
@@ -79,9 +84,17 @@ fn read_route(name: Str, details: Str, town: Town) -> Route {
         why: "\"{clause}\" isn't a service, a day, a truck or a choice of weeks",
       })
     }
+
+    follows_day = named_days is not none
   }
 
-  if name.is_empty() or services.size != 1 or days.size != 1 or trucks.size != 1 {
+  for day in days {
+    if days.count(other => other == day) > 1 {
+      fail Unreadable { why: "{day.title} is given twice" }
+    }
+  }
+
+  if name.is_empty() or services.size != 1 or day_lists != 1 or trucks.size != 1 {
     fail Unreadable {
       why: "expected a name and one service, day and truck, as in {heading_example}",
     }
@@ -89,7 +102,15 @@ fn read_route(name: Str, details: Str, town: Town) -> Route {
 
   if timings.size > 1 { fail Unreadable { why: "the route's weeks are given twice" } }
   timing = timings.first() else Timing { period: 1 }
-  Route { name, service: services[0], day: days[0], truck: trucks[0], timing }
+  days.sort_by(day => Int(day))
+  Route { name, service: services[0], days, truck: trucks[0], timing }
+}
+
+// Reads "monday" or "mondays and thursdays".
+fn read_days(clause: Str) -> List<Day>? {
+  var days = List<Day>()
+  for word in clause.split_text(" and ") { days.push(try Day.from_name(word.trim_suffix("s"))) }
+  days
 }
 
 // Reads "odd numbers on Mill Street from First Avenue to the bridge, every other week", of which

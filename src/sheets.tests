@@ -19,7 +19,7 @@ test "the spec's line is read" {
   expect line.route == Route {
     name: "North loop",
     service: :trash,
-    day: :friday,
+    days: [:friday],
     truck: 1,
     timing: Timing { period: 1 },
   }
@@ -29,9 +29,27 @@ test "the spec's line is read" {
   expect line.schedule == Schedule { period: 2, start: 0 } and line.is_start_assumed
 }
 
+fn days_of(written: Str) -> List<Text> {
+  read_sheet("R: trash, {written}, truck Big\nA St")[0].route.days.map(day => copy day.title)
+}
+
 test "each day is shown as it's written" {
   day = each("Monday", "Tuesday", "Wednesday", "Thursday", "Friday", "Saturday", "Sunday")
-  expect read_sheet("R: trash, {day}, truck Big\nA St")[0].route.day.title == day
+  expect days_of(day) == [day]
+}
+
+test "a heading's days are put in order from Monday" {
+  expect days_of(each("Monday and Sunday", "SUNDAYS AND mondays")) == ["Monday", "Sunday"]
+  expect days_of("Friday, Monday{each(" and", ", and", ",")} Wednesday")
+    == ["Monday", "Wednesday", "Friday"]
+}
+
+test "a repeated day is a mistake, and so is a list with anything else in it" {
+  repeated = each("Monday and Mondays", "Monday, Thursday and Monday", "monday, Monday")
+  expect mistakes_in("R: trash, {repeated}, truck Big") == ["1: Monday is given twice"]
+  broken =
+    each("Monday and", "and Monday", "Monday and Thrusday", "Monday Friday", "Monday and week A")
+  expect mistakes_in("R: trash, {broken}, truck Big").size == 1
 }
 
 test "a street alone is all of it, even if its name has a keyword" {

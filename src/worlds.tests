@@ -71,12 +71,19 @@ type Choice =
   | week_a
   | week_b
 
-table Weekday | title: Str {
-  monday      | "Monday"
-  friday      | "Friday"
+const weekdays: List<Text> = [
+  "Monday", "Tuesday", "Wednesday", "Thursday", "Friday", "Saturday", "Sunday",
+]
+
+table Weekdays | written: Str                   | shown: Str {
+  monday       | "Monday"                       | "Monday"
+  friday       | "Friday"                       | "Friday"
+  two          | "Thursday and Monday"          | "Monday and Thursday"
+  two_more     | "Tuesday and Saturday"         | "Tuesday and Saturday"
+  three        | "Sunday, Wednesday and Friday" | "Wednesday, Friday and Sunday"
 }
 
-pub data Heading { is_trash: Bool, is_big: Bool, day: Weekday, weeks: Choice }
+pub data Heading { is_trash: Bool, is_big: Bool, days: Weekdays, weeks: Choice }
 pub data Entry { written: Written, part: Part, weeks: Choice }
 data Round { heading: Heading, entries: List<Entry> }
 type Rounds = List<Round> where it.size <= 6
@@ -239,7 +246,7 @@ pub fn World.sheet_file(self) -> Text {
   var file = ""
   for at, round in @rounds {
     heading = round.heading
-    file.add("R{at}: {heading.service()}, {heading.day.title}, truck {heading.truck()}")
+    file.add("R{at}: {heading.service()}, {heading.days.written}, truck {heading.truck()}")
     file.add("{heading.weeks.clause()}\n")
     for entry in round.entries { file.add("{entry.line()}\n") }
   }
@@ -275,11 +282,23 @@ fn Job.comes_in(self, week: Int) -> Bool {
   (week - first) % @interval() == 0
 }
 
+// Returns a week's visits, from Monday on.
+fn visits_in(week: Int, jobs: [Job]) -> List<(Text, Job)> {
+  var found = List<(Text, Job)>()
+  for day in weekdays {
+    for job in jobs {
+      if job.comes_in(week) and job.heading.days.written.contains(day) { found.push((day, job)) }
+    }
+  }
+
+  found
+}
+
 fn Job.citation(self) -> Text {
   is_assumed =
     @interval() > 1 and (@entry.weeks.first_week() else @heading.weeks.first_week()) is none
   note = if is_assumed { ", assumed to start in week 1" } else { "" }
-  "sheet:{@line_number} ({@route}, {@heading.day.title}{note}): {@entry.line()}"
+  "sheet:{@line_number} ({@route}, {@heading.days.shown}{note}): {@entry.line()}"
 }
 
 // Block 0 lies between landmarks 0 and 1.
@@ -334,7 +353,7 @@ pub fn World.expected_faults(self) -> List<Complaint> {
           found.push(Complaint { ..about, kind: "SKIPPED", weeks: visited, causes })
         }
 
-        doubled = year.filter(week => serving.count(job => job.comes_in(week)) > 1)
+        doubled = year.filter(week => visits_in(week, serving).size > 1)
         clashing = serving.filter(job => doubled.any(week => job.comes_in(week)))
         if not doubled.is_empty() {
           causes = clashing.map(job => job.citation())
@@ -499,12 +518,10 @@ pub fn World.expected_visits(self) -> List<(Text, List<Text>)> {
   var found = List<(Text, List<Text>)>()
   for street in 0..streets.size {
     for door in @doors(street, "odd") + @doors(street, "even") {
-      jobs =
-        @jobs_at(street, door).sorted_by(job => (Int(job.heading.day), not job.heading.is_trash))
+      jobs = @jobs_at(street, door).sorted_by(job => not job.heading.is_trash)
       weeks = year[..cycle].map(week => {
-        visits = jobs
-          .filter(job => job.comes_in(week))
-          .map(job => "{job.heading.service()} on {job.heading.day.title} ({job.route})")
+        visits = visits_in(week, jobs)
+          .map(((day, job)) => "{job.heading.service()} on {day} ({job.route})")
         "week {week + 1}: {if visits.is_empty() { "nothing" } else { visits.join(", ") }}"
       })
 
