@@ -36,10 +36,11 @@ pub fn lines(survey: Survey, only_street: Size?) -> List<Text> {
 }
 
 fn visits_to(number: HouseNumber, passes: [Pass]) -> List<Visit> {
-  // Each line that covers the home is listed once for each of its days, with its own details.
+  // Each line that reaches the home is listed once for each of its days, with its own details.
   claim every visit: Visit {
     result.count_of(visit) == passes.count(
       pass => pass.stretch.covers(number)
+        and not pass.line.excepted.has(number)
         and pass.line.route.days.has(visit.day)
         and pass.line.route.service == visit.service
         and pass.line.route.name == visit.route
@@ -49,7 +50,7 @@ fn visits_to(number: HouseNumber, passes: [Pass]) -> List<Visit> {
 
   var visits = List<Visit>()
   for pass in passes {
-    if not pass.stretch.covers(number) { continue }
+    if not pass.reaches(number) { continue }
     route = pass.line.route
     for day in route.days {
       visits.push(Visit {

@@ -14,7 +14,9 @@ pub type Fault =
 pub data Breach { pass: Size, limit: Size }
 
 spec fn is_sent_to(pass: Pass, service: Service, number: HouseNumber) -> Bool {
-  pass.line.route.service == service and pass.stretch.covers(number)
+  pass.line.route.service == service
+    and pass.stretch.covers(number)
+    and not pass.line.excepted.has(number)
 }
 
 spec fn is_visit(pass: Pass, service: Service, number: HouseNumber, week: Int) -> Bool {

@@ -425,3 +425,40 @@ test "a day that's repeated in a heading is refused" with scenarios {
     expect result.exit_code == 2 and result.stdout == "" and result.stderr.contains("twice")
   })
 }
+
+test "visits follows the days and the exceptions" with scenarios {
+  with_example(() => {
+    town_file = """
+      collect trash every week
+      truck Big: 26 t
+      street Mill Street
+        the bridge at 106
+      """
+    sheet = """
+      Route 1: trash, Friday, Monday and Wednesday, truck Big
+        Mill Street from 101 to 108 except 104, 105 and 200, week B
+      """
+    stdout = """
+      Mill Street
+        odd 101-103 (2 homes)
+          week 1: nothing
+          week 2: trash on Monday (Route 1), trash on Wednesday (Route 1), trash on Friday (Route 1)
+        odd 105 (1 home)
+          week 1: nothing
+          week 2: nothing
+        even 102 (1 home)
+          week 1: nothing
+          week 2: trash on Monday (Route 1), trash on Wednesday (Route 1), trash on Friday (Route 1)
+        even 104-104A (2 homes)
+          week 1: nothing
+          week 2: nothing
+        even 106-108 (2 homes)
+          week 1: nothing
+          week 2: trash on Monday (Route 1), trash on Wednesday (Route 1), trash on Friday (Route 1)
+
+      The visits repeat after 2 weeks.
+
+      """
+    expect run_on_mill("visits", town_file, sheet) == CommandResult { stdout }
+  })
+}

@@ -12,8 +12,15 @@ import ./typos
 pub type Link = placed_here | unplaced | placed_on_namesake
 
 // Where a line would lie if it meant this street. A gap is the number of homes between it and the
-// run, since house numbers may jump.
-pub type Reach = covers | ends_unknown | same_side(gap: Int) | other_side(gap: Int) | nowhere
+// run, since house numbers may jump. A line `leaves_out` a run if it excepts every one of the run's
+// homes that its stretch covers.
+pub type Reach =
+  | covers
+  | leaves_out
+  | ends_unknown
+  | same_side(gap: Int)
+  | other_side(gap: Int)
+  | nowhere
 
 // `stretch` is none if the line's ends can't be found on this street.
 pub data Suspect { line: RouteLine, link: Link, stretch: Stretch? }
@@ -99,7 +106,11 @@ fn Suspect.reach(self, frontage: Frontage, run: Run<Fault>) -> Reach {
   end = frontage.homes.partition_point(home => home.number <= span.last)
   gap = max(0, max(start - run.last - 1, run.first - end))
   if not is_same_side { return :other_side(gap) }
-  if max(start, run.first) < min(end, run.last + 1) { :covers } else { :same_side(gap) }
+
+  (shared_start, shared_end) = (max(start, run.first), min(end, run.last + 1))
+  if shared_start >= shared_end { return :same_side(gap) }
+  passed = frontage.homes[shared_start..shared_end]
+  if passed.all(home => @line.excepted.has(home.number)) { :leaves_out } else { :covers }
 }
 
 // A tier, a gap and a tie-breaker, with the likeliest lowest.
@@ -108,10 +119,10 @@ type Rank = (Int, Int, Int)
 // Returns none for a line that's too far-fetched to show.
 fn rank(link: Link, reach: Reach) -> Rank? {
   match (link, reach) {
-    (:unplaced, :covers) => (0, 0, 0)
+    (:unplaced, :covers | :leaves_out) => (0, 0, 0)
     (:unplaced, :ends_unknown) => (1, 0, 0)
-    (:placed_here, :covers) => (2, 0, 0)
-    (:placed_on_namesake, :covers) => (4, 0, 0)
+    (:placed_here, :covers | :leaves_out) => (2, 0, 0)
+    (:placed_on_namesake, :covers | :leaves_out) => (4, 0, 0)
     (:placed_on_namesake, _) => none
     (_, :same_side(gap)) => (3, gap, 0)
     (_, :other_side(gap)) => (3, gap, 1)
@@ -125,6 +136,7 @@ pub fn Hint.explain(self) -> Text {
     (:unplaced, :covers) => "couldn't be placed, but would cover homes here"
     (:unplaced, _) => "couldn't be placed"
     (:placed_here, :covers) => "comes here, but not often enough"
+    (:placed_here, :leaves_out) => "leaves these homes out"
     (:placed_here, :same_side(0)) => "stops next to these homes"
     (:placed_here, :same_side(gap)) => "stops {gap.with_noun("home", "homes")} away"
     (:placed_here, :other_side(0)) => "serves the other side"

@@ -70,6 +70,18 @@ test "an unplaced line for one side is tried by that side's numbers" {
   expect hints_from(suspects(survey, 0), :trash).map(hint => hint.reach) == [Reach.covers]
 }
 
+test "a line leaves the homes out if it excepts all of them that its stretch covers" {
+  expect hints_among([each("Mill St except 21 and 25", "Mill St from 1 to 21 except 21")])
+    == ["0 leaves these homes out"]
+  expect hints_among(["Mill St except {each("21", "25", "13, 23 and 27")}, week A"])
+    == ["0 comes here, but not often enough"]
+}
+
+test "an unplaced line isn't said to cover homes that it excepts" {
+  expect hints_among(["Mill except 21 and 25", "Mill except 21"])
+    == ["0 couldn't be placed", "1 couldn't be placed, but would cover homes here"]
+}
+
 test "other streets and other services aren't suggested" {
   expect hints_among(["Oak Road", "Elm Road"]) == []
   expect hints_among(["Mill Street"], :recycling) == []
@@ -136,10 +148,13 @@ table Extent | text: Str                       | gap: Int? {
   empty      | "from the bridge to the bridge" | none
 }
 
-data Trial { spelling: Spelling, extent: Extent, is_across: Bool }
+// The model never looks at `exception`, which mustn't change what's chosen or its order.
+data Trial { spelling: Spelling, extent: Extent, is_across: Bool, exception: Text }
+
+const exceptions: List<Text> = ["", " except 21", " except 21 and 25", " except 13, 22 and 27"]
 
 fn Trial.text(self) -> Text {
-  "{if @is_across { "evens" } else { "odds" }} on {@spelling.text} {@extent.text}"
+  "{if @is_across { "evens" } else { "odds" }} on {@spelling.text} {@extent.text}{@exception}"
 }
 
 // The likeliest come first in each of these.
@@ -200,7 +215,10 @@ test "every kind of line is suggested for just the streets that a model says, in
   var trials = List<Trial>(), rng = random.new(seed)
   for spelling in Spelling.all {
     for extent in Extent.all {
-      for is_across in [false, true] { trials.push(Trial { spelling, extent, is_across }) }
+      for is_across in [false, true] {
+        exception = exceptions[rng.below(exceptions.size)]
+        trials.push(Trial { spelling, extent, is_across, exception })
+      }
     }
   }
 

@@ -7,8 +7,12 @@ import ./town { Service, Town }
 // A route line whose place on its street is known.
 pub data Pass { line: RouteLine, stretch: Stretch }
 
+pub fn Pass.reaches(self, number: HouseNumber) -> Bool {
+  @stretch.covers(number) and not @line.excepted.has(number)
+}
+
 pub fn Pass.serves(self, service: Service, number: HouseNumber) -> Bool {
-  @line.route.service == service and @stretch.covers(number)
+  @line.route.service == service and @reaches(number)
 }
 
 // Streets are given by their positions in the town.

@@ -2,7 +2,7 @@
 import ./names { Name }
 import ./phrases { Mistake, Unreadable }
 import ./schedule { Schedule, Timing }
-import ./stretches { Range, Sides }
+import ./stretches { HouseNumber, Range, Sides }
 import ./town { Service, Town }
 
 pub table Day | title: Str {
@@ -28,6 +28,7 @@ pub data RouteLine {
   sides: Sides,
   street: Name,
   range: Range,
+  excepted: List<HouseNumber>,
   schedule: Schedule,
   is_start_assumed: Bool,  // It isn't weekly, and neither it nor its route says when it starts.
 }
@@ -113,10 +114,11 @@ fn read_days(clause: Str) -> List<Day>? {
   days
 }
 
-// Reads "odd numbers on Mill Street from First Avenue to the bridge, every other week", of which
-// only the street is required.
+// Reads "odd numbers on Mill Street from First Avenue to the bridge except 105, every other week",
+// of which only the street is required.
 fn read_line(source: Str, text: Str, route: Route) -> RouteLine {
-  (place, weeks) = text.trim_suffix(".").cut(',')
+  (rest, excepted) = split_exceptions(text.trim_suffix("."))
+  (place, weeks) = rest.cut(',')
   timing = if weeks is some(phrase) { read_weeks(phrase.trim()) } else { route.timing }
   (sides_and_street, range) = stretches.split_range(place.trim())
   (sides, street) = split_sides(sides_and_street)
@@ -127,10 +129,38 @@ fn read_line(source: Str, text: Str, route: Route) -> RouteLine {
     sides,
     street: names.read(street) else fail Unreadable { why: "expected a street" },
     range,
+    excepted,
     schedule: timing.within(route.timing.within(schedule.weekly)),
     is_start_assumed: timing.period > 1 and timing.start is none and route.timing.start is none,
   }
 }
+
+// Takes "except 104, 105 and 109" out of a line. Unless a digit follows it, the word is part of a
+// name, as in Except Lane.
+fn split_exceptions(text: Str) -> (Text, List<HouseNumber>) {
+  (place, _) = text.cut(',')
+  at = place.lower_ascii().find_last_bytes(" except ") else return (text, [])
+  clauses = phrases.clauses(text[at + " except ".size..])
+  if not starts_with_digit(clauses[0]) { return (text, []) }
+
+  var numbers = List<HouseNumber>()
+  for index, clause in clauses {
+    listed = phrases.after(clause, "and") else clause
+    if not starts_with_digit(listed) {
+      return ("{text[..at]}, {clauses[index..].join(", ")}", numbers)
+    }
+
+    for digits in listed.lower_ascii().split_text(" and ") {
+      numbers.push(stretches.read_house_number(digits) else fail Unreadable {
+        why: "\"except\" takes plain house numbers such as 104, and not \"{listed}\"",
+      })
+    }
+  }
+
+  (text[..at], numbers)
+}
+
+fn starts_with_digit(text: Str) -> Bool { text.get(0) is some(byte) and byte.is_digit() }
 
 fn read_weeks(phrase: Str) -> Timing {
   schedule.read_timing(phrase) else fail Unreadable {

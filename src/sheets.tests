@@ -67,6 +67,38 @@ test "a line follows its route's weeks unless it gives its own" {
   expect not lines.any(line => line.is_start_assumed)
 }
 
+test "a line may leave out house numbers, before its weeks" {
+  numbers = "104, 105{each(" and", ", AND", ",")} 109"
+  (ending, period) = each(("", 1), (".", 1), (", week B", 2), (", every 3 weeks.", 3))
+  line = read_sheet("{heading}\nA St between 101 and the bridge Except {numbers}{ending}")[0]
+  expect line.excepted == [104, 105, 109] and line.schedule.period == period
+  expect line.street.text == "A St" and line.range == Range { from: "101", to: "the bridge" }
+}
+
+test "only plain numbers can be left out, and only between the range and the weeks" {
+  expect mistakes_in("{heading}\nA St except {each("", "102, ")}104A")
+    == [`2: "except" takes plain house numbers such as 104, and not "104A"`]
+  bad = each(
+    "A St except 104-108",
+    "A St except 104 106",
+    "A St except 104 and",
+    "A St except 104,",
+    "A St except 104 week B",
+    "A St except 104 from 1 to 200",
+    "A St except 104, week B, 106",
+    "A St, week B except 104",
+    "A St except 99999999999999999999",
+  )
+  expect mistakes_in("{heading}\n{bad}").size == 1
+}
+
+test "a street or a crossing may still have Except in its name" {
+  place = "odds on Except Lane from 1 to Except Road"
+  lines = read_sheet("{heading}\n{place}\n{place} except 5")
+  expect lines.all(line => line.street.text == "Except Lane" and line.range.to == "Except Road")
+  expect lines[0].excepted == [] and lines[1].excepted == [5]
+}
+
 test "a heading that's incomplete or names what the town lacks is refused" {
   expect mistakes_in("R: trash, Monday, truck Huge\nA St") == ["1: the town file has no truck Huge"]
   expect mistakes_in("R: recycling, Monday, truck Big")

@@ -84,7 +84,7 @@ table Weekdays | written: Str                   | shown: Str {
 }
 
 pub data Heading { is_trash: Bool, is_big: Bool, days: Weekdays, weeks: Choice }
-pub data Entry { written: Written, part: Part, weeks: Choice }
+pub data Entry { written: Written, part: Part, left_out: List<Number>, weeks: Choice }
 data Round { heading: Heading, entries: List<Entry> }
 type Rounds = List<Round> where it.size <= 6
 
@@ -239,7 +239,13 @@ fn Heading.truck(self) -> Text {
 }
 
 fn Entry.line(self) -> Text {
-  "{@part.hand.text} on {@written.text} {@part.range()}{@weeks.clause()}"
+  var line = "{@part.hand.text} on {@written.text} {@part.range()}"
+  for at, number in @left_out {
+    before = if at == 0 { " except" } else if at == @left_out.size - 1 { " and" } else { "," }
+    line.add("{before} {number}")
+  }
+
+  line + @weeks.clause()
 }
 
 pub fn World.sheet_file(self) -> Text {
@@ -336,6 +342,7 @@ Complaint is Ordered
 fn World.jobs_at(self, street: Int, door: Door) -> List<Job> {
   @jobs()
     .filter(job => job.entry.written.means == street and @passes_by(job.entry.part, door.number))
+    .filter(job => job.entry.left_out.all(number => number != door.number))
 }
 
 pub fn World.expected_faults(self) -> List<Complaint> {
