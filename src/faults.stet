@@ -1,15 +1,18 @@
 // The three things that can go wrong for a home. Each rule is given the passes along its street.
 import ./plan { Pass }
-import ./schedule { Schedule, Weeks, full_cycle }
+import ./schedule { Period, Schedule, Weeks, full_cycle }
 import ./stretches { HouseNumber }
 import ./town { Limit, Promise, Service }
 import ./trucks { Truck }
 
-// Passes and limits are given by their positions on the street.
+// Passes and limits are given by their positions on the street. Neighbors with equal faults share a
+// run, so a fault holds all that the report says of it, and no more.
 pub type Fault =
-  | skipped(visited: Weeks)
+  | skipped(Shortfall)
   | served_twice(weeks: Weeks, passes: List<Size>)
   | unsuitable_truck(breaches: List<Breach>)
+
+pub type Shortfall = no_visits | long_wait(due: Period, visited: Weeks)
 
 pub data Breach { pass: Size, limit: Size }
 
@@ -78,20 +81,32 @@ proof fn gaps_let_down(visited: Weeks, passes: [Pass], promise: Promise, number:
   }
 }
 
+// Whether it names what the home is owed, and just the weeks that have a visit.
+spec fn is_true_account(
+  shortfall: Shortfall,
+  passes: [Pass],
+  promise: Promise,
+  number: HouseNumber,
+) -> Bool {
+  match shortfall {
+    :no_visits => every week: Int { visits(passes, promise.service, number, week) == 0 }
+    :long_wait(due, named) => promise.due == due and named.has(true) and every week: Int {
+      schedule.happens_in(named, week) == (visits(passes, promise.service, number, week) >= 1)
+    }
+  }
+}
+
 pub fn skipped(passes: [Pass], promise: Promise, number: HouseNumber) -> Fault? {
   claim (result is not none) == any first: Size { is_let_down(passes, promise, number, first) }
 
-  // It names just the weeks that have a visit.
   claim if result is some(fault) {
-    fault is :skipped(named) and every week: Int {
-      schedule.happens_in(named, week) == (visits(passes, promise.service, number, week) >= 1)
-    }
+    fault is :skipped(shortfall) and is_true_account(shortfall, passes, promise, number)
   }
 
   visited = weeks_with_at_least(1, passes, promise.service, number)
   proof gaps_let_down(visited, passes, promise, number)
   if not schedule.has_gap(visited, promise.due) { return none }
-  :skipped(visited)
+  :skipped(if visited.has(true) { :long_wait(promise.due, visited) } else { :no_visits })
 }
 
 spec fn clashes(pass: Pass, service: Service, number: HouseNumber, weeks: Weeks) -> Bool {

@@ -12,7 +12,7 @@ fn survey_of(streets: Str, lines: Str) -> Survey {
 // Returns the hints for numbers 21 and 25.
 fn hints_from(found: [Suspect], service: Service) -> List<Hint> {
   frontage = Frontage(0, :odd, [3, 13, 21, 25, 27, 29, 31].map(number => Home { number }))
-  hints(found, service, frontage, Run { first: 2, last: 3, verdict: Fault.skipped([false; 12]) })
+  hints(found, service, frontage, Run { first: 2, last: 3, verdict: Fault.skipped(:no_visits) })
 }
 
 // Returns those for Mill Street, with each line's position among `lines`.

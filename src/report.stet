@@ -1,6 +1,6 @@
 // Writes what was found, for the person who keeps the route sheets.
 import ./addresses { Frontage }
-import ./faults { Breach, Fault }
+import ./faults { Breach, Fault, Shortfall }
 import ./names { Name }
 import ./nearest { Suspect }
 import ./phrases
@@ -87,8 +87,8 @@ fn describe(finding: Finding, suspects: [Suspect], survey: Survey) -> List<Text>
   street = survey.town.streets[frontage.street]
   passes = survey.plan.passes[frontage.street]
   (problem, details) = match finding.run.verdict {
-    :skipped(visited) => (
-      describe_gap(visited, finding.service, survey.town),
+    :skipped(shortfall) => (
+      "SKIPPED, {finding.service.name} {describe_shortfall(shortfall)}",
       describe_hints(finding, suspects, frontage),
     )
     :served_twice(weeks, clashing) => (
@@ -106,13 +106,12 @@ fn describe(finding: Finding, suspects: [Suspect], survey: Survey) -> List<Text>
   out
 }
 
-fn describe_gap(visited: Weeks, service: Service, town: Town) -> Text {
-  if not visited.has(true) { return "SKIPPED, {service.name} is never collected" }
-
-  promise = town.promises.first_where(promise => promise.service == service)
-    else panic("only a promised service is checked")
-  due = schedule.describe_period(promise.due)
-  "SKIPPED, {service.name} is due {due} but comes only {schedule.describe_weeks(visited)}"
+fn describe_shortfall(shortfall: Shortfall) -> Text {
+  match shortfall {
+    :no_visits => "is never collected"
+    :long_wait(due, visited) =>
+      "is due {schedule.describe_period(due)} but comes only {schedule.describe_weeks(visited)}"
+  }
 }
 
 fn describe_hints(finding: Finding, suspects: [Suspect], frontage: Frontage) -> List<Text> {
