@@ -1,6 +1,8 @@
 // The three things that can go wrong for a home. Each rule is given the passes along its street.
+import arrays
 import ./plan { Pass }
-import ./schedule { Period, Schedule, Weeks, full_cycle }
+import ./schedule { Period, Schedule, Times, Weeks, full_cycle }
+import ./sheets { Day }
 import ./stretches { HouseNumber }
 import ./town { Limit, Promise, Service }
 import ./trucks { Truck }
@@ -9,10 +11,13 @@ import ./trucks { Truck }
 // run, so a fault holds all that the report says of it, and no more.
 pub type Fault =
   | skipped(Shortfall)
-  | served_twice(weeks: Weeks, passes: List<Size>)
+  | served_twice(allowed: Int, weeks: Weeks, passes: List<Size>)  // `allowed` visits in a week
   | unsuitable_truck(breaches: List<Breach>)
 
-pub type Shortfall = no_visits | long_wait(due: Period, visited: Weeks)
+pub type Shortfall =
+  | no_visits
+  | long_wait(due: Period, visited: Weeks)
+  | too_few_days(due: Times, weeks: Weeks)
 
 pub data Breach { pass: Size, limit: Size }
 
@@ -56,78 +61,189 @@ fn weeks_with_at_least(count: Int, passes: [Pass], service: Service, number: Hou
   schedule.weeks_with_at_least(count, schedules)
 }
 
-// Whether nothing comes for as long as the promise allows, counting from week `first`.
-spec fn is_let_down(passes: [Pass], promise: Promise, number: HouseNumber, first: Int) -> Bool {
-  every later in 0..promise.due { visits(passes, promise.service, number, first + later) == 0 }
+// How many of them come on one day of that week.
+spec fn visits_on(
+  day: Day,
+  passes: [Pass],
+  service: Service,
+  number: HouseNumber,
+  week: Int,
+) -> Int {
+  passes.count(pass => is_visit(pass, service, number, week) and pass.line.route.days.has(day))
+}
+
+// How many days of one week have at least `count` visits.
+spec fn days_with(
+  count: Int,
+  passes: [Pass],
+  service: Service,
+  number: HouseNumber,
+  week: Int,
+) -> Int {
+  Day.all.count(day => visits_on(day, passes, service, number, week) >= count)
+}
+
+// Returns how many days have at least `count` visits, for each week of the full cycle.
+fn days_with_at_least(
+  count: Int,
+  passes: [Pass],
+  service: Service,
+  number: HouseNumber,
+) -> [Int; full_cycle] {
+  claim every week: Int {
+    result[week.floor_mod(full_cycle)] == days_with(count, passes, service, number, week)
+  }
+
+  var days = [0; full_cycle]
+  for day in Day.all {
+    var schedules = List<Schedule>()
+    for pass in passes {
+      if pass.line.route.days.has(day) and pass.serves(service, number) {
+        schedules.push(pass.line.schedule)
+      }
+    }
+
+    for week in 0..full_cycle {
+      if schedule.visits_in(schedules, week) >= count { days[week] += 1 }
+    }
+  }
+
+  days
+}
+
+// Whether nothing comes for `due` weeks, counting from week `first`.
+spec fn waits(
+  due: Period,
+  passes: [Pass],
+  service: Service,
+  number: HouseNumber,
+  first: Int,
+) -> Bool {
+  every later in 0..due { visits(passes, service, number, first + later) == 0 }
+}
+
+// Whether the home ever gets less than it's promised.
+spec fn is_let_down(passes: [Pass], promise: Promise, number: HouseNumber) -> Bool {
+  match promise.due {
+    :once_in(due) => any first: Size { waits(due, passes, promise.service, number, first) }
+    :days_a_week(due) => any week: Int { days_with(1, passes, promise.service, number, week) < due }
+  }
 }
 
 // One cycle's gaps stand for those of all time.
-proof fn gaps_let_down(visited: Weeks, passes: [Pass], promise: Promise, number: HouseNumber) {
+proof fn gaps_are_waits(
+  visited: Weeks,
+  due: Period,
+  passes: [Pass],
+  service: Service,
+  number: HouseNumber,
+) {
   require every week: Int {
-    schedule.happens_in(visited, week) == (visits(passes, promise.service, number, week) >= 1)
+    schedule.happens_in(visited, week) == (visits(passes, service, number, week) >= 1)
   }
 
-  claim (any first in 0..full_cycle { schedule.is_gap(visited, first, promise.due) })
-    == any first: Size { is_let_down(passes, promise, number, first) }
+  claim (any first in 0..full_cycle { schedule.is_gap(visited, first, due) })
+    == any first: Size { waits(due, passes, service, number, first) }
 
-  // A home is let down just where its visits have a gap, and each gap recurs in the first cycle.
+  // A home waits just where its visits have a gap, and each gap recurs in the first cycle.
   prove every first: Size {
-    is_let_down(passes, promise, number, first) == schedule.is_gap(visited, first, promise.due)
+    waits(due, passes, service, number, first) == schedule.is_gap(visited, first, due)
   }
 
   prove every first: Size {
-    schedule.is_gap(visited, first, promise.due)
-      == schedule.is_gap(visited, first.floor_mod(full_cycle), promise.due)
+    schedule.is_gap(visited, first, due)
+      == schedule.is_gap(visited, first.floor_mod(full_cycle), due)
   }
 }
 
-// Whether it names what the home is owed, and just the weeks that have a visit.
+// Whether it names what the home is owed, and just the weeks that have a visit or that fall short.
 spec fn is_true_account(
   shortfall: Shortfall,
   passes: [Pass],
   promise: Promise,
   number: HouseNumber,
 ) -> Bool {
+  is_visited = any week: Int { visits(passes, promise.service, number, week) >= 1 }
   match shortfall {
-    :no_visits => every week: Int { visits(passes, promise.service, number, week) == 0 }
-    :long_wait(due, named) => promise.due == due and named.has(true) and every week: Int {
+    :no_visits => not is_visited
+    :long_wait(due, named) => is_visited and promise.due == :once_in(due) and every week: Int {
       schedule.happens_in(named, week) == (visits(passes, promise.service, number, week) >= 1)
     }
+    :too_few_days(due, named) => is_visited
+      and promise.due == :days_a_week(due)
+      and every week: Int {
+        schedule.happens_in(named, week)
+          == (days_with(1, passes, promise.service, number, week) < due)
+      }
   }
 }
 
 pub fn skipped(passes: [Pass], promise: Promise, number: HouseNumber) -> Fault? {
-  claim (result is not none) == any first: Size { is_let_down(passes, promise, number, first) }
-
+  claim (result is not none) == is_let_down(passes, promise, number)
   claim if result is some(fault) {
     fault is :skipped(shortfall) and is_true_account(shortfall, passes, promise, number)
   }
 
   visited = weeks_with_at_least(1, passes, promise.service, number)
-  proof gaps_let_down(visited, passes, promise, number)
-  if not schedule.has_gap(visited, promise.due) { return none }
-  :skipped(if visited.has(true) { :long_wait(promise.due, visited) } else { :no_visits })
+  shortfall: Shortfall = match promise.due {
+    :once_in(due) => {
+      proof gaps_are_waits(visited, due, passes, promise.service, number)
+      if not schedule.has_gap(visited, due) { return none }
+      :long_wait(due, visited)
+    }
+    :days_a_week(due) => {
+      short = arrays.map(days_with_at_least(1, passes, promise.service, number), days => days < due)
+      if not short.has(true) { return none }
+      :too_few_days(due, short)
+    }
+  }
+
+  :skipped(if visited.has(true) { shortfall } else { :no_visits })
+}
+
+// Whether the home gets a visit too many in one week.
+spec fn has_spare(passes: [Pass], promise: Promise, number: HouseNumber, week: Int) -> Bool {
+  match promise.due {
+    :once_in(_) => visits(passes, promise.service, number, week) >= 2
+    :days_a_week(due) => visits(passes, promise.service, number, week) > due
+      or days_with(2, passes, promise.service, number, week) > 0
+  }
 }
 
 spec fn clashes(pass: Pass, service: Service, number: HouseNumber, weeks: Weeks) -> Bool {
   any week in 0..full_cycle { weeks[week] and is_visit(pass, service, number, week) }
 }
 
-pub fn served_twice(passes: [Pass], service: Service, number: HouseNumber) -> Fault? {
-  claim (result is not none) == any week: Int { visits(passes, service, number, week) >= 2 }
+pub fn served_twice(passes: [Pass], promise: Promise, number: HouseNumber) -> Fault? {
+  claim (result is not none) == any week: Int { has_spare(passes, promise, number, week) }
 
-  // It names just the weeks that have a second visit, and the lines that come in those, once each.
+  // It names just the weeks that have a spare visit, and the lines that come in those, once each.
   claim if result is some(fault) {
-    fault is :served_twice(named, _) and every week: Int {
-      schedule.happens_in(named, week) == (visits(passes, service, number, week) >= 2)
+    fault is :served_twice(most, named, _)
+      and most == (if promise.due is :days_a_week(due) { due } else { 1 })
+      and every week: Int {
+        schedule.happens_in(named, week) == has_spare(passes, promise, number, week)
+      }
+  }
+
+  claim if result is some(:served_twice(_, named, blamed)) {
+    blamed == range_list(0, passes.size)
+      .filter(at => clashes(passes[at], promise.service, number, named))
+  }
+
+  service = promise.service
+  allowed: Int = match promise.due {
+    :once_in(_) => 1
+    :days_a_week(due) => due
+  }
+
+  var weeks = weeks_with_at_least(allowed + 1, passes, service, number)
+  if allowed > 1 {  // Otherwise two visits on one day are already too many.
+    for week, days in days_with_at_least(2, passes, service, number) {
+      if days > 0 { weeks[week] = true }
     }
   }
 
-  claim if result is some(:served_twice(named, blamed)) {
-    blamed == range_list(0, passes.size).filter(at => clashes(passes[at], service, number, named))
-  }
-
-  weeks = weeks_with_at_least(2, passes, service, number)
   if not weeks.has(true) { return none }
 
   var clashing = List<Size>()
@@ -135,7 +251,7 @@ pub fn served_twice(passes: [Pass], service: Service, number: HouseNumber) -> Fa
     if pass.serves(service, number) and pass.line.schedule.comes_in_any(weeks) { clashing.push(at) }
   }
 
-  :served_twice(weeks, clashing)
+  :served_twice(allowed, weeks, clashing)
 }
 
 // A home with one line in week A and another in week B is never called skipped, and is served twice
@@ -145,7 +261,7 @@ pub proof fn alternating_weeks_are_fine(a: Pass, b: Pass, promise: Promise, numb
   require b.line.schedule == Schedule { period: 2, start: 1 }
 
   claim if a.line.route.days.size == 1 and b.line.route.days.size == 1 {
-    served_twice([a, b], promise.service, number) is none
+    served_twice([a, b], promise, number) is none
   }
 
   claim if a.serves(promise.service, number) and b.serves(promise.service, number) {

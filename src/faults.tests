@@ -23,8 +23,10 @@ fn trash_in(weeks: [Str]) -> List<Pass> {
   passes_of(lines.map(line => ("trash, truck Mini", line[..])))
 }
 
+const weekly = Promise { service: :trash, due: :once_in(1) }
+
 fn is_skipped(weeks: [Str], due: schedule.Period) -> Bool {
-  skipped(trash_in(weeks), Promise { service: :trash, due }, 1) is not none
+  skipped(trash_in(weeks), Promise { service: :trash, due: :once_in(due) }, 1) is not none
 }
 
 test "a home is skipped if it ever waits longer than it's promised" {
@@ -38,12 +40,34 @@ test "a home is skipped if it ever waits longer than it's promised" {
 }
 
 test "only visits in the same week are duplicates" {
-  expect served_twice(trash_in(["week A", "week B"]), :trash, 1) is none
-  expect served_twice(trash_in(["week B", "every fourth week"]), :trash, 1) is none
-  expect served_twice(trash_in(["week A", "week B", "every 4 weeks starting week 4"]), :trash, 1)
-      is some(:served_twice(weeks, clashing))
+  expect served_twice(trash_in(["week A", "week B"]), weekly, 1) is none
+  expect served_twice(trash_in(["week B", "every fourth week"]), weekly, 1) is none
+  expect served_twice(trash_in(["week A", "week B", "every 4 weeks starting week 4"]), weekly, 1)
+      is some(:served_twice(1, weeks, clashing))
     and schedule.describe_weeks(weeks) == "in week 4 of every 4"
     and clashing == [1, 2]
+}
+
+// Returns whether a home is skipped, and whether it's served twice, by routes with these days.
+fn judge_days(times: Times, routes: [Str]) -> (Bool, Bool) {
+  sheet = routes.map(days => "R: trash, truck Mini, {days}\nMill Street").join("\n")
+  passes = plan.make(sample(), sheets.read("sheet", sheet, sample())).passes[0]
+  promise = Promise { service: :trash, due: :days_a_week(times) }
+  (skipped(passes, promise, 1) is not none, served_twice(passes, promise, 1) is not none)
+}
+
+test "several visits a week have to be on just that many different days, in every week" {
+  expect judge_days(2, ["Monday and Thursday"]) == (false, false)
+  expect judge_days(2, ["Monday", "Thursday, week A", "Friday, week B"]) == (false, false)
+  expect judge_days(2, ["Monday and Friday, week A", "Monday and Friday, week B"]) == (false, false)
+  expect judge_days(2, ["Monday", "Thursday, week A"]) == (true, false)
+  expect judge_days(2, ["Monday, Wednesday and Friday"]) == (false, true)
+  expect judge_days(2, ["Monday", "Monday"]) == (true, true)
+
+  weekdays: Str = "Monday, Tuesday, Wednesday, Thursday and Friday"
+  expect judge_days(7, [weekdays, "Saturday and Sunday"]) == (false, false)
+  expect judge_days(7, [weekdays, "Sunday"]) == (true, false)
+  expect judge_days(7, ["Sunday", "Sunday, every third week"]) == (true, true)
 }
 
 test "services and sides don't affect each other" {
@@ -51,9 +75,9 @@ test "services and sides don't affect each other" {
     ("trash, truck Mini", "odd numbers on Mill Street"),
     ("recycling, truck Mini", "Mill Street"),
   ])
-  expect served_twice(passes, each(Service.all), each(1, 2)) is none
-  expect skipped(passes, Promise { service: :trash, due: 1 }, 1) is none
-  expect skipped(passes, Promise { service: :trash, due: 1 }, 2) is not none
+  expect served_twice(passes, Promise { ..weekly, service: each(Service.all) }, each(1, 2)) is none
+  expect skipped(passes, weekly, 1) is none
+  expect skipped(passes, weekly, 2) is not none
 }
 
 fn limits_broken(truck: Str, number: HouseNumber) -> List<Size> {

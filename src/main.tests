@@ -462,3 +462,44 @@ test "visits follows the days and the exceptions" with scenarios {
     expect run_on_mill("visits", town_file, sheet) == CommandResult { stdout }
   })
 }
+
+test "a town that's owed two visits a week needs them on just two days" with scenarios {
+  with_example(() => {
+    town_file = """
+      collect trash twice a week
+      truck Big: 26 t
+      street Mill Street
+      """
+    sheet = """
+      Route 1: trash, Thursday and Monday, truck Big
+        odd numbers on Mill Street
+      Route 2: trash, Monday, truck Big
+        even numbers on Mill Street
+        even numbers on Mill Street from 102 to 104
+      Route 3: trash, Saturday, truck Big, week B
+        odd numbers on Mill Street from 105 to the end
+      """
+    stdout = """
+      Mill Street
+        odd 105 (1 home): SERVED TWICE, trash is due twice a week but has a spare visit in week 2 of every 2
+          routes.txt:2 (Route 1, Monday and Thursday): odd numbers on Mill Street
+          routes.txt:7 (Route 3, Saturday): odd numbers on Mill Street from 105 to the end
+        even 102-108 (5 homes): SKIPPED, trash is due twice a week but falls short every week
+          routes.txt:4 (Route 2, Monday): even numbers on Mill Street
+            comes here, but not often enough
+          routes.txt:5 (Route 2, Monday): even numbers on Mill Street from 102 to 104
+            comes here, but not often enough
+          routes.txt:2 (Route 1, Monday and Thursday): odd numbers on Mill Street
+            serves the other side
+        even 102-104A (3 homes): SERVED TWICE, trash is due twice a week but has a spare visit every week
+          routes.txt:4 (Route 2, Monday): even numbers on Mill Street
+          routes.txt:5 (Route 2, Monday): even numbers on Mill Street from 102 to 104
+
+      Checked trash for 8 homes over a 2-week cycle.
+      Homes skipped: 5. Served twice: 4. Sent an unsuitable truck: 0.
+      Route lines not placed: 0.
+
+      """
+    expect run_on_mill("check", town_file, sheet) == CommandResult { exit_code: 1, stdout }
+  })
+}

@@ -91,8 +91,8 @@ fn describe(finding: Finding, suspects: [Suspect], survey: Survey) -> List<Text>
       "SKIPPED, {finding.service.name} {describe_shortfall(shortfall)}",
       describe_hints(finding, suspects, frontage),
     )
-    :served_twice(weeks, clashing) => (
-      "SERVED TWICE, {finding.service.name} comes more than once {schedule.describe_weeks(weeks)}",
+    :served_twice(allowed, weeks, clashing) => (
+      "SERVED TWICE, {finding.service.name} {describe_excess(allowed, weeks)}",
       clashing.map(at => cite(passes[at].line)),
     )
     :unsuitable_truck(breaches) => (
@@ -111,7 +111,15 @@ fn describe_shortfall(shortfall: Shortfall) -> Text {
     :no_visits => "is never collected"
     :long_wait(due, visited) =>
       "is due {schedule.describe_period(due)} but comes only {schedule.describe_weeks(visited)}"
+    :too_few_days(due, weeks) =>
+      "is due {schedule.describe_times(due)} but falls short {schedule.describe_weeks(weeks)}"
   }
+}
+
+fn describe_excess(allowed: Int, weeks: Weeks) -> Text {
+  when = schedule.describe_weeks(weeks)
+  if allowed == 1 { return "comes more than once {when}" }
+  "is due {schedule.describe_times(allowed)} but has a spare visit {when}"
 }
 
 fn describe_hints(finding: Finding, suspects: [Suspect], frontage: Frontage) -> List<Text> {
@@ -146,7 +154,7 @@ fn summary(survey: Survey, findings: [Finding], idle_limits: [IdleLimit]) -> Lis
   if is_clean(survey, findings, idle_limits) { return [checked, "No faults."] }
 
   skipped = count_homes(findings, fault => fault is :skipped(_)).with_commas()
-  twice = count_homes(findings, fault => fault is :served_twice(_, _)).with_commas()
+  twice = count_homes(findings, fault => fault is :served_twice(_, _, _)).with_commas()
   unsuitable = count_homes(findings, fault => fault is :unsuitable_truck(_)).with_commas()
   var out: List<Text> = [
     checked,

@@ -16,6 +16,7 @@ fn report_on(town_file: Str, address_file: Str, sheet_file: Str) -> List<Text> {
 fn expect_models_report(world: World) {
   report = report_on(world.town_file(), world.address_file(), world.sheet_file())
   expect world.reported_faults(report) == world.expected_faults()
+  expect worlds.reported_run_count(report) == world.expected_run_count()
   expect worlds.reported_idle_limits(report) == world.expected_idle_limits()
   expect report.count(line => line.contains("is ambiguous"))
     == world.jobs().count(job => job.entry.written == :ambiguous)

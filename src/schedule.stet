@@ -3,6 +3,14 @@
 // The number of weeks from one visit to the next.
 pub type Period = Int where 1 <= it <= 4
 
+// The number of visits in one week, for a home that has several.
+pub type Times = Int where 2 <= it <= 7
+
+// How often a home is owed a service.
+pub type Due =
+  | once_in(Period)     // at least one visit in any so many weeks
+  | days_a_week(Times)  // one visit on each of so many days, every week
+
 // Every period divides this, so any mix of schedules repeats after this many weeks.
 pub const full_cycle = 12
 
@@ -70,6 +78,10 @@ pub table describe_period(period: Period) -> Str {
   4 => "every fourth week"
 }
 
+pub fn describe_times(times: Times) -> Text {
+  if times == 2 { "twice a week" } else { "{times} times a week" }
+}
+
 // Describes some weeks by the shortest pattern that they repeat, as in "in week 2 of every 2".
 pub fn describe_weeks(weeks: Weeks) -> Text {
   require weeks.has(true)
@@ -110,6 +122,17 @@ pub fn read_timing(phrase: Str) -> Timing? {
   week = try digits.parse_digits(10)
   if not (1 <= week <= period) { return none }
   Timing { period, start: week - 1 }
+}
+
+// Reads a phrase such as "every other week", "twice a week" or "3 times a week".
+pub fn read_due(phrase: Str) -> Due? {
+  for times in 2..=7 {
+    if phrase.lower_ascii() == describe_times(times) { return :days_a_week(times) }
+  }
+
+  timing = try read_timing(phrase)
+  if timing.start is not none { return none }
+  :once_in(timing.period)
 }
 
 table read_period(words: Str) -> Period? {

@@ -16,6 +16,16 @@ test "a period is described in words that read back as that period" (period: Per
   expect read_timing(describe_period(period)) == Timing { period }
 }
 
+test "a home can be due up to seven visits a week, which isn't a choice of weeks for a route" {
+  expect read_due("Every other week") == :once_in(2)
+  expect read_due("Twice a week") == :days_a_week(2)
+  expect read_due("3 times a week") == :days_a_week(3)
+  expect read_due("7 times a week") == :days_a_week(7)
+  expect read_due("{each(0, 1, 2, 8)} times a week") is none
+  expect read_due(each("week A", "twice a week starting week 1")) is none
+  expect read_timing("twice a week") is none
+}
+
 test "other phrases are refused" {
   phrase = each(
     "",

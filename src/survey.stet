@@ -28,7 +28,7 @@ spec fn Survey.has_fault(
   limits = @town.streets.get(street)?.limits else return false
   match fault {
     :skipped(_) => faults.skipped(passes, promise, number) == some(fault)
-    :served_twice(_, _) => faults.served_twice(passes, promise.service, number) == some(fault)
+    :served_twice(_, _, _) => faults.served_twice(passes, promise, number) == some(fault)
     :unsuitable_truck(_) => passes.all(pass => pass.line.route.truck < @town.trucks.size)
       and faults.unsuitable_truck(passes, limits, @town.trucks, promise.service, number)
         == some(fault)
@@ -104,7 +104,7 @@ fn Survey.fault_runs(self, frontage: Frontage, promise: Promise) -> List<Run<Fau
   limits = @town.streets[frontage.street].limits
   service = promise.service
   skipped = runs.of(frontage, number => faults.skipped(passes, promise, number))
-  twice = runs.of(frontage, number => faults.served_twice(passes, service, number))
+  twice = runs.of(frontage, number => faults.served_twice(passes, promise, number))
   unsuitable = runs.of(
     frontage,
     number => faults.unsuitable_truck(passes, limits, @town.trucks, service, number),

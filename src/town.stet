@@ -2,14 +2,13 @@
 import unicode
 import ./names { Name }
 import ./phrases { Mistake, Unreadable }
-import ./schedule { Period }
+import ./schedule { Due }
 import ./stretches { Boundary, Crossing, LostEnd, Range, Sides, Stretch }
 import ./trucks { Measure, Truck }
 
 pub type Service = trash | recycling
 
-// Every home is owed this service at least once in any `due` weeks.
-pub data Promise { service: Service, due: Period }
+pub data Promise { service: Service, due: Due }
 
 pub data Limit { most: Measure, stretch: Stretch, line: phrases.Line }
 
@@ -198,9 +197,8 @@ fn read_name(text: Str) -> Name {
 
 fn read_promise(text: Str) -> Promise? {
   (service, some(how_often)) = text.cut(' ') else return none
-  timing = try schedule.read_timing(how_often)
-  if timing.start is not none { return none }
-  Promise { service: try Service.from_name(service.lower_ascii()), due: timing.period }
+  due = try schedule.read_due(how_often)
+  Promise { service: try Service.from_name(service.lower_ascii()), due }
 }
 
 fn Town.add_promise(edit self, text: Str) {

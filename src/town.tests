@@ -18,7 +18,7 @@ test "a town is read, and a limit may come before its crossings" {
     street Oak Lane
     truck Big One: 26 t
     """)
-  expect town.promises == [Promise { service: :recycling, due: 2 }]
+  expect town.promises == [Promise { service: :recycling, due: :once_in(2) }]
   expect town.find_truck("big one") == 0
   expect town.street_names().map(name => name.text) == ["Mill Street", "Oak Lane"]
 

@@ -9,9 +9,16 @@ type Houses = Int where 0 <= it <= 3
 
 const landmarks: List<Text> = ["the start", "First Avenue", "the bridge", "the end"]
 
-const promises: List<Text> = [
-  "every week", "every other week", "every third week", "every fourth week",
-]
+// What a home is owed: so many visits in so many weeks.
+table Rate | written: Str     | shown: Str          | visits: Int | weeks: Int {
+  weekly   | "every week"     | "every week"        | 1           | 1
+  second   | "every 2 weeks"  | "every other week"  | 1           | 2
+  third    | "every 3 weeks"  | "every third week"  | 1           | 3
+  fourth   | "every 4 weeks"  | "every fourth week" | 1           | 4
+  twice    | "Twice a week"   | "twice a week"      | 2           | 1
+  thrice   | "3 times a week" | "3 times a week"    | 3           | 1
+  daily    | "7 times a week" | "7 times a week"    | 7           | 1
+}
 
 const streets: List<Text> = ["Mill Street", "Mill Lane", "Quarry Track"]
 
@@ -102,8 +109,8 @@ pub data World {
   blocks: Blocks,
   missing: List<Number>,  // numbers that have no home, unless it's one of the extras
   extras: List<Address>,
-  trash_due: Interval,
-  recycling_due: Interval,
+  trash_due: Rate,
+  recycling_due: Rate,
   restrictions: List<Restriction>,
   rounds: Rounds,
 }
@@ -132,8 +139,8 @@ pub fn World.town_file(self) -> Text {
   even = @blocks.even
   crossings = "First Avenue at {2 * odd.0 + 1} odd, {2 * even.0 + 2} even\n"
     + "the bridge at {2 * (odd.0 + odd.1) + 1} odd, {2 * (even.0 + even.1) + 2} even"
-  var file = "collect trash {how_often(@trash_due)}\n"
-    + "collect recycling {how_often(@recycling_due)}\n"
+  var file = "collect trash {@trash_due.written}\n"
+    + "collect recycling {@recycling_due.written}\n"
     + "truck Big: {Aspect.all.map(aspect => aspect.big).join(", ")}\n"
     + "truck Mini: {Aspect.all.reversed().map(aspect => aspect.mini).join(", ")}\n"
   for at, street in streets {
@@ -333,9 +340,9 @@ fn World.passes_by(self, part: Part, number: Int) -> Bool {
 
 const year: List<Int> = List.filled_by(52, week => week)
 
-// `weeks` are those of the year that the fault names, and `causes` are the lines under it, or for a
-// skipped home, the promise that it quotes. The suggestions for a skipped home aren't modeled.
-pub data Complaint { home: Text, kind: Text, service: Text, weeks: List<Int>, causes: List<Text> }
+// `words` are the fault's up to the weeks that it names, and `weeks` are those of the year.
+// `causes` are the lines under it. The suggestions for a skipped home aren't modeled.
+pub data Complaint { home: Text, words: Text, weeks: List<Int> = [], causes: List<Text> = [] }
 
 Complaint is Ordered
 
@@ -352,30 +359,56 @@ pub fn World.expected_faults(self) -> List<Complaint> {
       jobs = @jobs_at(street, door)
       for (service, due) in [("trash", @trash_due), ("recycling", @recycling_due)] {
         serving = jobs.filter(job => job.heading.service() == service)
-        about = Complaint { home: door.id, kind: "", service, weeks: [], causes: [] }
-
-        visited = year.filter(week => serving.any(job => job.comes_in(week)))
-        if longest_wait(visited) >= due {
-          causes: List<Text> = if visited.is_empty() { [] } else { [promises[due - 1]] }
-          found.push(Complaint { ..about, kind: "SKIPPED", weeks: visited, causes })
-        }
-
-        doubled = year.filter(week => visits_in(week, serving).size > 1)
-        clashing = serving.filter(job => doubled.any(week => job.comes_in(week)))
-        if not doubled.is_empty() {
-          causes = clashing.map(job => job.citation())
-          found.push(Complaint { ..about, kind: "SERVED", weeks: doubled, causes })
-        }
+        found += complaints(door.id, service, due, serving)
 
         breaches = serving.flat_map(job => @breaches(job, street, door))
         if not breaches.is_empty() {
-          found.push(Complaint { ..about, kind: "UNSUITABLE", causes: breaches })
+          found.push(Complaint {
+            home: door.id,
+            words: "UNSUITABLE TRUCK for {service}",
+            causes: breaches,
+          })
         }
       }
     }
   }
 
   found.sorted()
+}
+
+// Returns what's wrong with how often these jobs come to a home.
+fn complaints(home: Str, service: Str, due: Rate, serving: [Job]) -> List<Complaint> {
+  var visited = List<Int>(), short = List<Int>(), spare = List<Int>()
+  for week in year {
+    days = visits_in(week, serving).map(((day, _)) => day)
+    different = Set.of(days).size
+    if days.size > 0 { visited.push(week) }
+    if different < due.visits { short.push(week) }
+    if days.size > due.visits or days.size > different { spare.push(week) }
+  }
+
+  var found = List<Complaint>()
+  owed = "{service} is due {due.shown} but"
+  if visited.is_empty() {
+    found.push(Complaint { home, words: "SKIPPED, {service} is never collected" })
+  } else if due.visits == 1 and longest_wait(visited) >= due.weeks {
+    found.push(Complaint { home, words: "SKIPPED, {owed} comes only", weeks: visited })
+  } else if due.visits > 1 and not short.is_empty() {
+    found.push(Complaint { home, words: "SKIPPED, {owed} falls short", weeks: short })
+  }
+
+  if not spare.is_empty() {
+    problem = if due.visits == 1 {
+      "{service} comes more than once"
+    } else {
+      "{owed} has a spare visit"
+    }
+
+    causes = serving.filter(job => spare.any(week => job.comes_in(week))).map(job => job.citation())
+    found.push(Complaint { home, words: "SERVED TWICE, {problem}", weeks: spare, causes })
+  }
+
+  found
 }
 
 fn longest_wait(visited: [Int]) -> Int {
@@ -415,13 +448,13 @@ fn World.doors_in(self, street: Int, run: Str) -> List<Door> {
   doors[first..last + 1]
 }
 
-// Reads the weeks that a fault's line ends with, as in "in weeks 1, 2 of every 4".
-fn weeks_named(line: Str) -> List<Int> {
-  (_, some(phrase)) = line.cut_text(" comes ") else return []
-  if phrase.ends_with("every week") { return year }
+// Takes off the weeks that a fault ends with, as in "in weeks 1, 2 of every 4".
+fn split_weeks(fault: Str) -> (Text, List<Int>) {
+  if fault.strip_suffix(" every week") is some(before) { return (before, year) }
+  (words, some(phrase)) = fault.cut_text(" in week") else return (fault, [])
   numbers = phrase.words().filter_map(word => word.trim_suffix(",").to_int())
   length = numbers[numbers.size - 1]
-  year.filter(week => numbers[..numbers.size - 1].has(week % length + 1))
+  (words, year.filter(week => numbers[..numbers.size - 1].has(week % length + 1)))
 }
 
 fn is_run(line: Str) -> Bool { line.starts_with("  odd ") or line.starts_with("  even ") }
@@ -443,24 +476,35 @@ fn runs_in(output: [Text]) -> List<(Int, Text, List<Text>)> {
 pub fn World.reported_faults(self, report: [Text]) -> List<Complaint> {
   var found = List<Complaint>()
   for (street, run, below) in runs_in(report) {
-    [_, _, _, _, kind, ..] = run.words().list() else panic("a run has those words")
+    (_, some(fault)) = run.cut_text("): ") else panic("a run has a fault")
+    (words, weeks) = split_weeks(fault)
+    causes: List<Text> = if words.starts_with("SKIPPED") { [] } else { below }
     for door in @doors_in(street, run) {
-      found.push(Complaint {
-        home: door.id,
-        kind: kind.trim_suffix(","),
-        service: if run.contains("trash") { "trash" } else { "recycling" },
-        weeks: weeks_named(run),
-        causes: if kind == "SKIPPED," {
-          promises.filter(due => run.contains("due {due} but"))
-        } else {
-          below
-        },
-      })
+      found.push(Complaint { home: door.id, words, weeks, causes })
     }
   }
 
   found.sorted()
 }
+
+// A complaint begins a run unless the home before has the same one.
+pub fn World.expected_run_count(self) -> Int {
+  faults = @expected_faults()
+  var count = faults.size
+  for street in 0..streets.size {
+    for doors in [@doors(street, "odd"), @doors(street, "even")] {
+      for at in 1..doors.size {
+        count -= faults.count(fault => {
+          fault.home == doors[at].id and faults.has(Complaint { ..fault, home: doors[at - 1].id })
+        })
+      }
+    }
+  }
+
+  count
+}
+
+pub fn reported_run_count(report: [Text]) -> Int { report.count(line => is_run(line)) }
 
 // Returns the lines that should be raised, as they should be quoted.
 pub fn World.expected_unplaced(self) -> List<Text> {
@@ -507,7 +551,7 @@ pub fn World.expected_summary(self) -> List<Text> {
   if faults.is_empty() and unplaced == 0 and idle == 0 { return [checked, "No faults."] }
 
   [skipped, twice, truck] = ["SKIPPED", "SERVED", "UNSUITABLE"].map(kind => {
-    Set.of(faults.filter(fault => fault.kind == kind).map(fault => fault.home)).size
+    Set.of(faults.filter(fault => fault.words.starts_with(kind)).map(fault => fault.home)).size
   }) else panic("there are three")
 
   var summary: List<Text> = [
