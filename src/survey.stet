@@ -15,7 +15,8 @@ pub data Finding { frontage: Size, service: Service, run: Run<Fault> }
 // A limit that covers none of its street's homes. `street` is a position in the town's streets.
 pub data IdleLimit { street: Size, limit: Limit }
 
-// Whether the rules give this very fault for a home, by its own street's passes and limits.
+// Whether the rules give this very fault for a home, by its own street's passes, limits and owed
+// lines. `promise` is the town's.
 spec fn Survey.has_fault(
   self,
   street: Size,
@@ -25,12 +26,13 @@ spec fn Survey.has_fault(
 ) -> Bool {
   opaque
   passes = @plan.passes.get(street) else return false
-  limits = @town.streets.get(street)?.limits else return false
+  here = @town.streets.get(street) else return false
+  owed = here.promise_to(number, promise)
   match fault {
-    :skipped(_) => faults.skipped(passes, promise, number) == some(fault)
-    :served_twice(_, _, _) => faults.served_twice(passes, promise, number) == some(fault)
+    :skipped(_) => faults.skipped(passes, owed, number) == some(fault)
+    :served_twice(_, _, _) => faults.served_twice(passes, owed, number) == some(fault)
     :unsuitable_truck(_) => passes.all(pass => pass.line.route.truck < @town.trucks.size)
-      and faults.unsuitable_truck(passes, limits, @town.trucks, promise.service, number)
+      and faults.unsuitable_truck(passes, here.limits, @town.trucks, promise.service, number)
         == some(fault)
   }
 }
@@ -101,13 +103,17 @@ fn Survey.fault_runs(self, frontage: Frontage, promise: Promise) -> List<Run<Fau
   claim every run in result { @is_true_of_all(run, frontage, promise) }
 
   passes = @plan.passes[frontage.street]
-  limits = @town.streets[frontage.street].limits
+  street = @town.streets[frontage.street]
   service = promise.service
-  skipped = runs.of(frontage, number => faults.skipped(passes, promise, number))
-  twice = runs.of(frontage, number => faults.served_twice(passes, promise, number))
+  skipped =
+    runs.of(frontage, number => faults.skipped(passes, street.promise_to(number, promise), number))
+  twice = runs.of(
+    frontage,
+    number => faults.served_twice(passes, street.promise_to(number, promise), number),
+  )
   unsuitable = runs.of(
     frontage,
-    number => faults.unsuitable_truck(passes, limits, @town.trucks, service, number),
+    number => faults.unsuitable_truck(passes, street.limits, @town.trucks, service, number),
   )
 
   skipped + twice + unsuitable

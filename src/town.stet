@@ -1,9 +1,9 @@
-// The town file: what's collected, the trucks, and each street's crossings and limits.
+// The town file: what's collected, the trucks, and each street's crossings, limits and owed lines.
 import unicode
 import ./names { Name }
 import ./phrases { Mistake, Unreadable }
 import ./schedule { Due }
-import ./stretches { Boundary, Crossing, LostEnd, Range, Sides, Stretch }
+import ./stretches { Boundary, Crossing, HouseNumber, LostEnd, Range, Sides, Stretch }
 import ./trucks { Measure, Truck }
 
 pub type Service = trash | recycling
@@ -12,7 +12,48 @@ pub data Promise { service: Service, due: Due }
 
 pub data Limit { most: Measure, stretch: Stretch, line: phrases.Line }
 
-pub data Street { name: Name, crossings: List<Crossing> = [], limits: List<Limit> = [] }
+// A promise that replaces the town's, for the homes along a stretch.
+pub data Owed { promise: Promise, stretch: Stretch, line: phrases.Line }
+
+pub data Street {
+  name: Name,
+  crossings: List<Crossing> = [],
+  limits: List<Limit> = [],
+  owed: List<Owed> = [],
+}
+
+pub spec fn Owed.speaks_of(self, service: Service, number: HouseNumber) -> Bool {
+  @promise.service == service and @stretch.covers(number)
+}
+
+// Whether the owed line at `at` speaks of this home and service, and no later one does.
+pub spec fn Street.wins(self, at: Int, service: Service, number: HouseNumber) -> Bool {
+  0 <= at < @owed.size
+    and @owed[at].speaks_of(service, number)
+    and every later in at + 1..@owed.size { not @owed[later].speaks_of(service, number) }
+}
+
+// Returns the position of the owed line that wins at a home.
+pub fn Street.winner(self, service: Service, number: HouseNumber) -> Size? {
+  claim match result {
+    some(at) => @wins(at, service, number)
+    none => every owed in @owed { not owed.speaks_of(service, number) }
+  }
+
+  @owed.find_last_where(owed => owed.promise.service == service and owed.stretch.covers(number))
+}
+
+// Returns what a home is owed of a service, given what the town promises.
+pub fn Street.promise_to(self, number: HouseNumber, usual: Promise) -> Promise {
+  claim result.service == usual.service
+  claim every at, owed in @owed {
+    if @wins(at, usual.service, number) { result == owed.promise }
+  }
+
+  claim if @owed.all(owed => not owed.speaks_of(usual.service, number)) { result == usual }
+
+  if @winner(usual.service, number) is some(at) { @owed[at].promise } else { usual }
+}
 
 pub data Town { promises: List<Promise> = [], trucks: List<Truck> = [], streets: List<Street> = [] }
 
@@ -34,10 +75,14 @@ pub fn Town.collects(self, service: Service) -> Bool {
 // A limit waits until the file ends, since it may name crossings and affect trucks that come later.
 data WrittenLimit { street: Size, most: Measure, sides: Sides, range: Range, line: phrases.Line }
 
+// So does an owed line, whose crossings and `collect` line may come later.
+data WrittenOwed { street: Size, promise: Promise, sides: Sides, range: Range, line: phrases.Line }
+
 type Reader {
   town: Town = Town {},
   street_lines: List<Int> = [],  // where each street was declared
   limits: List<WrittenLimit> = [],
+  owed: List<WrittenOwed> = [],
 }
 
 // Fails with every mistake in the file.
@@ -60,6 +105,7 @@ pub fn read(file: Str) -> Town {
   var mistakes = List<Mistake>()
   var reader = read_lines(phrases.lines(file), edit mistakes)
   var town = take reader.town
+  town.add_owed_lines(reader.owed, edit mistakes)
   town.add_limits(reader.limits, edit mistakes)
 
   street_names = town.street_names()
@@ -147,12 +193,18 @@ fn read_lines(lines: [phrases.Line], edit mistakes: List<Mistake>) -> Reader {
 }
 
 // What a line of the file gives, and the text after its keyword.
-type Entry = promise(Text) | truck(Text) | street(Text) | limit(Text) | crossing(Text)
+type Entry = promise(Text) | truck(Text) | street(Text) | limit(Text) | owed(Text) | crossing(Text)
 
 fn classify(text: Str) -> Entry {
   if phrases.after(text, "collect") is some(rest) { return :promise(rest) }
   if phrases.after(text, "truck") is some(rest) { return :truck(rest) }
   if phrases.after(text, "limit") is some(rest) { return :limit(rest) }
+
+  // "Owed Road at 100" is a crossing, but a slip such as "owed no trsh at 104" mustn't become one.
+  if phrases.after(text, "owed") is some(rest)
+      and (has_owed_word(rest) or not looks_like_crossing(text)) {
+    return :owed(rest)
+  }
 
   // If "Street Road at 100" began a street, that would take the limits below it from the real one.
   if phrases.after(text, "street") is some(rest) and not looks_like_crossing(text) {
@@ -161,6 +213,12 @@ fn classify(text: Str) -> Entry {
 
   :crossing(text)
 }
+
+const owed_words: List<Text> = [
+  "no", "none", "nothing", "trash", "recycling", "week", "weeks", "weekly",
+]
+
+fn has_owed_word(text: Str) -> Bool { text.lower_ascii().words().any(word => owed_words.has(word)) }
 
 fn Reader.read_line(edit self, line: phrases.Line) {
   spec streets_above = (old @town).streets.size
@@ -182,6 +240,7 @@ fn Reader.read_line(edit self, line: phrases.Line) {
       @street_lines.push(line.number)
     }
     :limit(text) => @limits.push(read_limit(text, @town.last_street(), line))
+    :owed(text) => @owed.push(read_owed(text, @town.last_street(), line))
     :crossing(text) => @town.streets[@town.last_street()].add_crossing(read_crossing(text))
   }
 }
@@ -280,10 +339,16 @@ fn read_limit(text: Str, street: Size, line: phrases.Line) -> WrittenLimit {
   claim if succeeds { result.street == street and result.line == line }
 
   (before, range) = stretches.split_range(text)
-  (measure, sides_text) = phrases.around(before, "on") else (before, "both sides")
+  (measure, sides) = split_sides(before)
+  WrittenLimit { street, most: trucks.read_measure(measure), sides, range, line }
+}
+
+// Takes "on the odd side" off the end of a phrase.
+fn split_sides(phrase: Str) -> (Text, Sides) {
+  (before, sides_text) = phrases.around(phrase, "on") else return (phrase, :both)
   sides = stretches.read_sides(sides_text)
     else fail Unreadable { why: "expected \"on the odd side\" or \"on the even side\"" }
-  WrittenLimit { street, most: trucks.read_measure(measure), sides, range, line }
+  (before, sides)
 }
 
 fn Town.add_limits(edit self, limits: [WrittenLimit], edit mistakes: List<Mistake>) {
@@ -315,4 +380,47 @@ fn Town.add_limit(edit self, written: WrittenLimit) {
   }
 
   street.limits.push(Limit { most: written.most, stretch, line: written.line })
+}
+
+// Reads "trash twice a week on the even side from 100 to the bridge" or "no trash at 104".
+fn read_owed(text: Str, street: Size, line: phrases.Line) -> WrittenOwed {
+  (before, range) = split_range_or_house(text)
+  (what, sides) = split_sides(before)
+  promise = read_promise(what) else fail Unreadable {
+    why: "expected a line such as \"owed trash twice a week\" or \"owed no trash at 104\"",
+  }
+
+  WrittenOwed { street, promise, sides, range, line }
+}
+
+// Takes a range, or else "at 104", off the end of a phrase. In a range, an "at" is part of a name.
+fn split_range_or_house(phrase: Str) -> (Text, Range) {
+  (rest, range) = stretches.split_range(phrase)
+  if rest == phrase
+      and phrases.around(phrase, "at") is some((before, house))
+      and stretches.read_house_number(house) is not none {
+    return (before, Range { from: house, to: house })
+  }
+
+  (rest, range)
+}
+
+fn Town.add_owed_lines(edit self, lines: [WrittenOwed], edit mistakes: List<Mistake>) {
+  for written in lines {
+    @add_owed(written) catch e { mistakes.push(e.at(written.line.number)) }
+  }
+}
+
+fn Town.add_owed(edit self, written: WrittenOwed) {
+  service = written.promise.service
+  if not @collects(service) {
+    fail Unreadable { why: "there's no \"collect\" line for {service.name}" }
+  }
+
+  edit street = @streets[written.street]
+  stretch = written.range.locate(written.sides, street.crossings) catch lost {
+    fail Unreadable { why: lost.explain(street.name) }
+  }
+
+  street.owed.push(Owed { promise: written.promise, stretch, line: written.line })
 }

@@ -142,3 +142,53 @@ test "a town has to collect something, and a crossing needs a street" {
   expect mistakes_in("") == ["1: expected a line such as \"collect trash every week\""]
   expect mistakes_in(each("collect glass weekly", "collect trash week B", "A Road at 1")).size == 1
 }
+
+// Returns how often a home on the first street is owed the first service.
+fn due_at(number: HouseNumber, town: Town) -> Due {
+  town.streets[0].promise_to(number, town.promises[0]).due
+}
+
+test "the last owed line for a home wins, and may come before its crossings and its collect line" {
+  town = read("""
+    street Mill Street
+      owed trash 7 times a week at 102
+      Owed Trash twice a week on the even side from 100 to Stop at 5
+      owed trash every other week AT 104
+      owed recycling every third week
+      Stop at 5 at 110
+    collect trash weekly
+    collect recycling weekly
+    """)
+  expect due_at(each(98, 101, 110), town) == :once_in(1)
+  expect due_at(each(100, 102, 106), town) == :days_a_week(2)
+  expect due_at(104, town) == :once_in(2)
+}
+
+test "an owed line that can't be applied is a mistake, and never a crossing" {
+  expect mistakes_in("{start}owed recycling weekly")
+    == [`4: there's no "collect" line for recycling`]
+  expect mistakes_in("{start}owed trash weekly from 1 to the ford")
+    == [`4: "the ford" doesn't cross Mill Street`]
+  expect mistakes_in("owed trash weekly\n{start}") == [`1: expected "collect", "truck" or "street"`]
+  bad = each(
+    "trash at 104",
+    "trsh twice a week at 104",
+    "no trsh at 104",
+    "nothing at 104",
+    "glass",
+    "trash week A",
+    "trash 8 times a week",
+    "trash weekly on Monday",
+    "trash weekly at 104A",
+    "trash weekly at 104 and 106",
+    "trash weekly at the end",
+    "trash weekly at 104 from 1 to 9",
+    "trash weekly from 1 to 9 at 104",
+  )
+  expect mistakes_in("{start}owed {bad}").size == 1
+}
+
+test "a crossing's name may still start with Owed" {
+  street = read("{start}Owed Road at 10\nowed trash weekly from 1 to Owed Road").streets[0]
+  expect street.crossings.size == 1 and street.owed.size == 1
+}

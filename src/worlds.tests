@@ -71,6 +71,11 @@ table Bound | text: Str        | aspect: Aspect | bars_big: Bool | bars_mini: Bo
 
 data Restriction { street: Which, bound: Bound, part: Part }
 
+type Homes = whole_street | house(Number) | along(Part)
+
+// An owed line.
+data Deal { street: Which, is_trash: Bool, rate: Rate, homes: Homes }
+
 type Choice =
   | unsaid
   | every_so_often(Interval)
@@ -112,6 +117,7 @@ pub data World {
   trash_due: Rate,
   recycling_due: Rate,
   restrictions: List<Restriction>,
+  deals: List<Deal>,
   rounds: Rounds,
 }
 
@@ -148,6 +154,10 @@ pub fn World.town_file(self) -> Text {
     for restriction in @restrictions {
       if restriction.street == at { file.add("{restriction.line()}\n") }
     }
+
+    for deal in @deals {
+      if deal.street == at { file.add("{deal.line()}\n") }
+    }
   }
 
   file
@@ -158,13 +168,45 @@ fn Restriction.line(self) -> Text { "limit {@bound.text} on {@part.hand.text} {@
 // Returns a street's restrictions with their lines in the town file, where there are four lines at
 // the top and three more for each street.
 fn World.restrictions_on(self, street: Int) -> List<(Int, Restriction)> {
-  above = 4 + 3 * (street + 1) + @restrictions.count(restriction => restriction.street < street)
+  above = 4
+    + 3 * (street + 1)
+    + @restrictions.count(restriction => restriction.street < street)
+    + @deals.count(deal => deal.street < street)
   var found = List<(Int, Restriction)>()
   for restriction in @restrictions {
     if restriction.street == street { found.push((above + found.size + 1, restriction)) }
   }
 
   found
+}
+
+fn Deal.service(self) -> Text {
+  if @is_trash { "trash" } else { "recycling" }
+}
+
+fn Deal.line(self) -> Text {
+  what = "{@service()} {@rate.written}"
+  match @homes {
+    :whole_street => "owed {what}"
+    :house(number) => "owed {what} at {number}"
+    :along(part) => "owed {what} on {part.hand.text} {part.range()}"
+  }
+}
+
+// Returns the position of the last deal that speaks of this home and service.
+fn World.deal_at(self, street: Int, number: Int, service: Str) -> Size? {
+  var last: Size? = none
+  for at, deal in @deals {
+    covers = match deal.homes {
+      :whole_street => true
+      :house(house) => house == number
+      :along(part) => @passes_by(part, number)
+    }
+
+    if deal.street == street and deal.service() == service and covers { last = at }
+  }
+
+  last
 }
 
 fn Restriction.bars(self, is_big: Bool) -> Bool {
@@ -357,8 +399,14 @@ pub fn World.expected_faults(self) -> List<Complaint> {
   for street in 0..streets.size {
     for door in @doors(street, "odd") + @doors(street, "even") {
       jobs = @jobs_at(street, door)
-      for (service, due) in [("trash", @trash_due), ("recycling", @recycling_due)] {
+      for (service, usual) in [("trash", @trash_due), ("recycling", @recycling_due)] {
         serving = jobs.filter(job => job.heading.service() == service)
+        due = if @deal_at(street, door.number, service) is some(at) {
+          @deals[at].rate
+        } else {
+          usual
+        }
+
         found += complaints(door.id, service, due, serving)
 
         breaches = serving.flat_map(job => @breaches(job, street, door))
