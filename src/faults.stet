@@ -1,4 +1,4 @@
-// The three things that can go wrong for a home. Each rule is given the passes along its street.
+// The four things that can go wrong for a home. Each rule is given the passes along its street.
 import arrays
 import ./plan { Pass }
 import ./schedule { Period, Schedule, Times, Weeks, full_cycle }
@@ -12,6 +12,7 @@ import ./trucks { Truck }
 pub type Fault =
   | skipped(Shortfall)
   | served_twice(allowed: Int, weeks: Weeks, passes: List<Size>)  // `allowed` visits in a week
+  | not_owed(passes: List<Size>)
   | unsuitable_truck(breaches: List<Breach>)
 
 pub type Shortfall =
@@ -127,6 +128,7 @@ spec fn is_let_down(passes: [Pass], promise: Promise, number: HouseNumber) -> Bo
   match promise.due {
     :once_in(due) => any first: Size { waits(due, passes, promise.service, number, first) }
     :days_a_week(due) => any week: Int { days_with(1, passes, promise.service, number, week) < due }
+    :nothing => false
   }
 }
 
@@ -196,6 +198,7 @@ pub fn skipped(passes: [Pass], promise: Promise, number: HouseNumber) -> Fault? 
       if not short.has(true) { return none }
       :too_few_days(due, short)
     }
+    :nothing => return none
   }
 
   :skipped(if visited.has(true) { shortfall } else { :no_visits })
@@ -207,6 +210,7 @@ spec fn has_spare(passes: [Pass], promise: Promise, number: HouseNumber, week: I
     :once_in(_) => visits(passes, promise.service, number, week) >= 2
     :days_a_week(due) => visits(passes, promise.service, number, week) > due
       or days_with(2, passes, promise.service, number, week) > 0
+    :nothing => false
   }
 }
 
@@ -235,6 +239,7 @@ pub fn served_twice(passes: [Pass], promise: Promise, number: HouseNumber) -> Fa
   allowed: Int = match promise.due {
     :once_in(_) => 1
     :days_a_week(due) => due
+    :nothing => return none
   }
 
   var weeks = weeks_with_at_least(allowed + 1, passes, service, number)
@@ -252,6 +257,29 @@ pub fn served_twice(passes: [Pass], promise: Promise, number: HouseNumber) -> Fa
   }
 
   :served_twice(allowed, weeks, clashing)
+}
+
+pub fn not_owed(passes: [Pass], promise: Promise, number: HouseNumber) -> Fault? {
+  claim (result is not none)
+    == (promise.due == :nothing
+      and any week: Int { visits(passes, promise.service, number, week) >= 1 })
+
+  // It names every line that comes, once each.
+  claim if result is some(fault) {
+    fault is :not_owed(blamed)
+      and blamed
+        == range_list(0, passes.size).filter(at => is_sent_to(passes[at], promise.service, number))
+  }
+
+  if promise.due != :nothing { return none }
+
+  var coming = List<Size>()
+  for at, pass in passes {
+    if pass.serves(promise.service, number) { coming.push(at) }
+  }
+
+  if coming.is_empty() { return none }
+  :not_owed(coming)
 }
 
 // A home with one line in week A and another in week B is never called skipped, and is served twice

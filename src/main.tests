@@ -503,3 +503,150 @@ test "a town that's owed two visits a week needs them on just two days" with sce
     expect run_on_mill("check", town_file, sheet) == CommandResult { exit_code: 1, stdout }
   })
 }
+
+test "homes that get just what they're owed have no faults" with scenarios {
+  with_example(() => {
+    town_file = """
+      collect trash every week
+      truck Big: 26 t
+      street Mill Street
+        the bridge at 106
+        owed trash twice a week on the even side from 102 to the bridge
+        owed no trash at 103
+      """
+    sheet = """
+      Route 1: trash, Monday, truck Big
+        Mill Street except 103
+      Route 2: trash, Thursday, truck Big
+        even numbers on Mill Street from the start to the bridge
+      """
+    stdout = """
+      Checked trash for 8 homes over a 1-week cycle.
+      No faults.
+
+      """
+    expect run_on_mill("check", town_file, sheet) == CommandResult { stdout }
+  })
+}
+
+test "a visit that isn't owed, an excepted home and a missed second visit are reported"
+    with scenarios {
+  with_example(() => {
+    town_file = """
+      collect trash every week
+      truck Big: 26 t
+      street Mill Street
+        the bridge at 106
+        owed trash twice a week on the even side from 102 to the bridge
+        owed no trash at 103
+      """
+    sheet = """
+      Route 1: trash, Monday, truck Big
+        Mill Street except 105
+      Route 2: trash, Thursday, truck Big, week A
+        even numbers on Mill Street from the start to the bridge
+      """
+    stdout = """
+      Mill Street
+        odd 103 (1 home): NOT OWED, trash is collected
+          routes.txt:2 (Route 1, Monday): Mill Street except 105
+        odd 105 (1 home): SKIPPED, trash is never collected
+          routes.txt:2 (Route 1, Monday): Mill Street except 105
+            leaves these homes out
+          routes.txt:4 (Route 2, Thursday): even numbers on Mill Street from the start to the bridge
+            serves the other side
+        even 102-104A (3 homes): SKIPPED, trash is due twice a week but falls short in week 2 of every 2
+          routes.txt:2 (Route 1, Monday): Mill Street except 105
+            comes here, but not often enough
+          routes.txt:4 (Route 2, Thursday): even numbers on Mill Street from the start to the bridge
+            comes here, but not often enough
+
+      Checked trash for 8 homes over a 2-week cycle.
+      Homes skipped: 4. Served twice: 0. Sent an unsuitable truck: 0.
+      Homes served but not owed: 1.
+      Route lines not placed: 0.
+
+      """
+    expect run_on_mill("check", town_file, sheet) == CommandResult { exit_code: 1, stdout }
+  })
+}
+
+test "neighbors that are never collected share a run, whatever they're owed" with scenarios {
+  with_example(() => {
+    town_file = """
+      collect trash every week
+      collect recycling every other week
+      truck Big: 26 t
+      street Mill Street
+        owed trash 3 times a week at 104
+        owed no trash at 106
+        owed recycling every week on the odd side from 103 to the end
+      """
+    sheet = """
+      Route 1: trash, Monday, truck Big
+        odd numbers on Mill Street
+      Route 2: recycling, Friday, truck Big, week A
+        Mill Street
+      """
+    stdout = """
+      Mill Street
+        odd 103-105 (2 homes): SKIPPED, recycling is due every week but comes only in week 1 of every 2
+          routes.txt:4 (Route 2, Friday): Mill Street
+            comes here, but not often enough
+        even 102-104A (3 homes): SKIPPED, trash is never collected
+          routes.txt:2 (Route 1, Monday): odd numbers on Mill Street
+            serves the other side
+        even 108 (1 home): SKIPPED, trash is never collected
+          routes.txt:2 (Route 1, Monday): odd numbers on Mill Street
+            serves the other side
+
+      Checked trash and recycling for 8 homes over a 2-week cycle.
+      Homes skipped: 6. Served twice: 0. Sent an unsuitable truck: 0.
+      Route lines not placed: 0.
+
+      """
+    expect run_on_mill("check", town_file, sheet) == CommandResult { exit_code: 1, stdout }
+  })
+}
+
+test "an owed line for a service that isn't collected is refused" with scenarios {
+  with_example(() => {
+    town_file = """
+      collect trash every week
+      truck Big: 26 t
+      street Mill Street
+        owed recycling every week at 104
+      """
+    sheet = """
+      Route 1: trash, Monday, truck Big
+        Mill Street
+      """
+    result = run_on_mill("check", town_file, sheet)
+    expect result.exit_code == 2 and result.stdout == "" and result.stderr.contains("collect")
+  })
+}
+
+test "a home that's served but not owed is enough to exit with 1, and counts once" with scenarios {
+  with_example(() => {
+    write_town(
+      "collect recycling weekly\nstreet Mill Street\nowed no trash\nowed no recycling",
+      "1,Mill Street",
+      "Mill Street\nMill St\nRoute 2: recycling, Friday, truck Packer\nMill Street",
+    )
+    stdout = """
+      Mill Street
+        odd 1 (1 home): NOT OWED, trash is collected
+          routes.txt:2 (Route 1, Monday): Mill Street
+          routes.txt:3 (Route 1, Monday): Mill St
+        odd 1 (1 home): NOT OWED, recycling is collected
+          routes.txt:5 (Route 2, Friday): Mill Street
+
+      Checked trash and recycling for 1 home over a 1-week cycle.
+      Homes skipped: 0. Served twice: 0. Sent an unsuitable truck: 0.
+      Homes served but not owed: 1.
+      Route lines not placed: 0.
+
+      """
+    expect run_command("check {files}") == CommandResult { exit_code: 1, stdout }
+  })
+}

@@ -95,6 +95,8 @@ fn describe(finding: Finding, suspects: [Suspect], survey: Survey) -> List<Text>
       "SERVED TWICE, {finding.service.name} {describe_excess(allowed, weeks)}",
       clashing.map(at => cite(passes[at].line)),
     )
+    :not_owed(coming) =>
+      ("NOT OWED, {finding.service.name} is collected", coming.map(at => cite(passes[at].line)))
     :unsuitable_truck(breaches) => (
       "UNSUITABLE TRUCK for {finding.service.name}",
       describe_breaches(breaches, passes, street, survey.town),
@@ -159,8 +161,13 @@ fn summary(survey: Survey, findings: [Finding], idle_limits: [IdleLimit]) -> Lis
   var out: List<Text> = [
     checked,
     "Homes skipped: {skipped}. Served twice: {twice}. Sent an unsuitable truck: {unsuitable}.",
-    "Route lines not placed: {survey.plan.unplaced.size.with_commas()}.",
   ]
+  not_owed = count_homes(findings, fault => fault is :not_owed(_))
+  if not_owed > 0 {
+    out.push("Homes served but not owed: {not_owed.with_commas()}.")
+  }
+
+  out.push("Route lines not placed: {survey.plan.unplaced.size.with_commas()}.")
   if not idle_limits.is_empty() {
     out.push("Limits that cover no home: {idle_limits.size.with_commas()}.")
   }

@@ -10,6 +10,7 @@ pub type Times = Int where 2 <= it <= 7
 pub type Due =
   | once_in(Period)     // at least one visit in any so many weeks
   | days_a_week(Times)  // one visit on each of so many days, every week
+  | nothing
 
 // Every period divides this, so any mix of schedules repeats after this many weeks.
 pub const full_cycle = 12

@@ -31,6 +31,7 @@ spec fn Survey.has_fault(
   match fault {
     :skipped(_) => faults.skipped(passes, owed, number) == some(fault)
     :served_twice(_, _, _) => faults.served_twice(passes, owed, number) == some(fault)
+    :not_owed(_) => faults.not_owed(passes, owed, number) == some(fault)
     :unsuitable_truck(_) => passes.all(pass => pass.line.route.truck < @town.trucks.size)
       and faults.unsuitable_truck(passes, here.limits, @town.trucks, promise.service, number)
         == some(fault)
@@ -111,12 +112,14 @@ fn Survey.fault_runs(self, frontage: Frontage, promise: Promise) -> List<Run<Fau
     frontage,
     number => faults.served_twice(passes, street.promise_to(number, promise), number),
   )
+  not_owed =
+    runs.of(frontage, number => faults.not_owed(passes, street.promise_to(number, promise), number))
   unsuitable = runs.of(
     frontage,
     number => faults.unsuitable_truck(passes, street.limits, @town.trucks, service, number),
   )
 
-  skipped + twice + unsuitable
+  skipped + twice + not_owed + unsuitable
 }
 
 // Whether the street has listed homes, and the limit covers none of them.

@@ -386,11 +386,16 @@ fn Town.add_limit(edit self, written: WrittenLimit) {
 fn read_owed(text: Str, street: Size, line: phrases.Line) -> WrittenOwed {
   (before, range) = split_range_or_house(text)
   (what, sides) = split_sides(before)
-  promise = read_promise(what) else fail Unreadable {
+  promise = read_owed_promise(what) else fail Unreadable {
     why: "expected a line such as \"owed trash twice a week\" or \"owed no trash at 104\"",
   }
 
   WrittenOwed { street, promise, sides, range, line }
+}
+
+fn read_owed_promise(text: Str) -> Promise? {
+  service = phrases.after(text, "no") else return read_promise(text)
+  Promise { service: try Service.from_name(service.lower_ascii()), due: :nothing }
 }
 
 // Takes a range, or else "at 104", off the end of a phrase. In a range, an "at" is part of a name.

@@ -175,6 +175,7 @@ test "an owed line that can't be applied is a mistake, and never a crossing" {
     "trsh twice a week at 104",
     "no trsh at 104",
     "nothing at 104",
+    "no trash every week",
     "glass",
     "trash week A",
     "trash 8 times a week",
@@ -186,6 +187,11 @@ test "an owed line that can't be applied is a mistake, and never a crossing" {
     "trash weekly from 1 to 9 at 104",
   )
   expect mistakes_in("{start}owed {bad}").size == 1
+}
+
+test "only an owed line can promise nothing, and only of a service that's collected" {
+  expect mistakes_in("{start}Owed No Trash") == []
+  expect mistakes_in("{start}{each("collect", "owed")} no recycling").size == 1
 }
 
 test "a crossing's name may still start with Owed" {

@@ -18,7 +18,11 @@ table Rate | written: Str     | shown: Str          | visits: Int | weeks: Int {
   twice    | "Twice a week"   | "twice a week"      | 2           | 1
   thrice   | "3 times a week" | "3 times a week"    | 3           | 1
   daily    | "7 times a week" | "7 times a week"    | 7           | 1
+  nothing  | ""               | ""                  | 0           | 1
 }
+
+// Only an owed line can promise nothing.
+type TownRate = Rate where it != :nothing
 
 const streets: List<Text> = ["Mill Street", "Mill Lane", "Quarry Track"]
 
@@ -114,8 +118,8 @@ pub data World {
   blocks: Blocks,
   missing: List<Number>,  // numbers that have no home, unless it's one of the extras
   extras: List<Address>,
-  trash_due: Rate,
-  recycling_due: Rate,
+  trash_due: TownRate,
+  recycling_due: TownRate,
   restrictions: List<Restriction>,
   deals: List<Deal>,
   rounds: Rounds,
@@ -185,7 +189,7 @@ fn Deal.service(self) -> Text {
 }
 
 fn Deal.line(self) -> Text {
-  what = "{@service()} {@rate.written}"
+  what = if @rate == :nothing { "no {@service()}" } else { "{@service()} {@rate.written}" }
   match @homes {
     :whole_street => "owed {what}"
     :house(number) => "owed {what} at {number}"
@@ -426,6 +430,12 @@ pub fn World.expected_faults(self) -> List<Complaint> {
 
 // Returns what's wrong with how often these jobs come to a home.
 fn complaints(home: Str, service: Str, due: Rate, serving: [Job]) -> List<Complaint> {
+  if due == :nothing {
+    if serving.is_empty() { return [] }
+    causes = serving.map(job => job.citation())
+    return [Complaint { home, words: "NOT OWED, {service} is collected", causes }]
+  }
+
   var visited = List<Int>(), short = List<Int>(), spare = List<Int>()
   for week in year {
     days = visits_in(week, serving).map(((day, _)) => day)
@@ -598,15 +608,16 @@ pub fn World.expected_summary(self) -> List<Text> {
   idle = @expected_idle_limits().size
   if faults.is_empty() and unplaced == 0 and idle == 0 { return [checked, "No faults."] }
 
-  [skipped, twice, truck] = ["SKIPPED", "SERVED", "UNSUITABLE"].map(kind => {
+  [skipped, twice, truck, not_owed] = ["SKIPPED", "SERVED", "UNSUITABLE", "NOT OWED"].map(kind => {
     Set.of(faults.filter(fault => fault.words.starts_with(kind)).map(fault => fault.home)).size
-  }) else panic("there are three")
+  }) else panic("there are four")
 
   var summary: List<Text> = [
     checked,
     "Homes skipped: {skipped}. Served twice: {twice}. Sent an unsuitable truck: {truck}.",
-    "Route lines not placed: {unplaced}.",
   ]
+  if not_owed > 0 { summary.push("Homes served but not owed: {not_owed}.") }
+  summary.push("Route lines not placed: {unplaced}.")
   if idle > 0 { summary.push("Limits that cover no home: {idle}.") }
   summary
 }
