@@ -9,7 +9,7 @@ import ./phrases { BadFile }
 import ./plan
 import ./report
 import ./sheets { RouteLine }
-import ./survey { Survey }
+import ./survey { IdleOwed, Survey }
 import ./town { Town }
 
 // Checks garbage route sheets against the address list.
@@ -101,11 +101,23 @@ fn check(survey: Survey) -> Outcome {
     }
   }
 
+  // Nor while an owed line wins at none.
+  claim every idle: IdleOwed {
+    if survey.is_idle_owed(idle.street, idle.owed) {
+      result.exit_code == 1 and result.lines.last() != "No faults."
+    }
+  }
+
   findings = survey.findings()
   idle_limits = survey.idle_limits()
+  idle_owed = survey.idle_owed()
   Outcome {
-    lines: report.lines(survey, findings, idle_limits),
-    exit_code: if report.is_clean(survey, findings, idle_limits) { 0 } else { exit_faults },
+    lines: report.lines(survey, findings, idle_limits, idle_owed),
+    exit_code: if report.is_clean(survey, findings, idle_limits, idle_owed) {
+      0
+    } else {
+      exit_faults
+    },
   }
 }
 

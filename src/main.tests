@@ -138,10 +138,13 @@ test "check finds what a plain model does, and exits accordingly" (world: World)
     faults = world.expected_faults()
     unplaced = world.expected_unplaced()
     idle = world.expected_idle_limits()
+    idle_owed = world.expected_idle_owed()
     expect world.reported_faults(report) == faults
     expect worlds.reported_unplaced(report) == unplaced
     expect worlds.reported_idle_limits(report) == idle
-    expect exit_code == if faults.size + unplaced.size + idle.size == 0 { 0 } else { 1 }
+    expect worlds.reported_idle_owed(report) == idle_owed
+    expect exit_code
+      == if faults.size + unplaced.size + idle.size + idle_owed.size == 0 { 0 } else { 1 }
 
     summary = world.expected_summary()
     expect report.last_items(summary.size) == summary
@@ -154,6 +157,7 @@ fn expect_models_visits(world: World) {
   expect world.reported_visits(listing) == world.expected_visits()
   expect worlds.reported_unplaced(listing) == world.expected_unplaced()
   expect worlds.reported_idle_limits(listing) == []
+  expect worlds.reported_idle_owed(listing) == []
 }
 
 test "visits lists what a plain model does" (world: World) with scenarios {
@@ -648,5 +652,60 @@ test "a home that's served but not owed is enough to exit with 1, and counts onc
 
       """
     expect run_command("check {files}") == CommandResult { exit_code: 1, stdout }
+  })
+}
+
+test "owed lines that win at no home are raised after the limits, and trucks are still judged"
+    with scenarios {
+  with_example(() => {
+    town_file = """
+      collect trash every week
+      truck Big: 26 t
+      street Mill Street
+        owed no trash at 104
+        owed trash twice a week on the even side
+        owed no trash at 108
+        owed trash every other week from 1010 to 1050
+        limit 7.5 t from 108 to the end
+        limit 7.5 t from 1 to 9
+      """
+    sheet = """
+      Route 1: trash, Monday and Thursday, truck Big
+        Mill Street
+      """
+    stdout = """
+      Limits that cover no listed home, and so stop no truck
+        Mill Street (town file, line 9): limit 7.5 t from 1 to 9
+
+      Owed lines that apply to no listed home
+        Mill Street (town file, line 4): owed no trash at 104
+        Mill Street (town file, line 7): owed trash every other week from 1010 to 1050
+
+      Mill Street
+        odd 101-105 (3 homes): SERVED TWICE, trash comes more than once every week
+          routes.txt:2 (Route 1, Monday and Thursday): Mill Street
+        even 108 (1 home): NOT OWED, trash is collected
+          routes.txt:2 (Route 1, Monday and Thursday): Mill Street
+        even 108 (1 home): UNSUITABLE TRUCK for trash
+          routes.txt:2 (Route 1, Monday and Thursday): Mill Street
+            truck Big is 26 t, but the limit is 7.5 t (town file, line 8)
+
+      Checked trash for 8 homes over a 1-week cycle.
+      Homes skipped: 0. Served twice: 3. Sent an unsuitable truck: 1.
+      Homes served but not owed: 1.
+      Route lines not placed: 0.
+      Limits that cover no home: 1.
+      Owed lines that apply to no home: 2.
+
+      """
+    expect run_on_mill("check", town_file, sheet) == CommandResult { exit_code: 1, stdout }
+  })
+}
+
+test "such a line is enough to exit with 1, unless its street has no homes" with scenarios {
+  with_example(() => {
+    (between, exit_code) = each(("", 1), ("street Quarry Track", 0))
+    write_town("street Mill Street\n{between}\nowed no trash at 3", "1,Mill Street", "Mill Street")
+    expect run_command("check {files}").exit_code == exit_code
   })
 }

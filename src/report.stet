@@ -7,12 +7,17 @@ import ./phrases
 import ./plan { Pass, Unplaced }
 import ./schedule { Weeks }
 import ./sheets { RouteLine }
-import ./survey { Finding, IdleLimit, Survey }
+import ./survey { Finding, IdleLimit, IdleOwed, Survey }
 import ./town { Service, Street, Town }
 import ./typos
 
-pub fn lines(survey: Survey, findings: [Finding], idle_limits: [IdleLimit]) -> List<Text> {
-  var out = unplaced_lines(survey) + idle_limit_lines(idle_limits, survey.town)
+pub fn lines(
+  survey: Survey,
+  findings: [Finding],
+  idle_limits: [IdleLimit],
+  idle_owed: [IdleOwed],
+) -> List<Text> {
+  var out = unplaced_lines(survey) + idle_lines(idle_limits, idle_owed, survey.town)
   for on_street in findings.chunks_by(finding => survey.frontages[finding.frontage].street) {
     street = survey.frontages[on_street[0].frontage].street
     suspects = nearest.suspects(survey, street)
@@ -21,11 +26,19 @@ pub fn lines(survey: Survey, findings: [Finding], idle_limits: [IdleLimit]) -> L
     out.push("")
   }
 
-  out + summary(survey, findings, idle_limits)
+  out + summary(survey, findings, idle_limits, idle_owed)
 }
 
-pub fn is_clean(survey: Survey, findings: [Finding], idle_limits: [IdleLimit]) -> Bool {
-  findings.is_empty() and survey.plan.unplaced.is_empty() and idle_limits.is_empty()
+pub fn is_clean(
+  survey: Survey,
+  findings: [Finding],
+  idle_limits: [IdleLimit],
+  idle_owed: [IdleOwed],
+) -> Bool {
+  findings.is_empty()
+    and survey.plan.unplaced.is_empty()
+    and idle_limits.is_empty()
+    and idle_owed.is_empty()
 }
 
 pub fn unplaced_lines(survey: Survey) -> List<Text> {
@@ -42,17 +55,28 @@ pub fn unplaced_lines(survey: Survey) -> List<Text> {
   out
 }
 
-fn idle_limit_lines(idle_limits: [IdleLimit], town: Town) -> List<Text> {
-  if idle_limits.is_empty() { return [] }
+fn idle_lines(idle_limits: [IdleLimit], idle_owed: [IdleOwed], town: Town) -> List<Text> {
+  limits = idle_limits.map(idle => cite_town_line(town.streets[idle.street], idle.limit.line))
+  owed = idle_owed.map(idle => {
+    street = town.streets[idle.street]
+    cite_town_line(street, street.owed[idle.owed].line)
+  })
 
-  var out: List<Text> = ["Limits that cover no listed home, and so stop no truck"]
-  for idle in idle_limits {
-    line = idle.limit.line
-    out.push("  {town.streets[idle.street].name.text} (town file, line {line.number}): {line.text}")
-  }
+  section("Limits that cover no listed home, and so stop no truck", limits)
+    + section("Owed lines that apply to no listed home", owed)
+}
 
+fn section(heading: Str, entries: [Text]) -> List<Text> {
+  if entries.is_empty() { return [] }
+
+  var out: List<Text> = [heading]
+  for entry in entries { out.push("  {entry}") }
   out.push("")
   out
+}
+
+fn cite_town_line(street: Street, line: phrases.Line) -> Text {
+  "{street.name.text} (town file, line {line.number}): {line.text}"
 }
 
 fn cite(line: RouteLine) -> Text {
@@ -149,11 +173,16 @@ fn describe_breaches(breaches: [Breach], passes: [Pass], street: Street, town: T
   out
 }
 
-fn summary(survey: Survey, findings: [Finding], idle_limits: [IdleLimit]) -> List<Text> {
+fn summary(
+  survey: Survey,
+  findings: [Finding],
+  idle_limits: [IdleLimit],
+  idle_owed: [IdleOwed],
+) -> List<Text> {
   services = survey.town.promises.map(promise => promise.service.name).join(" and ")
   homes = survey.home_count().with_noun("home", "homes")
   checked = "Checked {services} for {homes} over a {survey.plan.cycle()}-week cycle."
-  if is_clean(survey, findings, idle_limits) { return [checked, "No faults."] }
+  if is_clean(survey, findings, idle_limits, idle_owed) { return [checked, "No faults."] }
 
   skipped = count_homes(findings, fault => fault is :skipped(_)).with_commas()
   twice = count_homes(findings, fault => fault is :served_twice(_, _, _)).with_commas()
@@ -170,6 +199,10 @@ fn summary(survey: Survey, findings: [Finding], idle_limits: [IdleLimit]) -> Lis
   out.push("Route lines not placed: {survey.plan.unplaced.size.with_commas()}.")
   if not idle_limits.is_empty() {
     out.push("Limits that cover no home: {idle_limits.size.with_commas()}.")
+  }
+
+  if not idle_owed.is_empty() {
+    out.push("Owed lines that apply to no home: {idle_owed.size.with_commas()}.")
   }
 
   out

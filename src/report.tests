@@ -10,7 +10,7 @@ fn report_on(town_file: Str, address_file: Str, sheet_file: Str) -> List<Text> {
     town: sample,
   }
 
-  lines(checked, checked.findings(), checked.idle_limits())
+  lines(checked, checked.findings(), checked.idle_limits(), checked.idle_owed())
 }
 
 fn expect_models_report(world: World) {
@@ -18,6 +18,7 @@ fn expect_models_report(world: World) {
   expect world.reported_faults(report) == world.expected_faults()
   expect worlds.reported_run_count(report) == world.expected_run_count()
   expect worlds.reported_idle_limits(report) == world.expected_idle_limits()
+  expect worlds.reported_idle_owed(report) == world.expected_idle_owed()
   expect report.count(line => line.contains("is ambiguous"))
     == world.jobs().count(job => job.entry.written == :ambiguous)
   expect report.count(line => line.contains("no street called"))

@@ -4,7 +4,7 @@ import ./faults { Fault }
 import ./plan { Plan }
 import ./runs { Run }
 import ./stretches { HouseNumber }
-import ./town { Limit, Promise, Service, Town }
+import ./town { Limit, Promise, Service, Street, Town }
 
 // All that was read from the files.
 pub data Survey { town: Town, frontages: List<Frontage>, plan: Plan }
@@ -14,6 +14,9 @@ pub data Finding { frontage: Size, service: Service, run: Run<Fault> }
 
 // A limit that covers none of its street's homes. `street` is a position in the town's streets.
 pub data IdleLimit { street: Size, limit: Limit }
+
+// An owed line that wins at none of its street's homes. `owed` is its position on that street.
+pub data IdleOwed { street: Size, owed: Size }
 
 // Whether the rules give this very fault for a home, by its own street's passes, limits and owed
 // lines. `promise` is the town's.
@@ -159,6 +162,48 @@ pub fn Survey.idle_limits(self) -> List<IdleLimit> {
   }
 
   found
+}
+
+// Whether the street has listed homes, and its owed line at `owed` wins at none of them.
+pub spec fn Survey.is_idle_owed(self, street: Int, owed: Int) -> Bool {
+  here = @town.streets.get(street) else return false
+  service = here.owed.get(owed)?.promise.service else return false
+  (any frontage in @frontages { frontage.street == street and frontage.homes.size > 0 })
+    and every frontage in @frontages {
+      if frontage.street == street {
+        every home in frontage.homes { not here.wins(owed, service, home.number) }
+      }
+    }
+}
+
+// Returns them in the order of the town file.
+pub fn Survey.idle_owed(self) -> List<IdleOwed> {
+  claim every idle: IdleOwed { result.has(idle) == @is_idle_owed(idle.street, idle.owed) }
+
+  var found = List<IdleOwed>()
+  for at, street in @town.streets {
+    if street.owed.is_empty() { continue }  // This saves a search for its homes.
+    homes = @homes_on(at)
+    if homes.is_empty() { continue }
+    winners = winners_among(homes, street)
+    for owed in 0..street.owed.size {
+      if not winners.has(owed) { found.push(IdleOwed { street: at, owed }) }
+    }
+  }
+
+  found
+}
+
+// Returns the positions of the owed lines that win at some home.
+fn winners_among(homes: [Home], street: Street) -> Set<Size> {
+  var winners = Set<Size>()
+  for home in homes {
+    for service in Service.all {
+      if street.winner(service, home.number) is some(at) { _ = winners.add(at) }
+    }
+  }
+
+  winners
 }
 
 fn Survey.homes_on(self, street: Size) -> List<Home> {

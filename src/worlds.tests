@@ -591,6 +591,28 @@ pub fn reported_idle_limits(output: [Text]) -> List<Text> {
   output.filter(line => line.contains("): limit ")).map(line => copy line.trim())
 }
 
+// Returns the deals that decide nothing on a street that has homes, as they should be quoted.
+pub fn World.expected_idle_owed(self) -> List<Text> {
+  var found = List<Text>(), line_number = 4
+  for street, name in streets {
+    homes = @addresses().filter(home => home.street == street)
+    line_number += 3 + @restrictions_on(street).size
+    for at, deal in @deals {
+      if deal.street != street { continue }
+      line_number += 1
+      wins = homes.any(home => @deal_at(street, home.number, deal.service()) == at)
+      if homes.is_empty() or wins { continue }
+      found.push("{name} (town file, line {line_number}): {deal.line()}")
+    }
+  }
+
+  found
+}
+
+pub fn reported_idle_owed(output: [Text]) -> List<Text> {
+  output.filter(line => line.contains("): owed ")).map(line => copy line.trim())
+}
+
 // Returns the fewest weeks after which every placed line repeats.
 fn World.cycle(self) -> Int {
   placed = @jobs().filter(job => job.entry.written.means is not none)
@@ -606,7 +628,8 @@ pub fn World.expected_summary(self) -> List<Text> {
   faults = @expected_faults()
   unplaced = @expected_unplaced().size
   idle = @expected_idle_limits().size
-  if faults.is_empty() and unplaced == 0 and idle == 0 { return [checked, "No faults."] }
+  idle_owed = @expected_idle_owed().size
+  if faults.size + unplaced + idle + idle_owed == 0 { return [checked, "No faults."] }
 
   [skipped, twice, truck, not_owed] = ["SKIPPED", "SERVED", "UNSUITABLE", "NOT OWED"].map(kind => {
     Set.of(faults.filter(fault => fault.words.starts_with(kind)).map(fault => fault.home)).size
@@ -619,6 +642,10 @@ pub fn World.expected_summary(self) -> List<Text> {
   if not_owed > 0 { summary.push("Homes served but not owed: {not_owed}.") }
   summary.push("Route lines not placed: {unplaced}.")
   if idle > 0 { summary.push("Limits that cover no home: {idle}.") }
+  if idle_owed > 0 {
+    summary.push("Owed lines that apply to no home: {idle_owed}.")
+  }
+
   summary
 }
 
