@@ -3,7 +3,7 @@ import ./plan { Pass }
 import ./report
 import ./runs
 import ./schedule { Schedule }
-import ./sheets { Day }
+import ./sheets { Day, RouteLine }
 import ./stretches { HouseNumber }
 import ./survey { Survey }
 import ./town { Service }
@@ -50,20 +50,33 @@ fn visits_to(number: HouseNumber, passes: [Pass]) -> List<Visit> {
 
   var visits = List<Visit>()
   for pass in passes {
-    if not pass.reaches(number) { continue }
-    route = pass.line.route
-    for day in route.days {
-      visits.push(Visit {
-        day,
-        service: route.service,
-        route: route.name,
-        schedule: pass.line.schedule,
-      })
-    }
+    if pass.reaches(number) { visits += visits_by(pass.line) }
   }
 
   visits.sort_by(visit => (Int(visit.day), Int(visit.service), visit.route[..]))
   visits
+}
+
+fn visits_by(line: RouteLine) -> List<Visit> {
+  claim every visit: Visit {
+    result.count_of(visit)
+      == if line.route.days.has(visit.day)
+          and line.route.service == visit.service
+          and line.route.name == visit.route
+          and line.schedule == visit.schedule {
+            1
+          } else {
+            0
+          }
+  }
+
+  route = line.route
+  route.days.map(day => Visit {
+    day,
+    service: route.service,
+    route: route.name,
+    schedule: line.schedule,
+  })
 }
 
 fn describe_week(visits: [Visit], week: Int) -> Text {

@@ -35,10 +35,8 @@ spec fn is_visit(pass: Pass, service: Service, number: HouseNumber, week: Int) -
 
 // How many trucks come for this home's trash, or its recycling, in one week.
 spec fn visits(passes: [Pass], service: Service, number: HouseNumber, week: Int) -> Int {
-  passes.sum(pass => if is_visit(pass, service, number, week) {
-    pass.line.route.days.size
-  } else {
-    0
+  passes.sum(pass => {
+    if is_visit(pass, service, number, week) { pass.line.route.days.size } else { 0 }
   })
 }
 
@@ -54,9 +52,13 @@ fn weeks_with_at_least(count: Int, passes: [Pass], service: Service, number: Hou
   }
 
   var schedules = List<Schedule>()
-  for pass in passes {
+  for at, pass in passes {
+    invariant every week in 0..full_cycle {
+      schedule.visits_in(schedules, week) == visits(passes[..at], service, number, week)
+    }
+
     if not pass.serves(service, number) { continue }
-    for _ in pass.line.route.days { schedules.push(pass.line.schedule) }
+    schedules.grow_by(pass.line.route.days.size, pass.line.schedule)
   }
 
   schedule.weeks_with_at_least(count, schedules)
@@ -96,20 +98,43 @@ fn days_with_at_least(
   }
 
   var days = [0; full_cycle]
-  for day in Day.all {
-    var schedules = List<Schedule>()
-    for pass in passes {
-      if pass.line.route.days.has(day) and pass.serves(service, number) {
-        schedules.push(pass.line.schedule)
-      }
+  for at, day in Day.all {
+    invariant every week: Int {
+      days[week.floor_mod(full_cycle)]
+        == Day.all[..at].count(done => visits_on(done, passes, service, number, week) >= count)
     }
 
-    for week in 0..full_cycle {
-      if schedule.visits_in(schedules, week) >= count { days[week] += 1 }
+    for week, has_enough in weeks_on(day, count, passes, service, number) {
+      if has_enough { days[week] += 1 }
     }
   }
 
   days
+}
+
+// Returns the weeks that have at least `count` visits on this day.
+fn weeks_on(day: Day, count: Int, passes: [Pass], service: Service, number: HouseNumber) -> Weeks {
+  claim every week: Int {
+    schedule.happens_in(result, week) == (visits_on(day, passes, service, number, week) >= count)
+  }
+
+  prove every week: Int {
+    visits_on(day, passes, service, number, week)
+      == visits_on(day, passes, service, number, week.floor_mod(full_cycle))
+  }
+
+  var schedules = List<Schedule>()
+  for at, pass in passes {
+    invariant every week in 0..full_cycle {
+      schedule.visits_in(schedules, week) == visits_on(day, passes[..at], service, number, week)
+    }
+
+    if pass.serves(service, number) and pass.line.route.days.has(day) {
+      schedules.push(pass.line.schedule)
+    }
+  }
+
+  schedule.weeks_with_at_least(count, schedules)
 }
 
 // Whether nothing comes for `due` weeks, counting from week `first`.
@@ -273,6 +298,13 @@ pub fn not_owed(passes: [Pass], promise: Promise, number: HouseNumber) -> Fault?
 
   if promise.due != :nothing { return none }
 
+  // Every line comes in the week that it starts in.
+  prove every pass in passes {
+    if is_sent_to(pass, promise.service, number) {
+      visits(passes, promise.service, number, pass.line.schedule.start) >= 1
+    }
+  }
+
   var coming = List<Size>()
   for at, pass in passes {
     if pass.serves(promise.service, number) { coming.push(at) }
@@ -282,8 +314,8 @@ pub fn not_owed(passes: [Pass], promise: Promise, number: HouseNumber) -> Fault?
   :not_owed(coming)
 }
 
-// A home with one line in week A and another in week B is never called skipped, and is served twice
-// only if one of them would do that alone, by having several days.
+// A home with one line in week A and another in week B is served twice only if a line has several
+// days, and skipped only if it's owed several visits a week.
 pub proof fn alternating_weeks_are_fine(a: Pass, b: Pass, promise: Promise, number: HouseNumber) {
   require a.line.schedule == Schedule { period: 2, start: 0 }
   require b.line.schedule == Schedule { period: 2, start: 1 }
@@ -293,7 +325,7 @@ pub proof fn alternating_weeks_are_fine(a: Pass, b: Pass, promise: Promise, numb
   }
 
   claim if a.serves(promise.service, number) and b.serves(promise.service, number) {
-    skipped([a, b], promise, number) is none
+    skipped([a, b], promise, number) is none or promise.due is :days_a_week(_)
   }
 }
 

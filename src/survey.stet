@@ -182,6 +182,8 @@ pub fn Survey.idle_owed(self) -> List<IdleOwed> {
 
   var found = List<IdleOwed>()
   for at, street in @town.streets {
+    invariant every idle in found { @is_idle_owed(idle.street, idle.owed) }
+
     if street.owed.is_empty() { continue }  // This saves a search for its homes.
     homes = @homes_on(at)
     if homes.is_empty() { continue }
@@ -196,11 +198,13 @@ pub fn Survey.idle_owed(self) -> List<IdleOwed> {
 
 // Returns the positions of the owed lines that win at some home.
 fn winners_among(homes: [Home], street: Street) -> Set<Size> {
+  claim every at, owed in street.owed {
+    result.has(at) == any home in homes { street.wins(at, owed.promise.service, home.number) }
+  }
+
   var winners = Set<Size>()
-  for home in homes {
-    for service in Service.all {
-      if street.winner(service, home.number) is some(at) { _ = winners.add(at) }
-    }
+  for service in Service.all {
+    winners.extend(homes.filter_map(home => street.winner(service, home.number)))
   }
 
   winners

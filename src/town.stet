@@ -40,6 +40,10 @@ pub fn Street.winner(self, service: Service, number: HouseNumber) -> Size? {
     none => every owed in @owed { not owed.speaks_of(service, number) }
   }
 
+  claim every at in 0..@owed.size {
+    if @wins(at, service, number) { result == at }
+  }
+
   @owed.find_last_where(owed => owed.promise.service == service and owed.stretch.covers(number))
 }
 
