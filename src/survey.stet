@@ -41,6 +41,32 @@ spec fn Survey.has_fault(
   }
 }
 
+// An owed line changes no fault of another service, or of a home that it doesn't cover. Here the
+// two surveys differ on one street, by the owed line at `at`.
+pub proof fn owed_line_is_confined(
+  before: Survey,
+  after: Survey,
+  street: Size,
+  at: Size,
+  promise: Promise,
+  number: HouseNumber,
+  fault: Fault,
+) {
+  require before.plan == after.plan, before.town.trucks == after.town.trucks
+  require before.town.streets.get(street) is some(was)
+    and after.town.streets.get(street) is some(now)
+    and was.limits == now.limits
+    and at < now.owed.size
+    and was.owed == now.owed[..at] + now.owed[at + 1..]
+    and not now.owed[at].speaks_of(promise.service, number)
+
+  claim before.has_fault(street, promise, number, fault)
+    == after.has_fault(street, promise, number, fault)
+
+  prove before.town.streets[street].promise_to(number, promise)
+    == after.town.streets[street].promise_to(number, promise)
+}
+
 // Returns the faults by street, then by side, and then by house number.
 pub fn Survey.findings(self) -> List<Finding> {
   // Every fault of every home is in a run, for each service that's promised.
