@@ -61,3 +61,29 @@ assert f"  {name(4)} (town file, line 41): Limit 10 t from 1010 to 1050\n" in ch
 visits = run("visits")
 assert visits.returncode == 0, visits.stderr
 assert visits.stdout.count("  even 2-100 (50 homes)\n") == STREETS
+
+# Now each street has flats at 2-10 that are owed three visits a week, and a home with no recycling.
+with open("town.txt") as town:
+    streets = town.read()
+with open("town.txt", "w") as town:
+    owed = "owed trash 3 times a week on the even side from 2 to 10\n"
+    owed += "owed no recycling at 99\nowed no trash at 999\n"
+    town.write(streets.replace("Cross5 Avenue at 101\n", f"Cross5 Avenue at 101\n{owed}"))
+
+with open("routes.txt", "a") as routes:
+    routes.write("Flats: trash, Wednesday and Friday, truck Mini\n")
+    for street in range(STREETS):
+        slip = "4, " if street % 50 == 5 else ""
+        routes.write(f"even numbers on {name(street)} from 2 to 14 except {slip}12 and 14\n")
+
+# Number 4 is now skipped on 200 streets, and 99 no longer is on the 100 that are misspelled.
+check = run("check")
+assert check.returncode == 1, check.stderr
+assert check.stdout.splitlines()[-5:] == [
+    "Homes skipped: 11,100. Served twice: 1,000. Sent an unsuitable truck: 2,000.",
+    "Homes served but not owed: 9,900.",
+    "Route lines not placed: 100.",
+    "Limits that cover no home: 1,000.",
+    "Owed lines that apply to no home: 10,000.",
+], check.stdout[-300:]
+assert check.stdout.count("leaves these homes out") == 200
