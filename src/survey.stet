@@ -62,9 +62,6 @@ pub proof fn owed_line_is_confined(
 
   claim before.has_fault(street, promise, number, fault)
     == after.has_fault(street, promise, number, fault)
-
-  prove before.town.streets[street].promise_to(number, promise)
-    == after.town.streets[street].promise_to(number, promise)
 }
 
 // Returns the faults by street, then by side, and then by house number.
