@@ -22,8 +22,8 @@
    reported as not owed.
 10. An `owed` line changes no fault of another service, or of a home that it doesn't cover.
 11. A line never visits a home that it excepts, and no suggestion says that it does.
-12. Files with no `owed` line, `except`, list of days or "times a week" get the same answers as they
-    did before those could be written.
+12. Files with no `owed` line, `except`, list of days or several visits a week get the same answers
+    as they did before those could be written.
 
 ## Other rules
 - Only a service with a `collect` line is checked, and a route for any other is refused.

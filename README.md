@@ -1,8 +1,8 @@
 # Missed Collection Address Finder
 
 Checks garbage route sheets against a town's address list. It finds the homes that are skipped,
-served twice or sent a truck that's too big for their lane, and lists them as runs of addresses
-with the route lines that might have been meant.
+served twice, served though they're owed nothing, or sent a truck that's too big for their lane, and
+lists them as runs of addresses with the route lines that might have been meant.
 
     stet build
     cd example
@@ -20,7 +20,8 @@ week by week. `check` prints [a report](example/report.txt), with entries like t
           stops next to these homes
 
 A run means every listed home on that side from its first number to its last. `check` also raises
-each limit that covers no listed home, unless its street has none at all.
+each limit that covers no listed home, and each `owed` line that wins at none, unless its street has
+none at all.
 
 The exit code is 1 if `check` finds a fault, can't place a line or raises a limit, 2 for a mistake
 in a file or the command line, 3 if output was lost, 141 if it went to a pipe that was closed, and
@@ -38,7 +39,7 @@ All are UTF-8. In the town file and the sheets, case and indentation don't matte
 starts with `#` is a comment.
 
 **The town file** says what's owed, lists the trucks, and lists every street with its crossings in
-order and its limits.
+order, its limits, and any homes that are owed more, less or nothing.
 
     collect trash every week
     collect recycling every other week
@@ -49,7 +50,14 @@ order and its limits.
       the bridge at 111 odd, 108 even
       limit 2.2 m wide from the bridge to the end
       limit 7.5 t on the odd side from 101 to 105
+      owed trash twice a week on the even side from 100 to the bridge
+      owed recycling every week
+      owed no trash at 104
 
+- How often is `every week` to `every fourth week`, `twice a week`, or `3 times a week` up to 7.
+- An `owed` line replaces what `collect` says for the homes that it covers, so its service needs a
+  `collect` line. Its sides and range are as for a limit, and `at 104` means `from 104 to 104`.
+  Where lines for one service overlap, the later wins.
 - A crossing's number is the first one past it. Give each side its own if they differ. If both
   belong to the other side, as in `at 108 odd, 111 even`, they're refused as swapped.
 - A crossing that a range would read as a house number, the start or the end has to be renamed.
@@ -70,9 +78,15 @@ Other columns are ignored. A number may look like `12`, `12A` or `12 1/2`.
     Route 2: recycling, Friday, truck Packer, week B
       Mill Street
 
+    Route 3: trash, Monday, Wednesday and Friday, truck Packer
+      Mill Street from 101 to the bridge except 104, 105 and 109, week B
+
+- Each line is a visit on each of its heading's days.
 - The sides are `odd numbers`, `even numbers` or `both sides`, which is the default.
 - A range runs either way between crossings, house numbers (which it includes), `the start` and
   `the end`. The default is the whole street.
+- `except` leaves out plain house numbers, and 104A goes with 104. A number outside the stretch does
+  nothing.
 - The weeks are `every week`, which is the default, `every other week`, `every third week` or
   `every fourth week`, and may go on with `starting week 2`. `week A` and `week B` are weeks 1 and
   2 of every 2. A line's weeks override its heading's.
@@ -107,21 +121,37 @@ nothing of the report's words, except where those are quoted here.
   that has some. While there's one, `check` has the exit code 1, and its report doesn't end with
   "No faults." Listing them is only tested.
 
-**Faults:**
-- A home is judged skipped exactly when it has no visit for as many weeks in a row as it's promised
-  one in, and served twice exactly when two visits for a service share a week. So week A and week B
-  never clash.
+**Owed lines**, once they're on their streets:
+- A home is owed what the last line that covers it says for that service, and otherwise what the
+  town collects.
+- Adding one anywhere among a street's changes no fault of another service, or of a home that it
+  doesn't cover.
+- Those that are picked out for the report are exactly the ones that win at no home of a street that
+  has some. While there's one, `check` has the exit code 1, and its report doesn't end with
+  "No faults." Listing them is only tested.
+
+**Faults**, where a line is a visit on each of its days to each home that it covers and doesn't
+except:
+- A home that's owed one visit in so many weeks is judged skipped exactly when it has none for that
+  many in a row, and served twice exactly when two visits for a service share a week. So week A and
+  week B never clash.
+- A home that's owed several visits a week is judged skipped exactly when some week has visits on
+  too few days, and served twice exactly when some week has too many, or two on one day.
+- A home that's owed none is never judged skipped or served twice. A home is judged not owed exactly
+  when it's owed none and has a visit.
+- A home that gets just what it's owed has none of those three faults.
 - A home is judged to have an unsuitable truck exactly when one that serves it is over a limit that
   covers it.
-- A skipped home's fault holds just the weeks that have a visit. A home that's served twice has just
-  the weeks with a second visit and the lines that come in them, and an unsuitable truck has just
-  the lines and limits that are at odds.
+- A skipped home's fault holds that it has no visit, or else what it's owed and just the weeks that
+  have a visit or, if it's owed several, that fall short. A home that's served twice has just the
+  weeks with a spare visit and the lines that come in them. One that's not owed has every line that
+  comes, and an unsuitable truck has just the lines and limits that are at odds.
 - Sorting the homes onto the sides of their streets loses none, flats included.
 - The findings that the report is written from have a run for every fault of every home, for each
   promised service, and every home between a run's numbers has that run's fault. Neighbors whose
   faults have the same details share a run when the runs are made.
-- The visits that are worked out for a home are those of the lines that cover it, each once, and
-  every placed line repeats within the cycle.
+- The visits that are worked out for a home are those of the lines that cover it and don't
+  except it, once for each day, and every placed line repeats within the cycle.
 
 ## What's checked at run time
 That each street's crossings are in order, that none has swapped numbers or a name that a range
@@ -130,15 +160,17 @@ is refused, and so is a command that names a sheet twice. These checks are only 
 
 ## What's only tested
 - Reading the files and their phrases: abbreviations, sides, ends, weeks and which heading gives
-  them, house numbers and units.
+  them, days, exceptions, house numbers and units, and that each `owed` line reaches its street.
 - That main hands all that was read to the proved steps, and its exit code in every other case.
 - The words and counts of the report and of `visits`, including the order of the runs and of the
-  raised limits, and that none is listed twice.
+  raised limits and `owed` lines, that none is listed twice, and that neighbors whose faults read
+  the same share a run.
 - The suggested lines and spellings. Which lines are suggested, and their order, are compared with a
-  model. Suggested spellings have only examples.
+  model. What's said of a line with an `except`, and suggested spellings, have only examples.
 
 Both commands are run on generated towns and compared with a plain model (src/worlds.tests), home by
 home, down to the weeks, lines and limits that they name. Those towns have flats, homes such as 12A,
-limits in every unit, and lines that take their weeks from a heading. Names are compared with a
-model of their own, and every abbreviation is tried against the others of its sort. A script checks
-a city of a million homes, which takes a few seconds.
+limits in every unit, `owed` lines, headings with several days, and lines that have exceptions or
+take their weeks from a heading. Names are compared with a model of their own, and every
+abbreviation is tried against the others of its sort. A script checks a city of a million homes,
+which takes a few seconds.

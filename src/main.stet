@@ -16,7 +16,7 @@ import ./town { Town }
 data Options { command: Command }
 
 type Command =
-  // list the homes that are skipped, served twice or sent an unsuitable truck
+  // list the homes that are skipped, served twice, not owed a visit or sent an unsuitable truck
   | check(town: cli.File, addresses: cli.File, sheets: Sheets)
   // list each home's visits, week by week
   | visits(town: cli.File, addresses: cli.File, sheets: Sheets, VisitOptions)
