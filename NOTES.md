@@ -85,7 +85,7 @@
   name, as Mill Lane is to Mill Street. The other faults show every line that causes them.
 - An ambiguous line is suggested only for its candidates. A line whose street was found, but not its
   end, is suggested only there and for streets of the same name.
-- An unplaced line that excepts all the homes of a run that it would cover just "couldn't be placed".
-  Where a line stops, and which side it serves, are told by its range alone.
+- An unplaced line that excepts all the homes of a run that it would cover just "couldn't be
+  placed". Where a line stops, and which side it serves, are told by its range alone.
 - A run ends wherever the details change, such as the weeks missed or the lines that clash.
 - The summary counts a home once for each kind of fault, even if both services have it.
