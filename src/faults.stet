@@ -1,5 +1,4 @@
 // The four things that can go wrong for a home. Each rule is given the passes along its street.
-import arrays
 import ./plan { Pass }
 import ./schedule { Period, Schedule, Times, Weeks, full_cycle }
 import ./sheets { Day }
@@ -219,7 +218,11 @@ pub fn skipped(passes: [Pass], promise: Promise, number: HouseNumber) -> Fault? 
       :long_wait(due, visited)
     }
     :days_a_week(due) => {
-      short = arrays.map(days_with_at_least(1, passes, promise.service, number), days => days < due)
+      var short: Weeks = [false; full_cycle]
+      for week, days in days_with_at_least(1, passes, promise.service, number) {
+        short[week] = days < due
+      }
+
       if not short.has(true) { return none }
       :too_few_days(due, short)
     }
