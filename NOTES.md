@@ -1,10 +1,11 @@
 # Notes
 
 ## Open questions
-- **Should an `owed` line be raised on a street with no listed homes at all?** Here it isn't, since
-  it's raised "just like a limit", and such a limit isn't.
-- **What should a suggestion say of a line that excepts some homes of a run, and visits others?**
-  Here it "comes here, but not often enough", as a line does whose range covers part of the run.
+- **Should `--paired` join two runs if the entry's range would take in a home that's in neither?**
+  The ticket's two conditions would turn `odd 1-9` and `even 4` into `both sides 1-9`, even where
+  2, 6 and 8 are listed and have no such fault. That breaks rule 5, which is SPEC.md's, so here they
+  stay apart. They're joined if no such home is listed. So a run that faces two that read like it is
+  paired with neither, as a home between those two would be taken in.
 
 ## Rules that must always hold
 1. A home that waits longer than it's owed for trash or recycling, or that's visited on too few
@@ -13,7 +14,8 @@
    (and at least two), or two on one day. Visits in alternating weeks never count as duplicates.
 3. A home is reported whenever it's sent a truck that's over a limit of its lane, and only then.
 4. The two sides of a street are judged separately: a line for one side does nothing for the other.
-5. The reported runs contain every affected address and no unaffected one.
+5. The reported runs contain every affected address and no unaffected one. An entry for both sides
+   contains every listed home, odd or even, from its first number to its last.
 6. An ambiguous street name is raised, and its line is given no homes.
 7. `check` never says "No faults." while a limit on a street with listed homes covers none of them,
    and never raises a limit that covers one. The same goes for an `owed` line and where it wins.
@@ -24,6 +26,8 @@
 11. A line never visits a home that it excepts, and no suggestion says that it does.
 12. Files with no `owed` line, `except`, list of days or several visits a week get the same answers
     as they did before those could be written.
+13. Runs whose faults, services or quoted lines differ never share an entry.
+14. `--paired` changes nothing in the summary, the exit code or what's raised above the streets.
 
 ## Other rules
 - Only a service with a `collect` line is checked, and a route for any other is refused.
@@ -85,7 +89,11 @@
   name, as Mill Lane is to Mill Street. The other faults show every line that causes them.
 - An ambiguous line is suggested only for its candidates. A line whose street was found, but not its
   end, is suggested only there and for streets of the same name.
+- A suggested line that excepts some homes of a run and visits others "comes here, but not often
+  enough". It "leaves these homes out" only if it visits none.
 - An unplaced line that excepts all the homes of a run that it would cover just "couldn't be
   placed". Where a line stops, and which side it serves, are told by its range alone.
 - A run ends wherever the details change, such as the weeks missed or the lines that clash.
 - The summary counts a home once for each kind of fault, even if both services have it.
+- Runs face each other by their numbers alone, so `--paired` keeps `odd 1-3` and `even 6-8` apart
+  even if there's no 4 or 5, and joins `odd 7B` with `even 8`.
