@@ -1,0 +1,36 @@
+// Pairs an odd run with an even one, so that a fault on both sides of a street can be one entry.
+import ./addresses { Frontage, Home }
+import ./runs { Run }
+
+// Every listed home of a street from `first` to `last`, on both of its sides.
+pub data Block { first: Home, last: Home, size: Int }
+
+// Returns text such as "both sides 7-10A (6 homes)".
+pub fn Block.describe(self) -> Text {
+  "both sides {@first.label()}-{@last.label()} ({@size.with_noun("home", "homes")})"
+}
+
+// Returns the block that two runs make, if they face each other and it has no home but theirs.
+fn join<T>(odd: Run<T>, odd_side: Frontage, even: Run<T>, even_side: Frontage) -> Block? {
+  (odd_first, odd_last) = (odd_side.homes[odd.first], odd_side.homes[odd.last])
+  (even_first, even_last) = (even_side.homes[even.first], even_side.homes[even.last])
+  if odd_first.number - even_last.number > 1 or even_first.number - odd_last.number > 1 {
+    return none
+  }
+
+  block = Block {
+    first: if odd_first.number < even_first.number { odd_first } else { even_first },
+    last: if odd_last.number > even_last.number { odd_last } else { even_last },
+    size: odd.size() + even.size(),
+  }
+
+  // Odd 1-9 and even 4 face each other, but "both sides 1-9" would blame 2, 6 and 8 too.
+  if block.spills_past(odd, odd_side) or block.spills_past(even, even_side) { return none }
+  block
+}
+
+// Whether the block reaches the home just before the run, or the one just after it.
+fn Block.spills_past<T>(self, run: Run<T>, side: Frontage) -> Bool {
+  (side.homes.get(run.first - 1) is some(before) and before.number >= @first.number)
+    or (side.homes.get(run.last + 1) is some(after) and after.number <= @last.number)
+}
