@@ -17,9 +17,13 @@ data Options { command: Command }
 
 type Command =
   // list the homes that are skipped, served twice, not owed a visit or sent an unsuitable truck
-  | check(town: cli.File, addresses: cli.File, sheets: Sheets)
+  | check(town: cli.File, addresses: cli.File, sheets: Sheets, CheckOptions)
   // list each home's visits, week by week
   | visits(town: cli.File, addresses: cli.File, sheets: Sheets, VisitOptions)
+
+data CheckOptions {
+  paired: Bool,  // show a fault that's the same on both sides of a street as one entry
+}
 
 data VisitOptions {
   street: Text?,  // list only this street
@@ -28,6 +32,7 @@ data VisitOptions {
 type Sheets = List<cli.File> where it.size > 0
 
 Options is cli.Cli { command as "COMMAND" }
+CheckOptions is cli.Cli { paired as "--paired" }
 VisitOptions is cli.Cli { street as "--street NAME" }
 
 const exit_faults: u8 = 1
@@ -81,8 +86,8 @@ data Outcome { lines: List<Text>, exit_code: u8 }
 
 fn run(command: Command) -> Outcome {
   match command {
-    :check(town_file, address_file, sheet_files) =>
-      check(read_survey(town_file, address_file, sheet_files))
+    :check(town_file, address_file, sheet_files, options) =>
+      check(read_survey(town_file, address_file, sheet_files), options.paired)
     :visits(town_file, address_file, sheet_files, options) => {
       survey = read_survey(town_file, address_file, sheet_files)
       street = options.street.map(name => choose_street(name, survey.town))
@@ -91,7 +96,7 @@ fn run(command: Command) -> Outcome {
   }
 }
 
-fn check(survey: Survey) -> Outcome {
+fn check(survey: Survey, is_paired: Bool) -> Outcome {
   // A town never passes while a limit misses every home of its street.
   claim every at, street in survey.town.streets {
     every limit in street.limits {
@@ -112,7 +117,7 @@ fn check(survey: Survey) -> Outcome {
   idle_limits = survey.idle_limits()
   idle_owed = survey.idle_owed()
   Outcome {
-    lines: report.lines(survey, findings, idle_limits, idle_owed),
+    lines: report.lines(survey, findings, idle_limits, idle_owed, is_paired),
     exit_code: if report.is_clean(survey, findings, idle_limits, idle_owed) {
       0
     } else {

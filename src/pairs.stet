@@ -1,6 +1,10 @@
 // Pairs an odd run with an even one, so that a fault on both sides of a street can be one entry.
 import ./addresses { Frontage, Home }
 import ./runs { Run }
+import ./survey { Finding }
+
+// A finding, with what the report says of it after the colon and in the lines below.
+pub data Entry { finding: Finding, problem: Text, details: List<Text> }
 
 // Every listed home of a street from `first` to `last`, on both of its sides.
 pub data Block { first: Home, last: Home, size: Int }
@@ -8,6 +12,43 @@ pub data Block { first: Home, last: Home, size: Int }
 // Returns text such as "both sides 7-10A (6 homes)".
 pub fn Block.describe(self) -> Text {
   "both sides {@first.label()}-{@last.label()} ({@size.with_noun("home", "homes")})"
+}
+
+// `odd` and `even` are positions in the entries.
+pub data Pair { odd: Size, even: Size, block: Block }
+
+// Takes one street's entries, in the report's order.
+pub fn find(entries: [Entry], frontages: [Frontage]) -> List<Pair> {
+  var evens = Map<(Text, List<Text>), List<Size>>()
+  for at, entry in entries {
+    if frontages[entry.finding.frontage].side == :even {
+      evens.get_or_insert((entry.problem, entry.details), []).push(at)
+    }
+  }
+
+  var found = List<Pair>()
+  for odd, entry in entries {
+    odd_side = frontages[entry.finding.frontage]
+    if odd_side.side != :odd { continue }
+    alike = evens.get((entry.problem, entry.details)) else continue
+
+    // Only the first that reaches this run need be tried. If it faced two, a home between those
+    // would be in either block.
+    start = odd_side.homes[entry.finding.run.first].number
+    passed = alike.partition_point(at => entries[at].last_number(frontages) < start - 1)
+    even = alike.get(passed) else continue
+    other = entries[even]
+    even_side = frontages[other.finding.frontage]
+    if join(entry.finding.run, odd_side, other.finding.run, even_side) is some(block) {
+      found.push(Pair { odd, even, block })
+    }
+  }
+
+  found
+}
+
+fn Entry.last_number(self, frontages: [Frontage]) -> Int {
+  frontages[@finding.frontage].homes[@finding.run.last].number
 }
 
 // Returns the block that two runs make, if they face each other and it has no home but theirs.

@@ -3,6 +3,7 @@ import ./addresses { Frontage }
 import ./faults { Breach, Fault, Shortfall }
 import ./names { Name }
 import ./nearest { Suspect }
+import ./pairs { Entry }
 import ./phrases
 import ./plan { Pass, Unplaced }
 import ./schedule { Weeks }
@@ -16,13 +17,15 @@ pub fn lines(
   findings: [Finding],
   idle_limits: [IdleLimit],
   idle_owed: [IdleOwed],
+  is_paired: Bool,
 ) -> List<Text> {
   var out = unplaced_lines(survey) + idle_lines(idle_limits, idle_owed, survey.town)
   for on_street in findings.chunks_by(finding => survey.frontages[finding.frontage].street) {
     street = survey.frontages[on_street[0].frontage].street
     suspects = nearest.suspects(survey, street)
     out.push(survey.town.streets[street].name.text)
-    for finding in on_street { out += describe(finding, suspects, survey) }
+    entries = on_street.map(finding => describe(finding, suspects, survey))
+    out += entry_lines(entries, survey.frontages, is_paired)
     out.push("")
   }
 
@@ -106,7 +109,25 @@ fn explain_doubt(unplaced: Unplaced, street_names: [Name]) -> Text {
   }
 }
 
-fn describe(finding: Finding, suspects: [Suspect], survey: Survey) -> List<Text> {
+// A pair stands where its odd run would.
+fn entry_lines(entries: [Entry], frontages: [Frontage], is_paired: Bool) -> List<Text> {
+  found = if is_paired { pairs.find(entries, frontages) } else { [] }
+  blocks = Map.of(found, pair => (pair.odd, pair.block))
+  paired_evens = Set.of(found.map(pair => pair.even))
+
+  var out = List<Text>()
+  for at, entry in entries {
+    if paired_evens.has(at) { continue }
+    homes =
+      blocks.get(at)?.describe() else entry.finding.run.describe(frontages[entry.finding.frontage])
+    out.push("  {homes}: {entry.problem}")
+    for detail in entry.details { out.push("    {detail}") }
+  }
+
+  out
+}
+
+fn describe(finding: Finding, suspects: [Suspect], survey: Survey) -> Entry {
   frontage = survey.frontages[finding.frontage]
   street = survey.town.streets[frontage.street]
   passes = survey.plan.passes[frontage.street]
@@ -127,9 +148,7 @@ fn describe(finding: Finding, suspects: [Suspect], survey: Survey) -> List<Text>
     )
   }
 
-  var out: List<Text> = ["  {finding.run.describe(frontage)}: {problem}"]
-  for detail in details { out.push("    {detail}") }
-  out
+  Entry { finding, problem, details }
 }
 
 fn describe_shortfall(shortfall: Shortfall) -> Text {

@@ -2,7 +2,12 @@ import ./addresses
 import ./sheets
 import ./worlds { BusyWorld, World }
 
-fn report_on(town_file: Str, address_file: Str, sheet_file: Str) -> List<Text> {
+fn report_on(
+  town_file: Str,
+  address_file: Str,
+  sheet_file: Str,
+  is_paired: Bool = false,
+) -> List<Text> {
   sample = town.read(town_file)
   checked = Survey {
     frontages: addresses.read(address_file, sample.street_names()),
@@ -10,7 +15,7 @@ fn report_on(town_file: Str, address_file: Str, sheet_file: Str) -> List<Text> {
     town: sample,
   }
 
-  lines(checked, checked.findings(), checked.idle_limits(), checked.idle_owed())
+  lines(checked, checked.findings(), checked.idle_limits(), checked.idle_owed(), is_paired)
 }
 
 fn expect_models_report(world: World) {
