@@ -151,6 +151,14 @@ test "check finds what a plain model does, and exits accordingly" (world: World)
   })
 }
 
+test "check --paired joins what a plain model does, and exits as check does" (world: World)
+    with scenarios {
+  with_example(() => {
+    (exit_code, report) = run_in(world, "check")
+    expect run_in(world, "check --paired") == (exit_code, world.expected_paired(report))
+  })
+}
+
 fn expect_models_visits(world: World) {
   (exit_code, listing) = run_in(world, "visits")
   expect exit_code == 0

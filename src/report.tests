@@ -1,6 +1,6 @@
 import ./addresses
 import ./sheets
-import ./worlds { BusyWorld, World }
+import ./worlds { BusyWorld, PatchyWorld, World }
 
 fn report_on(
   town_file: Str,
@@ -39,6 +39,20 @@ test "the report names just the homes, weeks and lines that a plain model does" 
 
 test "so does the report on a town with many lines" (busy: BusyWorld) {
   expect_models_report(busy.world())
+}
+
+fn expect_models_pairs(world: World) {
+  unpaired = report_on(world.town_file(), world.address_file(), world.sheet_file())
+  paired = report_on(world.town_file(), world.address_file(), world.sheet_file(), is_paired: true)
+  expect paired == world.expected_paired(unpaired)
+}
+
+test "the runs that are paired are a plain model's, and no other line changes" (busy: BusyWorld) {
+  expect_models_pairs(busy.world())
+}
+
+test "so they are on a street with many runs that read alike" (patchy: PatchyWorld) {
+  expect_models_pairs(patchy.world())
 }
 
 test "an ambiguous line is raised with every candidate, even if no home suffers for it" {

@@ -135,6 +135,36 @@ pub fn BusyWorld.world(self) -> World {
   }
 }
 
+// In other towns the two sides seldom read alike. Here one line serves all of Mill Street, and each
+// number has no home, or one that's owed its visit, or one that isn't.
+pub data PatchyWorld { lots: [Lot; 12], extras: List<Address> }
+
+type Lot = vacant | owed | not_owed
+
+pub fn PatchyWorld.world(self) -> World {
+  var missing = List<Number>(), deals = List<Deal>()
+  for at, lot in @lots {
+    if lot == :vacant { missing.push(at + 1) }
+    if lot == :not_owed {
+      deals.push(Deal { street: 0, is_trash: true, rate: :nothing, homes: :house(at + 1) })
+    }
+  }
+
+  heading = Heading { is_trash: true, is_big: true, days: :monday, weeks: :unsaid }
+  part = Part { hand: :both, ends: :by_landmarks(0, 3) }
+  entry = Entry { written: :street, part, left_out: [], weeks: :unsaid }
+  World {
+    blocks: Blocks { odd: (2, 2), even: (2, 2) },
+    missing,
+    extras: @extras,
+    trash_due: :weekly,
+    recycling_due: :weekly,
+    restrictions: [],
+    deals,
+    rounds: [Round { heading, entries: [entry] }],
+  }
+}
+
 fn Part.range(self) -> Text {
   match @ends {
     :by_landmarks(a, b) => "from {landmarks[a]} to {landmarks[b]}"
@@ -563,6 +593,57 @@ pub fn World.expected_run_count(self) -> Int {
 }
 
 pub fn reported_run_count(report: [Text]) -> Int { report.count(line => is_run(line)) }
+
+// Returns text such as "both sides 1-4 (4 homes)", if the runs face each other and someone who read
+// it would take it to mean just their homes.
+fn World.both_sides(self, street: Int, odd_run: Str, even_run: Str) -> Text? {
+  (odd, even) = (@doors_in(street, odd_run), @doors_in(street, even_run))
+  (odd_from, odd_to) = (odd[0].number, odd[odd.size - 1].number)
+  (even_from, even_to) = (even[0].number, even[even.size - 1].number)
+  overlaps = max(odd_from, even_from) <= min(odd_to, even_to)
+  if not (overlaps or odd_from == even_to + 1 or even_from == odd_to + 1) { return none }
+
+  doors = (odd + even).sorted_by(door => door.number)
+  (first, last) = (doors[0], doors[doors.size - 1])
+  meant = (@doors(street, "odd") + @doors(street, "even")).filter(
+    door => first.number <= door.number <= last.number
+  )
+  if not meant.all(door => doors.has(door)) { return none }
+  "both sides {first.label}-{last.label} ({meant.size} homes)"
+}
+
+// Rewrites a report as --paired should, by trying every odd run with every even one.
+pub fn World.expected_paired(self, report: [Text]) -> List<Text> {
+  entries = runs_in(report)
+  var headings: List<Text?> = entries.map(((_, run, _)) => some(run))
+  for odd, (street, odd_run, odd_below) in entries {
+    for even, (even_street, even_run, even_below) in entries {
+      if not (odd_run.starts_with("  odd ") and even_run.starts_with("  even ")) { continue }
+      fault = odd_run.cut(':').1 else panic("a run has a fault")
+      if even_street != street or even_run.cut(':').1 != fault or even_below != odd_below {
+        continue
+      }
+
+      homes = @both_sides(street, odd_run, even_run) else continue
+      expect headings[odd] == odd_run and headings[even] == even_run  // No run has two partners.
+      headings[odd] = "  {homes}:{fault}"
+      headings[even] = none
+    }
+  }
+
+  var paired = List<Text>(), runs_seen = 0, is_dropped = false
+  for line in report {
+    if is_run(line) {
+      if headings[runs_seen] is some(heading) { paired.push(heading) }
+      is_dropped = headings[runs_seen] is none
+      runs_seen += 1
+    } else if not (is_dropped and line.starts_with("    ")) {
+      paired.push(line)
+    }
+  }
+
+  paired
+}
 
 // Returns the lines that should be raised, as they should be quoted.
 pub fn World.expected_unplaced(self) -> List<Text> {
