@@ -42,7 +42,7 @@ with open("routes.txt", "w") as routes:
 
 def run(command):
     started = time.monotonic()
-    arguments = [os.environ["PROGRAM"], command, "town.txt", "addresses.csv", "routes.txt"]
+    arguments = [os.environ["PROGRAM"], *command.split(), "town.txt", "addresses.csv", "routes.txt"]
     result = subprocess.run(arguments, capture_output=True, text=True)
     print(f"{command}: {time.monotonic() - started:.1f} s")
     return result
@@ -57,6 +57,13 @@ assert check.stdout.splitlines()[-4:] == [
     "Limits that cover no home: 1,000.",
 ], check.stdout[-300:]
 assert f"  {name(4)} (town file, line 41): Limit 10 t from 1010 to 1050\n" in check.stdout
+
+# The misspelled lines and the limits affect both sides, and the gaps and overlaps only the odd one.
+paired = run("check --paired")
+assert paired.returncode == 1, paired.stderr
+assert paired.stdout.splitlines()[-4:] == check.stdout.splitlines()[-4:]
+assert paired.stdout.count("  both sides 1-100 (100 homes): SKIPPED, recycling") == 100
+assert paired.stdout.count("  both sides ") == 100  # Each side's truck is sent by its own line.
 
 visits = run("visits")
 assert visits.returncode == 0, visits.stderr
