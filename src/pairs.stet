@@ -17,10 +17,40 @@ pub fn Block.describe(self) -> Text {
 // `odd` and `even` are positions in the entries.
 pub data Pair { odd: Size, even: Size, block: Block }
 
+// Whether it's an odd run and an even one that read the same, with the block that they make.
+spec fn Pair.is_allowed(self, entries: [Entry], frontages: [Frontage]) -> Bool {
+  odd = entries.get(@odd) else return false
+  even = entries.get(@even) else return false
+  odd_side = frontages.get(odd.finding.frontage) else return false
+  even_side = frontages.get(even.finding.frontage) else return false
+  odd_side.side == :odd
+    and even_side.side == :even
+    and odd.problem == even.problem
+    and odd.details == even.details
+    and means_just(@block.first.number, @block.last.number, odd.finding.run, odd_side)
+    and means_just(@block.first.number, @block.last.number, even.finding.run, even_side)
+}
+
+// Whether someone who reads these two numbers would take them to include all of the run's homes,
+// and no other on that side.
+spec fn means_just<T>(from: Int, to: Int, run: Run<T>, side: Frontage) -> Bool {
+  every at, home in side.homes { (from <= home.number <= to) == (run.first <= at <= run.last) }
+}
+
 // Takes one street's entries, in the report's order.
 pub fn find(entries: [Entry], frontages: [Frontage]) -> List<Pair> {
+  claim every pair in result { pair.is_allowed(entries, frontages) }
+
   var evens = Map<(Text, List<Text>), List<Size>>()
   for at, entry in entries {
+    invariant every words, alike in evens {
+      every even in alike {
+        entries.get(even) is some(other)
+          and words == (other.problem, other.details)
+          and frontages.get(other.finding.frontage)?.side == :even
+      }
+    }
+
     if frontages[entry.finding.frontage].side == :even {
       evens.get_or_insert((entry.problem, entry.details), []).push(at)
     }
@@ -28,6 +58,8 @@ pub fn find(entries: [Entry], frontages: [Frontage]) -> List<Pair> {
 
   var found = List<Pair>()
   for odd, entry in entries {
+    invariant every pair in found { pair.is_allowed(entries, frontages) }
+
     odd_side = frontages[entry.finding.frontage]
     if odd_side.side != :odd { continue }
     alike = evens.get((entry.problem, entry.details)) else continue
@@ -53,6 +85,27 @@ fn Entry.last_number(self, frontages: [Frontage]) -> Int {
 
 // Returns the block that two runs make, if they face each other and it has no home but theirs.
 fn join<T>(odd: Run<T>, odd_side: Frontage, even: Run<T>, even_side: Frontage) -> Block? {
+  require odd.first <= odd.last < odd_side.homes.size
+  require even.first <= even.last < even_side.homes.size
+
+  // Joining runs loses none of their homes, and blames no other.
+  claim if result is some(block) {
+    means_just(block.first.number, block.last.number, odd, odd_side)
+      and means_just(block.first.number, block.last.number, even, even_side)
+  }
+
+  // They're joined exactly when they face each other, and their range has no other home.
+  spec odd_from = odd_side.homes[odd.first].number
+  spec odd_to = odd_side.homes[odd.last].number
+  spec even_from = even_side.homes[even.first].number
+  spec even_to = even_side.homes[even.last].number
+  spec from = min(odd_from, even_from)
+  spec to = max(odd_to, even_to)
+  claim (result is not none)
+    == (max(odd_from, even_from) <= min(odd_to, even_to) + 1
+      and means_just(from, to, odd, odd_side)
+      and means_just(from, to, even, even_side))
+
   (odd_first, odd_last) = (odd_side.homes[odd.first], odd_side.homes[odd.last])
   (even_first, even_last) = (even_side.homes[even.first], even_side.homes[even.last])
   if odd_first.number - even_last.number > 1 or even_first.number - odd_last.number > 1 {
