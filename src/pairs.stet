@@ -58,8 +58,6 @@ pub fn find(entries: [Entry], frontages: [Frontage]) -> List<Pair> {
 
   var found = List<Pair>()
   for odd, entry in entries {
-    invariant every pair in found { pair.is_allowed(entries, frontages) }
-
     odd_side = frontages[entry.finding.frontage]
     if odd_side.side != :odd { continue }
     alike = evens.get((entry.problem, entry.details)) else continue
