@@ -23,6 +23,18 @@ A run means every listed home on that side from its first number to its last. `c
 each limit that covers no listed home, and each `owed` line that wins at none, unless its street has
 none at all.
 
+With `--paired`, before or after its files, `check` shows a fault on both sides as one entry:
+
+    First Avenue
+      both sides 11-15 (4 homes): SERVED TWICE, trash comes more than once every week
+
+That means every listed home, odd or even, from its first number to its last. It stands where the
+odd run would, and the rest of the report is unchanged. A street's odd and even runs are paired if:
+- their numbers overlap or follow on, as 7 and 8 do;
+- their entries read the same after the colon and in every line below, suggestions included; and
+- the range takes in no listed home that's in neither run. So `odd 1-9` and `even 4` stay apart if
+  there's a home at 2, 6 or 8.
+
 The exit code is 1 if `check` finds a fault, can't place a line or raises a limit, 2 for a mistake
 in a file or the command line, 3 if output was lost, 141 if it went to a pipe that was closed, and
 otherwise 0.
@@ -153,6 +165,13 @@ except:
 - The visits that are worked out for a home are those of the lines that cover it and don't
   except it, once for each day, and every placed line repeats within the cycle.
 
+**Pairs**, once a street's entries are worded:
+- Two runs are paired only if one is odd, one is even, and they read the same after the colon and in
+  every line below.
+- A pair's range has every home of its two runs, and no other home of either side.
+- Two runs that are tried together are joined exactly when they face each other and their range has
+  no other home. That each run is tried with the right one is only tested.
+
 ## What's checked at run time
 That each street's crossings are in order, that none has swapped numbers or a name that a range
 would misread, and that the street's name tells it from every other. A town file that breaks any
@@ -165,6 +184,8 @@ is refused, and so is a command that names a sheet twice. These checks are only 
 - The words and counts of the report and of `visits`, including the order of the runs and of the
   raised limits and `owed` lines, that none is listed twice, and that neighbors whose faults read
   the same share a run.
+- How a pair is printed: its letters, its count and its place, that it's of one street, and that
+  `--paired` changes nothing else.
 - The suggested lines and spellings. Which lines are suggested, and their order, are compared with a
   model. What's said of a line with an `except`, and suggested spellings, have only examples.
 
@@ -172,5 +193,6 @@ Both commands are run on generated towns and compared with a plain model (src/wo
 home, down to the weeks, lines and limits that they name. Those towns have flats, homes such as 12A,
 limits in every unit, `owed` lines, headings with several days, and lines that have exceptions or
 take their weeks from a heading. Names are compared with a model of their own, and every
-abbreviation is tried against the others of its sort. A script checks a city of a million homes,
+abbreviation is tried against the others of its sort. The paired report is compared, line by line,
+with a model that tries every two runs of the plain one. A script checks a city of a million homes,
 which takes a few seconds.
