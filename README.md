@@ -106,71 +106,66 @@ Other columns are ignored. A number may look like `12`, `12A` or `12 1/2`.
   unknown or ambiguous, the line is raised and serves nobody.
 
 ## What's proved
-The proofs start from phrases that have already been read, and cover the runs that finish. They say
-nothing of the report's words, except where those are quoted here.
+The proofs cover the steps between reading the files and printing the answer, whenever the program
+finishes. Reading and printing are only tested. So it's proved that every fault is found, but only
+tested that each line is understood as it was meant, and that each fault then appears in the report
+and gives exit code 1.
 
-**Names**, once they're split into a core, directions, a kind and a district:
-- A line is put on a street only if that's the one candidate for its name, and a line with several
-  candidates is always raised. A range ends at a named crossing exactly when that's the one
-  candidate, and otherwise its line is raised.
-- A name is never taken for one with the same core and a different direction, kind or district, so
-  Main Street NW is never Main Street SW. Which shortened names read with another core, as Park
-  West does for Park West Drive, is only tested.
+**Names**, once they're split into a core such as Main, directions, a kind and a district:
+- A line is put on a street only if its name could mean no other, and a line whose name could mean
+  several is always raised. A street's full name means just that street.
+- The same goes for a crossing at the end of a range. If its name fits none or several, the line is
+  raised.
+- A name may leave out a direction, kind or district, but never gets a different one, so Main Street
+  NW is never Main Street SW. Short names that change the core, as Park West does for Park West
+  Drive, are only tested.
 - A landmark is never taken for a street of a known kind, so "the bridge" is never Bridge Street.
 
 **Lines and limits:**
 - Each route line is either placed once or raised once. It's placed whenever its street and both of
   its ends are found, and it keeps its own sides and range.
-- A stretch covers no home outside its ends, and a stretch for one side covers none on the other.
-- It covers every home between its ends, whichever is written first, given that the crossings are
-  in order. Two stretches between crossings that meet at one cover each home along them exactly
-  once. For a range along both sides from a house to a crossing, this holds only on that house's
-  side.
-- In a town file that's accepted, every `limit` line reaches the street that it's under, no street
-  has any other limit, and every truck gives each size that's limited. Telling which lines are
-  limits and streets is only tested.
-- The limits that are picked out for the report are exactly those that cover no home of a street
-  that has some. While there's one, `check` has the exit code 1, and its report doesn't end with
-  "No faults." Listing them is only tested.
+- A range covers no home outside its ends, and a range for one side covers none on the other.
+- It covers every home between its ends, whichever is written first, with one exception: a range
+  for both sides that runs between a house and a crossing may miss homes across from that house.
+- Where one range between crossings ends and the next begins, no home is missed or covered twice.
+  This and the rule above rely on the crossings being in order, which is checked at run time.
+- In a town file that's accepted, each street has just the limits that are written under it, and
+  every truck gives each size that's limited. Telling a `limit` or `street` line from a crossing is
+  part of reading, and so only tested.
+- A limit is raised exactly when its street has homes and it covers none of them. Then `check` has
+  the exit code 1, and its report doesn't end with "No faults."
 
 **Owed lines**, once they're on their streets:
 - A home is owed what the last line that covers it says for that service, and otherwise what the
   town collects.
-- Adding one anywhere among a street's changes no fault of another service, or of a home that it
-  doesn't cover.
-- Those that are picked out for the report are exactly the ones that win at no home of a street that
-  has some. While there's one, `check` has the exit code 1, and its report doesn't end with
-  "No faults." Listing them is only tested.
+- Adding an `owed` line changes no fault of another service, or of a home that it doesn't cover.
+- An `owed` line is raised exactly when its street has homes and it wins at none of them. Then
+  `check` has the exit code 1, and its report doesn't end with "No faults."
 
 **Faults**, where a line is a visit on each of its days to each home that it covers and doesn't
 except:
-- A home that's owed one visit in so many weeks is judged skipped exactly when it has none for that
-  many in a row, and served twice exactly when two visits for a service share a week. So week A and
+- A home that's owed one visit in so many weeks is skipped exactly when it has none for that many
+  in a row, and served twice exactly when two visits for a service share a week. So week A and
   week B never clash.
-- A home that's owed several visits a week is judged skipped exactly when some week has visits on
-  too few days, and served twice exactly when some week has too many, or two on one day.
-- A home that's owed none is never judged skipped or served twice. A home is judged not owed exactly
-  when it's owed none and has a visit.
+- A home that's owed several visits a week is skipped exactly when some week has visits on too few
+  days, and served twice exactly when some week has too many, or two on one day.
+- A home that's owed none is never skipped or served twice. A home is "not owed" exactly when it's
+  owed none and has a visit.
 - A home that gets just what it's owed has none of those three faults.
-- A home is judged to have an unsuitable truck exactly when one that serves it is over a limit that
-  covers it.
-- A skipped home's fault holds that it has no visit, or else what it's owed and just the weeks that
-  have a visit or, if it's owed several, that fall short. A home that's served twice has just the
-  weeks with a spare visit and the lines that come in them. One that's not owed has every line that
-  comes, and an unsuitable truck has just the lines and limits that are at odds.
+- A home has an unsuitable truck exactly when one that serves it is over a limit that covers it.
+- Each fault names the right weeks, lines and limits. For a home that's served twice, those are the
+  weeks with a spare visit and the lines that come in them. Suggested lines are only tested.
 - Sorting the homes onto the sides of their streets loses none, flats included.
-- The findings that the report is written from have a run for every fault of every home, for each
-  promised service, and every home between a run's numbers has that run's fault. Neighbors whose
-  faults have the same details share a run when the runs are made.
-- The visits that are worked out for a home are those of the lines that cover it and don't
-  except it, once for each day, and every placed line repeats within the cycle.
+- Every fault of every home is in a run, for each service that the town collects, and every home on
+  that side between a run's numbers has that run's fault.
+- `visits` works out just the visits that a home gets, and they all repeat within the cycle.
 
-**Pairs**, once a street's entries are worded:
+**Pairs:**
 - Two runs are paired only if one is odd, one is even, and they read the same after the colon and in
   every line below.
 - A pair's range has every home of its two runs, and no other home of either side.
-- Two runs that are tried together are joined exactly when they face each other and their range has
-  no other home. That each run is tried with the right one is only tested.
+- The rule that joins two runs accepts exactly those that face each other and whose range has no
+  other home. That the search finds every such pair is only tested.
 
 ## What's checked at run time
 That each street's crossings are in order, that none has swapped numbers or a name that a range
@@ -180,7 +175,8 @@ is refused, and so is a command that names a sheet twice. These checks are only 
 ## What's only tested
 - Reading the files and their phrases: abbreviations, sides, ends, weeks and which heading gives
   them, days, exceptions, house numbers and units, and that each `owed` line reaches its street.
-- That main hands all that was read to the proved steps, and its exit code in every other case.
+- That all that was read is handed to the proved steps, and that all they find is printed.
+- The exit code, except where a limit or an `owed` line is raised.
 - The words and counts of the report and of `visits`, including the order of the runs and of the
   raised limits and `owed` lines, that none is listed twice, and that neighbors whose faults read
   the same share a run.
