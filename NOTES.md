@@ -1,11 +1,7 @@
 # Notes
 
 ## Open questions
-- **Should `--paired` join two runs if the entry's range would take in a home that's in neither?**
-  The ticket's two conditions would turn `odd 1-9` and `even 4` into `both sides 1-9`, even where
-  2, 6 and 8 are listed and have no such fault. That breaks rule 5, which is SPEC.md's, so here they
-  stay apart. They're joined if no such home is listed. So a run that faces two that read like it is
-  paired with neither, as a home between those two would be taken in.
+None.
 
 ## Rules that must always hold
 1. A home that waits longer than it's owed for trash or recycling, or that's visited on too few
@@ -28,6 +24,8 @@
     as they did before those could be written.
 13. Runs whose faults, services or quoted lines differ never share an entry.
 14. `--paired` changes nothing in the summary, the exit code or what's raised above the streets.
+15. `--paired` keeps two runs apart if their joint range would take in a listed home that's in
+    neither. So a run that faces two that read like it is paired with neither.
 
 ## Other rules
 - Only a service with a `collect` line is checked, and a route for any other is refused.
