@@ -980,3 +980,23 @@ test "the help describes --paired" with scenarios {
     expect help.contains("--paired") and help.contains("both sides of a street as one entry")
   })
 }
+
+const mill_town: Str = "collect trash every week\ntruck Big: 26 t\nstreet Mill Street\n"
+const big_route: Str = "Route 1: trash, Monday, truck Big\n"
+
+test "a mistyped owed line or limit doesn't pass as a crossing" with scenarios {
+  with_example(() => {
+    slip = each("no trash", "owe no trash", "owed recyling", "weight limit 7.5 t")
+    write_files(
+      "{mill_town}  {slip} at 104\n",
+      [("Mill Street", "102 104")],
+      "{big_route}  Mill Street\n",
+    )
+    result = run_command("{each("check", "visits")} {files}")
+    expect result.exit_code == 2 and result.stdout == ""
+    expect result.stderr.starts_with("town.txt:4: ")
+    expect result.stderr.contains(
+      if slip == "owed recyling" { "owed no trash" } else { "mistyped" }
+    )
+  })
+}
