@@ -198,3 +198,67 @@ test "a crossing's name may still start with Owed" {
   street = read("{start}Owed Road at 10\nowed trash weekly from 1 to Owed Road").streets[0]
   expect street.crossings.size == 1 and street.owed.size == 1
 }
+
+// The first five belong in a limit or an owed line, and the rest only look as if they might.
+const name_words: List<Text> = [
+  "owe",
+  "owed",
+  "limit",
+  "trash",
+  "recycling",
+  "Lowe",
+  "Owen",
+  "Bowed",
+  "Limitless",
+  "Trashy",
+  "Höwe",
+  "Owe\u{301}",
+  "Theater",
+  "no",
+  "Road",
+]
+
+type NameWord = Int where 0 <= it <= 14
+
+table Wrapping | before: Str | after: Str {
+  bare         | ""          | ""
+  colon        | ""          | ":"
+  stop         | ""          | "."
+  brackets     | "("         | ")"
+  quotes       | "“"         | "”,"
+  stars        | "**"        | "**"
+  joined       | "x-"        | "/y"
+}
+
+data DrawnWord { word: NameWord, wrapping: Wrapping, is_upper: Bool }
+
+fn DrawnWord.written(self) -> Text {
+  word = name_words[@word]
+  "{@wrapping.before}{if @is_upper { word.upper_ascii() } else { word }}{@wrapping.after}"
+}
+
+test "a line with a word of a limit or an owed line is a crossing only if it begins with The" (
+  first: DrawnWord,
+  others: List<DrawnWord>,
+) {
+  words = [first] + others.first_items(3)
+  name = "{words.map(word => word.written()).join(" ")} Lane"
+  expect read("{start}{each("the", "The")} {name} at 104").streets[0].crossings.size == 1
+
+  found = mistakes_in("{start}{name} at 104")
+  if first.written().lower_ascii() is "owed" | "limit" {
+    expect found is [only] and not only.contains("crossing")
+  } else if words.any(word => word.word < 5) {
+    expect found is [only] and only.contains("mistyped") and only.contains(`"the"`)
+  } else {
+    expect found == []
+  }
+}
+
+test "a line that begins with Owed or Limit has that kind's messages, however it goes on" {
+  rest = each("", " Road", " Road at 100", " recyling at 104", " Road at 111 odd, 108 even")
+  expect mistakes_in("{start}{each("owed", "Owed")}{rest}")
+    == [`4: expected a line such as "owed trash twice a week" or "owed no trash at 104"`]
+  expect mistakes_in("{start}{each("limit", "LIMIT")}{rest}") is [only]
+    and only.contains("isn't a size")
+}
