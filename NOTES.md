@@ -69,9 +69,10 @@ None.
 - A sheet that's named twice or more is listed once, before any file is read.
 - In the town file, a line with "at" and a number never begins a street, so `Street Road at 100`
   is a crossing.
-- A crossing whose name starts with Limit, Truck or Collect needs a "the", as in
-  `the Limit Road at 100`. `Owed Road at 100` is a crossing, unless it has one of the words no,
-  none, nothing, trash, recycling, week, weeks or weekly. Then it's an `owed` line or a mistake.
+- A crossing whose name starts with Truck or Collect needs a "the" too, as in
+  `the Truck Route at 100`.
+- In telling whether a crossing needs a "the", punctuation divides words, as in `no-trash`, and the
+  words in its brackets count.
 - A street's full name means that street, so "Main Street" isn't ambiguous beside North Main Street.
 - A name is shortened by leaving out its directions, its kind or its district, and a last word that
   isn't a known kind may be left out as if it were one. It's ambiguous if two streets can be

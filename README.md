@@ -74,6 +74,11 @@ order, its limits, and any homes that are owed more, less or nothing.
   belong to the other side, as in `at 108 odd, 111 even`, they're refused as swapped.
 - A crossing that a range would read as a house number, the start or the end has to be renamed.
   `5` and `The End` are refused, while `the 5`, `Route 9` and `End Road` are good.
+- A line whose first word is `limit` or `owed` is always that kind of line. So that a mistyped one,
+  such as `no trash at 104`, doesn't pass as a crossing, a crossing has to begin with "the" if its
+  name has the word owe, owed, limit, trash or recycling, in any case and with any punctuation
+  around it. `the Recycling Center at 104` and `Limitless Way at 106` are good. Other slips, such as
+  `no trsh at 104`, still pass as crossings, and do nothing.
 - Sizes are `wide`, `high` or `long` in `m` or `ft`. Weights are in `t`, `kg`, `lb` or US `tons`.
 - Streets that share a name each need a district, as in `street High Street (Docks)`. A street
   that crosses twice is told apart in the same way, as in `Elm Crescent (west end) at 40`.
@@ -168,9 +173,10 @@ except:
   other home. That the search finds every such pair is only tested.
 
 ## What's checked at run time
-That each street's crossings are in order, that none has swapped numbers or a name that a range
-would misread, and that the street's name tells it from every other. A town file that breaks any
-is refused, and so is a command that names a sheet twice. These checks are only tested.
+That each street's crossings are in order, that none has swapped numbers, a name that a range would
+misread or one that lacks a "the" that it needs, and that the street's name tells it from every
+other. A town file that breaks any is refused, and so is a command that names a sheet twice. These
+checks are only tested.
 
 ## What's only tested
 - Reading the files and their phrases: abbreviations, sides, ends, weeks and which heading gives

@@ -202,13 +202,11 @@ type Entry = promise(Text) | truck(Text) | street(Text) | limit(Text) | owed(Tex
 fn classify(text: Str) -> Entry {
   if phrases.after(text, "collect") is some(rest) { return :promise(rest) }
   if phrases.after(text, "truck") is some(rest) { return :truck(rest) }
-  if phrases.after(text, "limit") is some(rest) { return :limit(rest) }
 
-  // "Owed Road at 100" is a crossing, but a slip such as "owed no trsh at 104" mustn't become one.
-  if phrases.after(text, "owed") is some(rest)
-      and (has_owed_word(rest) or not looks_like_crossing(text)) {
-    return :owed(rest)
-  }
+  // The first word alone decides, so that a slip such as "owed recyling at 104" isn't a crossing.
+  (first, after_first) = text.cut(' ')
+  if first.lower_ascii() == "limit" { return :limit(after_first else "") }
+  if first.lower_ascii() == "owed" { return :owed(after_first else "") }
 
   // If "Street Road at 100" began a street, that would take the limits below it from the real one.
   if phrases.after(text, "street") is some(rest) and not looks_like_crossing(text) {
@@ -217,12 +215,6 @@ fn classify(text: Str) -> Entry {
 
   :crossing(text)
 }
-
-const owed_words: List<Text> = [
-  "no", "none", "nothing", "trash", "recycling", "week", "weeks", "weekly",
-]
-
-fn has_owed_word(text: Str) -> Bool { text.lower_ascii().words().any(word => owed_words.has(word)) }
 
 fn Reader.read_line(edit self, line: phrases.Line) {
   spec streets_above = (old @town).streets.size
@@ -289,6 +281,13 @@ fn Town.add_truck(edit self, text: Str) {
 fn read_crossing(text: Str) -> Crossing {
   at = text.lower_ascii().find_last_bytes(" at ")
     else fail Unreadable { why: "expected a crossing such as \"First Avenue at 100\"" }
+  if may_be_mistyped(text[..at]) {
+    fail Unreadable {
+      why: "this may be a mistyped limit or owed line; a real crossing with such a name needs a "
+        + "\"the\", as in \"the Recycling Center at 104\"",
+    }
+  }
+
   boundary = read_boundary(text[at + 4..])
     else fail Unreadable { why: "expected numbers such as \"at 100\" or \"at 141 odd, 128 even\"" }
   if stretches.side_of(boundary.odd) == :even and stretches.side_of(boundary.even) == :odd {
@@ -298,6 +297,13 @@ fn read_crossing(text: Str) -> Crossing {
   }
 
   Crossing { name: read_crossing_name(text[..at]), boundary }
+}
+
+// A slip such as "no trash at 104" has the form of a crossing, and as one it would do nothing.
+fn may_be_mistyped(name: Str) -> Bool {
+  words = unicode.split_where(name, char => char == ' ' or unicode.is_punctuation_or_symbol(char))
+  phrases.after(name, "the") is none
+    and words.any(word => word.lower_ascii() is "owe" | "owed" | "limit" | "trash" | "recycling")
 }
 
 fn read_crossing_name(text: Str) -> Name {

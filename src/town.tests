@@ -194,8 +194,8 @@ test "only an owed line can promise nothing, and only of a service that's collec
   expect mistakes_in("{start}{each("collect", "owed")} no recycling").size == 1
 }
 
-test "a crossing's name may still start with Owed" {
-  street = read("{start}Owed Road at 10\nowed trash weekly from 1 to Owed Road").streets[0]
+test "a crossing whose name starts with Owed needs a The, which a range may leave out" {
+  street = read("{start}the Owed Road at 10\nowed trash weekly from 1 to Owed Road").streets[0]
   expect street.crossings.size == 1 and street.owed.size == 1
 }
 
