@@ -1000,3 +1000,43 @@ test "a mistyped owed line or limit doesn't pass as a crossing" with scenarios {
     )
   })
 }
+
+test "a route that's headed #2 doesn't join the route above" with scenarios {
+  with_example(() => {
+    sheet = """
+      Route 1: trash, Monday, truck Mini
+        Mill Street except 104
+      #2: trash, Monday, truck Big
+        Mill Street except 102
+      """
+    write_files("{mill_town}limit 7.5 t\ntruck Mini: 7 t\n", [("Mill Street", "102 104")], sheet)
+    result = run_command("{each("check", "visits")} {files}")
+    expect result.exit_code == 2 and result.stdout == ""
+    expect result.stderr.starts_with("routes.txt:3: ") and result.stderr.contains("rename")
+  })
+}
+
+test "other comments, and crossings that only resemble a slip, are still good" with scenarios {
+  with_example(() => {
+    town_file = """
+      #1: checked in May
+      {mill_town}
+        the Recycling Center at 104
+        Limitless Way at 106
+        the Owed Road at 108
+      """
+    sheet = """
+      # 1: trash, Friday, truck Big
+      #Route 1: trash, Friday, truck Big
+      #2 is new
+      Route #2: trash, Monday, truck Big
+        Mill Street from the start to Recycling Center
+        Mill Street from Limitless Way to Owed Road
+        Mill Street from the Recycling Center to Limitless Way
+        Mill Street from Owed Rd to the end
+      """
+    write_files(town_file, [("Mill Street", "102 104 106 108")], sheet)
+    expect run_command("check {files}")
+      == CommandResult { stdout: "Checked trash for 4 homes over a 1-week cycle.\nNo faults.\n" }
+  })
+}
