@@ -124,3 +124,35 @@ test "each line that can't be read is listed" {
     "5: expected a street",
   ]
 }
+
+table NamePiece | text: Str {
+  hash          | "#"
+  space         | " "
+  zero          | "0"
+  nine          | "9"
+  letter        | "b"
+  word          | "Route"
+}
+
+test "a line comes under the heading above it, unless that's refused or plainly a comment" (
+  pieces: List<NamePiece>,
+) {
+  name = "{each("", "#", "  #")}{pieces.first_items(4).map(piece => copy piece.text).join("")}."
+  sheet = "{heading}\nA St\n{name}: trash, Friday, truck Mini\nB St"
+  match name.trim().bytes {
+    ['#', '0' | '9', ..] => {
+      expect mistakes_in(sheet) is [only]
+        and only.starts_with("3: ")
+        and only.contains("rename")
+        and only.contains("space")
+    }
+    ['#', ..] => expect read_sheet(sheet).map(line => line.route.truck) == [0, 0]
+    else => expect read_sheet(sheet).map(line => line.route.truck) == [0, 1]
+  }
+}
+
+test "a route's number after a # is its only mistake, and with no colon it's a comment" {
+  number = each(0..=10)
+  expect mistakes_in("#{number}: trash, Friday, truck Mini\nA St").size == 1
+  expect read_sheet("{heading}\n#{number} is new\nA St").size == 1
+}
