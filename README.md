@@ -48,7 +48,7 @@ Time grows with the square of the number of streets, and somewhat faster in the 
 
 ## The files
 All are UTF-8. In the town file and the sheets, case and indentation don't matter, and a line that
-starts with `#` is a comment.
+starts with `#` is a comment, with one exception in the sheets that's given below.
 
 **The town file** says what's owed, lists the trucks, and lists every street with its crossings in
 order, its limits, and any homes that are owed more, less or nothing.
@@ -98,6 +98,9 @@ Other columns are ignored. A number may look like `12`, `12A` or `12 1/2`.
     Route 3: trash, Monday, Wednesday and Friday, truck Packer
       Mill Street from 101 to the bridge except 104, 105 and 109, week B
 
+- A line that starts with `#` and then a digit, and has a colon, is a mistake. Rename the route, as
+  in `Route #2: …`, or put a space after the `#` of a comment. Any other line that starts with `#`
+  is a comment, even `#Route 2: …` or `# 2: …`, so the lines below it join the route above.
 - Each line is a visit on each of its heading's days.
 - The sides are `odd numbers`, `even numbers` or `both sides`, which is the default.
 - A range runs either way between crossings, house numbers (which it includes), `the start` and

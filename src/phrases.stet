@@ -3,13 +3,19 @@
 
 pub data Line { number: Int, text: Text }
 
+pub fn Line.is_comment(self) -> Bool { @text.starts_with("#") }
+
 // Returns the lines that aren't blank or comments, with one space between their words.
 pub fn lines(file: Str) -> List<Line> {
+  lines_and_comments(file).filter(line => not line.is_comment())
+}
+
+pub fn lines_and_comments(file: Str) -> List<Line> {
   plain = file.trim_prefix("\u{feff}").replace("\r\n", "\n").replace("\r", "\n")
   var found = List<Line>()
   for index, line in plain.lines() {
     text = line.replace("\u{a0}", " ").words().list().join(" ")
-    if text.is_empty() or text.starts_with("#") { continue }
+    if text.is_empty() { continue }
     found.push(Line { number: index + 1, text })
   }
 

@@ -39,7 +39,11 @@ type Heading = missing | unreadable | route(Route)
 // Fails with every mistake in the sheet. Its streets aren't looked up yet.
 pub fn read(file_name: Str, file: Str, town: Town) -> List<RouteLine> {
   var lines = List<RouteLine>(), mistakes = List<Mistake>(), heading: Heading = :missing
-  for line in phrases.lines(file) {
+  for line in phrases.lines_and_comments(file) {
+    // If "#2: trash, Monday, truck Big" were a comment, its lines would join the route above.
+    may_be_heading = line.text.has(':') and line.text.get(1) is some(byte) and byte.is_digit()
+    if line.is_comment() and not may_be_heading { continue }
+
     {
       if line.text.cut(':') is (name, some(details)) {
         heading = :unreadable
@@ -63,6 +67,13 @@ pub fn read(file_name: Str, file: Str, town: Town) -> List<RouteLine> {
 const heading_example: Str = "\"Route 1: trash, Monday, truck Big\""
 
 fn read_route(name: Str, details: Str, town: Town) -> Route {
+  if name.starts_with("#") {
+    fail Unreadable {
+      why: "this could be a heading or a comment: rename the route, as in \"Route {name}\", "
+        + "or put a space after the # of a comment",
+    }
+  }
+
   var services = List<Service>(), days = List<Day>(), trucks = List<Size>()
   var timings = List<Timing>(), day_lists = 0, follows_day = false
   for clause in phrases.clauses(details) {
