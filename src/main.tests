@@ -1040,3 +1040,80 @@ test "other comments, and crossings that only resemble a slip, are still good" w
       == CommandResult { stdout: "Checked trash for 4 homes over a 1-week cycle.\nNo faults.\n" }
   })
 }
+
+test "a full stop doesn't move a limit's end to a crossing" with scenarios {
+  with_example(() => {
+    (crossing, end) = each(("North End at 104", "the end"), ("Highway 104 at 104", "104"))
+    town_file = """
+      collect trash every week
+      truck Big: 26 t
+      truck Mini: 7 t
+      street Mill Street
+        {crossing}
+        limit 7.5 t from 102 to {end}.
+      """
+    sheet = """
+      Route 1: trash, Monday, truck Big
+        Mill Street except 102
+      Route 2: trash, Monday, truck Mini
+        Mill Street except 104
+      """
+    write_files(town_file, [("Mill Street", "102 104")], sheet)
+    stdout = """
+      Mill Street
+        even 104 (1 home): UNSUITABLE TRUCK for trash
+          routes.txt:2 (Route 1, Monday): Mill Street except 102
+            truck Big is 26 t, but the limit is 7.5 t (town file, line 6)
+
+      Checked trash for 2 homes over a 1-week cycle.
+      Homes skipped: 0. Served twice: 0. Sent an unsuitable truck: 1.
+      Route lines not placed: 0.
+
+      """
+    expect run_command("check {files}") == CommandResult { exit_code: 1, stdout }
+  })
+}
+
+test "nor an owed line's or a route line's, which is quoted with it" with scenarios {
+  with_example(() => {
+    town_file = """
+      {mill_town}
+        Highway 104 at 104
+        North End at 106
+        owed trash twice a week from 102 to 104.
+        owed no trash at 108.
+      """
+    sheet = """
+      Route 1: trash, Monday, truck Big
+        Mill Street from 102 to the end., every week
+      Route 2: trash, Thursday, truck Big
+        Mill Street from the start to 102
+      """
+    write_files(town_file, [("Mill Street", "102 104 106 108")], sheet)
+    stdout = """
+      Mill Street
+        even 104 (1 home): SKIPPED, trash is due twice a week but falls short every week
+          routes.txt:2 (Route 1, Monday): Mill Street from 102 to the end., every week
+            comes here, but not often enough
+          routes.txt:4 (Route 2, Thursday): Mill Street from the start to 102
+            stops next to these homes
+        even 108 (1 home): NOT OWED, trash is collected
+          routes.txt:2 (Route 1, Monday): Mill Street from 102 to the end., every week
+
+      Checked trash for 4 homes over a 1-week cycle.
+      Homes skipped: 1. Served twice: 0. Sent an unsuitable truck: 0.
+      Homes served but not owed: 1.
+      Route lines not placed: 0.
+
+      """
+    expect run_command("check {files}") == CommandResult { exit_code: 1, stdout }
+  })
+}
+
+test "a limit or an owed line that's raised is quoted with its full stop" with scenarios {
+  with_example(() => {
+    line = each("limit 7.5 t from 1. to 9.", "owed no trash at 9.")
+    write_town("street Mill Street\n{line}", "102,Mill Street", "Mill Street")
+    expect run_command("check {files}").stdout.contains("(town file, line 4): {line}\n")
+  })
+}
