@@ -1117,3 +1117,25 @@ test "a limit or an owed line that's raised is quoted with its full stop" with s
     expect run_command("check {files}").stdout.contains("(town file, line 4): {line}\n")
   })
 }
+
+// Checks a generated town's homes against other versions of its town file and its sheet.
+fn check_rewritten(world: World, rewrite: fn(Str) -> Text) -> CommandResult {
+  write_file("town.txt", rewrite(world.town_file()))
+  write_file("addresses.csv", world.address_file())
+  write_file("sheet", rewrite(world.sheet_file()))
+  run_command("check town.txt addresses.csv sheet")
+}
+
+fn unpunctuated(result: CommandResult) -> CommandResult {
+  CommandResult { ..result, stdout: result.stdout.replace(" .", ".").replace(".", "") }
+}
+
+test "full stops in a range or after a line change only how it's quoted" (
+  world: World,
+  stops: [worlds.Stops; 7],
+) with scenarios {
+  with_example(() => {
+    expect unpunctuated(check_rewritten(world, file => worlds.with_stops(file, stops)))
+      == unpunctuated(check_rewritten(world, file => copy file))
+  })
+}

@@ -63,3 +63,15 @@ test "each way to name the sides means those sides" {
   expect covered(each("even", "Evens", "even numbers", "the even side"), "from 1 to 4") == [2, 4]
   expect covered(each("all", "All numbers", "both sides"), "from 1 to 4") == [1, 2, 3, 4]
 }
+
+test "full stops never make a crossing of a house number, the start or the end" {
+  crossings = [
+    crossing("Start Road", 3, 3),
+    crossing("Highway 7", 5, 5),
+    crossing("North End", 9, 9),
+  ]
+  (from, to) = (each("7", "start", "The Start"), each("7", "End", "the end"))
+  stops = each(".", "..", " .")
+  expect Range { from: "{from}{stops}", to: "{to}{stops}" }.locate(:both, crossings)
+    == Range { from, to }.locate(:both, [])
+}

@@ -758,3 +758,43 @@ pub fn World.reported_visits(self, output: [Text]) -> List<(Text, List<Text>)> {
 
   found
 }
+
+pub table Stops | text: Str {
+  no_stop       | ""
+  one           | "."
+  three         | "..."
+  spaced        | " ."
+}
+
+// Puts the stops, in turn, after the numbers, starts and ends in a file's ranges, and at the end of
+// each limit, owed line and route line.
+pub fn with_stops(file: Str, stops: [Stops; 7]) -> Text {
+  var out = "", used = 0
+  for line in file.lines() {
+    if not (line.starts_with("limit ") or line.starts_with("owed ") or line.contains(" on ")) {
+      out.add("{line}\n")
+      continue
+    }
+
+    var is_in_range = false
+    for written in line.words() {
+      word = written.trim_suffix(",")
+      if word is "from" | "between" | "except" { is_in_range = word != "except" }
+      out.add(" {word}")
+      if is_in_range and (word is "start" | "end" or word.to_int() is not none) {
+        out.add(stops[used % 7].text)
+        used += 1
+      }
+
+      if word != written {
+        out.add(",")
+        is_in_range = false
+      }
+    }
+
+    out.add("{stops[used % 7].text}\n")
+    used += 1
+  }
+
+  out
+}
