@@ -26,6 +26,8 @@ None.
 14. `--paired` changes nothing in the summary, the exit code or what's raised above the streets.
 15. `--paired` keeps two runs apart if their joint range would take in a listed home that's in
     neither. So a run that faces two that read like it is paired with neither.
+16. A full stop that ends a limit, an `owed` line or a route line never changes which homes have
+    which faults.
 
 ## Other rules
 - Only a service with a `collect` line is checked, and a route for any other is refused.
@@ -58,7 +60,9 @@ None.
 - A range can't end at 12A: such a line is raised, and such a limit is a mistake in the town file.
 - A bare number, "the start" or "the end" in a range never means a crossing, so "5" is a house even
   on a street that "the 5" crosses.
-- A crossing called "9." or "End." has to be renamed too, since a route line loses its full stop.
+- A crossing called "9." or "End." has to be renamed too, since a range ignores those full stops.
+- Several full stops at the end of a line count as one, and a space may come before them. In
+  mid-line they're refused after an `except`'s numbers, as in `except 104., week B`.
 - A range is cut at its first "to" or "and", so one that starts at Lewis and Clark Road is raised
   unless it's written with "from".
 - Rows with the same address are separate homes, as in a building of flats.

@@ -50,6 +50,10 @@ Time grows with the square of the number of streets, and somewhat faster in the 
 All are UTF-8. In the town file and the sheets, case and indentation don't matter, and a line that
 starts with `#` is a comment, with one exception in the sheets that's given below.
 
+A limit, an `owed` line or a route line may end in a full stop, and means the same without it. Full
+stops after a house number, the start or the end in a range change nothing either, as in
+`to the end., every week`. Lines are quoted with their full stops.
+
 **The town file** says what's owed, lists the trucks, and lists every street with its crossings in
 order, its limits, and any homes that are owed more, less or nothing.
 

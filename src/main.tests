@@ -270,7 +270,7 @@ test "such limits come after the unplaced lines and before the streets" with sce
 
 test "a crossing that a range would take for a house number has to be renamed" with scenarios {
   with_example(() => {
-    stop = each("", ".")  // A route line loses its full stop, so "to 9." ends at a house too.
+    stop = each("", ".", "..")  // A range ignores full stops, so "to 9." ends at a house too.
     streets = "street Mill Street\n5{stop} at 100\n9{stop} at 110\nlimit 7.5 t from 5 to 9"
     write_town(streets, "101,Mill Street\n103,Mill Street", "Mill Street")
     stderr = """

@@ -34,6 +34,9 @@ pub fn around(text: Str, keyword: Str) -> (Text, Text)? {
   (text[..at], text[at + keyword.size + 2..])
 }
 
+// Takes off the full stops that the text ends with, and any spaces among them.
+pub fn without_stops(text: Str) -> Str { text.trim_end_chars(ascii_set(". ")) }
+
 pub fn clauses(text: Str) -> List<Text> { text.split(',').map(clause => copy clause.trim()) }
 
 // Joins the choices as in "a, b or c".

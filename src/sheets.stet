@@ -128,7 +128,7 @@ fn read_days(clause: Str) -> List<Day>? {
 // Reads "odd numbers on Mill Street from First Avenue to the bridge except 105, every other week",
 // of which only the street is required.
 fn read_line(source: Str, text: Str, route: Route) -> RouteLine {
-  (rest, excepted) = split_exceptions(text.trim_suffix("."))
+  (rest, excepted) = split_exceptions(phrases.without_stops(text))
   (place, weeks) = rest.cut(',')
   timing = if weeks is some(phrase) { read_weeks(phrase.trim()) } else { route.timing }
   (sides_and_street, range) = stretches.split_range(place.trim())

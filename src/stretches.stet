@@ -189,10 +189,11 @@ pub fn read_house_number(digits: Str) -> HouseNumber? {
 
 // Reads the ends that a range can have on any street: a house number, the start or the end.
 pub fn read_unnamed_end(written: Str) -> End? {
-  match written.lower_ascii().trim_prefix("the ") {
+  bare = phrases.without_stops(written)
+  match bare.lower_ascii().trim_prefix("the ") {
     "start" => :street_start
     "end" => :street_end
-    else => :house(try read_house_number(written))
+    else => :house(try read_house_number(bare))
   }
 }
 
@@ -222,7 +223,11 @@ spec fn is_word_for(written: Str, end: Str) -> Bool {
 }
 
 fn find_end(written: Str, crossings: [Crossing]) -> End {
-  claim if read_house_number(written) is some(number) { succeeds and result == :house(number) }
+  // A house number, the start or the end is never taken for a crossing, even with full stops.
+  spec bare = written.trim_end_chars(ascii_set(". "))
+  claim if read_house_number(bare) is some(number) { succeeds and result == :house(number) }
+  claim if is_word_for(bare, "start") { succeeds and result == :street_start }
+  claim if is_word_for(bare, "end") { succeeds and result == :street_end }
 
   // A crossing is never settled by a guess either.
   claim if succeeds and result is :crossing(boundary) {
@@ -232,9 +237,9 @@ fn find_end(written: Str, crossings: [Crossing]) -> End {
   }
 
   // Nor does a lost crossing become a house or an end of the street, and one that's found is used.
-  spec is_name = read_house_number(written) is none
-    and not is_word_for(written, "start")
-    and not is_word_for(written, "end")
+  spec is_name = read_house_number(bare) is none
+    and not is_word_for(bare, "start")
+    and not is_word_for(bare, "end")
   claim if is_name and succeeds { result is :crossing(_) }
   claim if is_name and names.read(written) is some(name) {
     succeeds == (names.find(name, crossings.map(crossing => crossing.name)) is :one(_))

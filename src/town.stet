@@ -204,7 +204,7 @@ fn classify(text: Str) -> Entry {
   if phrases.after(text, "truck") is some(rest) { return :truck(rest) }
 
   // The first word alone decides, so that a slip such as "owed recyling at 104" isn't a crossing.
-  (first, after_first) = text.cut(' ')
+  (first, after_first) = phrases.without_stops(text).cut(' ')
   if first.lower_ascii() == "limit" { return :limit(after_first else "") }
   if first.lower_ascii() == "owed" { return :owed(after_first else "") }
 
@@ -307,8 +307,7 @@ fn may_be_mistyped(name: Str) -> Bool {
 }
 
 fn read_crossing_name(text: Str) -> Name {
-  // A name loses its full stop when it ends a route line.
-  end = stretches.read_unnamed_end(text.trim_suffix(".").trim()) else return read_name(text)
+  end = stretches.read_unnamed_end(text) else return read_name(text)
   meaning = if end is :house(_) { "a house number" } else { "an end of the street" }
   fail Unreadable { why: "a range would read \"{text}\" as {meaning}, so rename this crossing" }
 }
