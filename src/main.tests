@@ -1139,3 +1139,30 @@ test "full stops in a range or after a line change only how it's quoted" (
       == unpunctuated(check_rewritten(world, file => copy file))
   })
 }
+
+test "a line that's pasted in with wide or invisible spaces still counts" with scenarios {
+  with_example(() => {
+    limit = "\u{feff}limit\u{202f}7.5\u{202f}t from 200 to 2\u{200b}10"
+    write_files(
+      "{mill_town}\u{2003}owed no trash at 104\n{limit}\n",
+      [("Mill\u{200b} Street", "102"), ("Mill Street", "104")],
+      "{big_route}\u{3000}even\u{2002}numbers on Mill Street\u{200b}\n",
+    )
+    stdout = """
+      Limits that cover no listed home, and so stop no truck
+        Mill Street (town file, line 5): limit 7.5 t from 200 to 210
+
+      Mill Street
+        even 104 (1 home): NOT OWED, trash is collected
+          routes.txt:2 (Route 1, Monday): even numbers on Mill Street
+
+      Checked trash for 2 homes over a 1-week cycle.
+      Homes skipped: 0. Served twice: 0. Sent an unsuitable truck: 0.
+      Homes served but not owed: 1.
+      Route lines not placed: 0.
+      Limits that cover no home: 1.
+
+      """
+    expect run_command("check {files}") == CommandResult { exit_code: 1, stdout }
+  })
+}
