@@ -79,3 +79,12 @@ test "a file that isn't an address list is refused" {
   expect summary("number,street\n") == ["1: there are no addresses"]
   expect summary("number,street\n1,\"Mill") == ["2: a quote isn't closed"]
 }
+
+test "an invisible character changes nothing, wherever it stands in a street" {
+  (number, street) =
+    each(("1", " N Oak Ln "), ("1", " High St (Hill) "), ("1", "Elm"), ("1", ""), ("", " "))
+  at = each(0..=street.size)
+  marked = "{street[..at]}{each("\u{200b}", "\u{feff}")}{street[at..]}"
+  start = "number,street\n2,Mill St\n{number},{street}\n"
+  expect summary("{start}{number},{marked}") == summary("{start}{number},{street}")
+}

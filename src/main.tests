@@ -1166,3 +1166,19 @@ test "a line that's pasted in with wide or invisible spaces still counts" with s
     expect run_command("check {files}") == CommandResult { exit_code: 1, stdout }
   })
 }
+
+test "the kind of space changes nothing, nor do invisible characters" (world: World, seed: u64)
+    with scenarios {
+  with_example(() => {
+    expect check_rewritten(world, file => worlds.with_odd_spaces(file, seed))
+      == check_rewritten(world, file => copy file)
+  })
+}
+
+test "no other space ends a line, even in a comment" with scenarios {
+  with_example(() => {
+    space = worlds.spaces[each(0..worlds.spaces.size)]
+    write_town("street Mill Street\n{space}# note{space}limit 3 t", "1,Mill Street", "Mill Street")
+    expect run_command("check {files}").exit_code == 0
+  })
+}

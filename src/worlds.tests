@@ -1,5 +1,6 @@
 // Makes up small towns, writes out their files, and works out what should be found in them with a
 // plain model that walks each street house by house for a year. It uses none of the program.
+import random
 
 type Number = Int where 1 <= it <= 12
 type Landmark = Int where 0 <= it <= 3
@@ -794,6 +795,23 @@ pub fn with_stops(file: Str, stops: [Stops; 7]) -> Text {
 
     out.add("{stops[used % 7].text}\n")
     used += 1
+  }
+
+  out
+}
+
+// All of Unicode's White_Space but CR and LF, which end a line.
+pub const spaces: List<Char> = (
+  " \t\u{b}\u{c}\u{85}\u{a0}\u{1680}\u{2000}\u{2001}\u{2002}\u{2003}\u{2004}\u{2005}\u{2006}"
+    + "\u{2007}\u{2008}\u{2009}\u{200a}\u{2028}\u{2029}\u{202f}\u{205f}\u{3000}"
+).char_list()
+
+// Indents each line and swaps each space for one of any kind, and scatters invisible characters.
+pub fn with_odd_spaces(file: Str, seed: u64) -> Text {
+  var rng = random.new(seed), out = ""
+  for char in " {file.replace("\n", " \n ")}".chars {
+    if rng.below(8) == 0 { out.push_char(['\u{200b}', '\u{feff}'][rng.below(2)]) }
+    out.push_char(if char == ' ' { spaces[rng.below(spaces.size)] } else { char })
   }
 
   out
