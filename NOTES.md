@@ -26,8 +26,8 @@ None.
 14. `--paired` changes nothing in the summary, the exit code or what's raised above the streets.
 15. `--paired` keeps two runs apart if their joint range would take in a listed home that's in
     neither. So a run that faces two that read like it is paired with neither.
-16. A full stop that ends a limit, an `owed` line or a route line never changes which homes have
-    which faults.
+16. The kind of space in a line of the town file or a sheet, or a full stop that ends a limit, an
+    `owed` line or a route line, never changes which homes have which faults.
 
 ## Other rules
 - Only a service with a `collect` line is checked, and a route for any other is refused.
@@ -52,7 +52,8 @@ None.
 - A limit counts only for the homes along it, and not for a truck that only passes through or whose
   line excepts them.
 - A limit that covers no home is raised even if every truck is within it.
-- A quoted limit, `owed` line or route line keeps its case, and has one space between its words.
+- A quoted limit, `owed` line or route line keeps its case, and has one plain space between its
+  words, with no zero-width space or byte order mark.
 - Odd numbers are one side of a street, and even numbers the other. 12A goes wherever 12 does.
 - A house at the end of a range stands for its number on the other side too.
 - A range for both sides never spills past its crossing. With the bridge at 111 odd and 100 even,

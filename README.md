@@ -48,7 +48,10 @@ Time grows with the square of the number of streets, and somewhat faster in the 
 
 ## The files
 All are UTF-8. In the town file and the sheets, case and indentation don't matter, and a line that
-starts with `#` is a comment, with one exception in the sheets that's given below.
+starts with `#` is a comment, with one exception in the sheets that's given below. All that
+Unicode calls white space counts there as a plain space, except that LF, CR or CR LF ends a line. A
+zero-width space (U+200B) or a byte order mark (U+FEFF) is ignored anywhere in those files, and in
+an address's street.
 
 A limit, an `owed` line or a route line may end in a full stop, and means the same without it. Full
 stops after a house number, the start or the end in a range change nothing either, as in

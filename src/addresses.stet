@@ -84,7 +84,7 @@ fn read_rows(file: Str, streets: [Name]) -> List<List<Home>> {
   var by_street = List.filled(streets.size, List<Home>()), mistakes = List<Mistake>()
   var spellings = Map<Text, Size?>()  // Each spelling is looked up, and reported, just once.
   while rows.next() {
-    if rows.row.all(cell => cell.is_blank()) { continue }  // Spreadsheets leave such rows.
+    if is_blank(rows.row, street_column) { continue }  // Spreadsheets leave such rows.
     if rows.row.size != header.size {
       why = "expected {header.size} cells, as the header has"
       mistakes.push(Mistake { line_number: rows.line, why })
@@ -92,7 +92,8 @@ fn read_rows(file: Str, streets: [Name]) -> List<List<Home>> {
     }
 
     number = unicode.trim(rows.row[number_column])
-    written = unicode.trim(rows.row[street_column])
+    street_cell = phrases.without_invisibles(rows.row[street_column])
+    written = unicode.trim(street_cell)
     if not spellings.has(written) {
       spellings[written] = find_street(written, streets) catch e {
         mistakes.push(e.at(rows.line))
@@ -112,6 +113,15 @@ fn read_rows(file: Str, streets: [Name]) -> List<List<Home>> {
   phrases.refuse_any(mistakes)
   if by_street.all(homes => homes.is_empty()) { fail whole_file("there are no addresses") }
   by_street
+}
+
+fn is_blank(row: [Text], street_column: Size) -> Bool {
+  for column, cell in row {
+    if cell.is_blank() { continue }
+    if column != street_column or not phrases.without_invisibles(cell).is_blank() { return false }
+  }
+
+  true
 }
 
 fn find_column(name: Str, header: [Text]) -> Size {

@@ -1,5 +1,6 @@
 // Takes apart the English phrases of the town file and the route sheets. Keywords are given in
 // lower case and match in any case, and the text is expected to be from `lines`.
+import unicode
 
 pub data Line { number: Int, text: Text }
 
@@ -11,15 +12,20 @@ pub fn lines(file: Str) -> List<Line> {
 }
 
 pub fn lines_and_comments(file: Str) -> List<Line> {
-  plain = file.trim_prefix("\u{feff}").replace("\r\n", "\n").replace("\r", "\n")
+  plain = without_invisibles(file).replace("\r\n", "\n").replace("\r", "\n")
   var found = List<Line>()
   for index, line in plain.lines() {
-    text = line.replace("\u{a0}", " ").words().list().join(" ")
+    text = unicode.words(line).join(" ")
     if text.is_empty() { continue }
     found.push(Line { number: index + 1, text })
   }
 
   found
+}
+
+// Drops the zero-width spaces and byte order marks that pasting text or joining files can leave.
+pub fn without_invisibles(text: Str) -> Text {
+  text.replace("\u{200b}", "").replace("\u{feff}", "")
 }
 
 // Returns what follows `keywords`, if the text starts with them as whole words.
