@@ -1182,3 +1182,39 @@ test "no other space ends a line, even in a comment" with scenarios {
     expect run_command("check {files}").exit_code == 0
   })
 }
+
+test "NW Hwy is Northwest Highway in every file, but E St isn't East Street" with scenarios {
+  with_example(() => {
+    write_files(
+      """
+        collect trash every week
+        truck Big: 26 t
+        street Northwest Highway
+          SE Pkwy at 104
+        street East Street
+        """,
+      [("NW Hwy", "102"), ("Northwest Highway", "104"), ("East Street", "7")],
+      """
+        Route 1: trash, Monday, truck Big
+          NW Hwy from the start to Southeast Parkway
+          Northwest Hwy from SE Parkway to the end
+          E St
+        """,
+    )
+    stdout = """
+      Route lines that couldn't be placed, and so serve nobody
+        routes.txt:4 (Route 1, Monday): E St
+          there's no street called "E St"
+
+      East Street
+        odd 7 (1 home): SKIPPED, trash is never collected
+          no trash line comes near
+
+      Checked trash for 3 homes over a 1-week cycle.
+      Homes skipped: 1. Served twice: 0. Sent an unsuitable truck: 0.
+      Route lines not placed: 1.
+
+      """
+    expect run_command("check {files}") == CommandResult { exit_code: 1, stdout }
+  })
+}
