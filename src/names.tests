@@ -118,6 +118,32 @@ test "a direction may be in two pieces, or inside a name" {
   expect_only_synonyms_match("Main Street *", "NW North-West, SE South–East, N, E, W")
 }
 
+test "a direction of two letters is its full word anywhere, but a lone letter is a name" {
+  expect_only_synonyms_match(
+    each(
+      "*",
+      "* Highway",
+      "the * Road",
+      "Old * Road",
+      "South * Road",
+      "* Road West",
+      "* Rd (Hill)",
+    ),
+    "Northeast NE, Northwest NW, Southeast SE, Southwest SW",
+  )
+  expect_only_synonyms_match(
+    each("*", "* Street", "South * Street", "High Street (*)"),
+    "North, N, South, S, East, E, West, W, Northeast NE, Northwest NW, Southeast SE, Southwest SW",
+  )
+}
+
+test "so it is in a district, and in a name that's shortened" {
+  (short, full) =
+    each(("NE", "Northeast"), ("NW", "Northwest"), ("SE", "Southeast"), ("SW", "Southwest"))
+  expect search("Elm Cres ({short} end)", ["Elm Crescent ({full} end)"]) == :one(0)
+  expect search(each(short, full), ["{short} Walk", "{full} Highway"]) == :several([0, 1])
+}
+
 test "a kind may come first" {
   expect_only_synonyms_match(each("* A", "* N", "East * 9"), "Avenue Ave Av, Highway Hwy, Road Rd")
 }
