@@ -87,6 +87,9 @@ None.
 - Directions, the common kinds, Saint, Mount and the numbers up to 99th may be written either way.
   Other spellings are different names: "Ft" isn't "Fort", and "North West Main Street" doesn't
   find NW Main Street, though "N.W. Main Street" does.
+- A single letter is a name of its own where it's the only word besides a kind and directions. So
+  "N.W. Hwy" is North W Highway, as "N E Street" is North E Street, and doesn't find Northwest
+  Highway. In a district, only NE, NW, SE and SW may be written either way.
 - Cross streets are never used to settle an ambiguous street, and a misspelling is never corrected.
 - A skipped run shows up to three lines of its service: first unplaced ones that may cover it, then
   ones that come too seldom, then the closest on the street, and then ones on a street of the same

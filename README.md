@@ -119,6 +119,8 @@ Other columns are ignored. A number may look like `12`, `12A` or `12 1/2`.
   2 of every 2. A line's weeks override its heading's.
 - A name may be abbreviated or shortened, as in `Mill St` or `Mill`. If a street or a crossing is
   unknown or ambiguous, the line is raised and serves nobody.
+- NE, NW, SE and SW match their full words in every file, so `NW Hwy` is Northwest Highway. A single
+  letter can be a name of its own, so E Street isn't East Street.
 
 ## What's proved
 The proofs cover the steps between reading the files and printing the answer, whenever the program

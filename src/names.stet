@@ -33,7 +33,7 @@ pub fn read(text: Str) -> Name? {
   parts = split(words)
   Name {
     text: text.words().list().join(" "),
-    district: bracketed.map(district => plain_words(district).join(" ")),
+    district: bracketed.map(district => standard_district(district)),
     is_landmark: has_the and parts.kind is none,
     short_forms: readings(words, parts)
       .flat_map(reading => shorten(reading))
@@ -190,8 +190,15 @@ fn standard_word(core: [Text], at: Int) -> Text {
   if word == "mount" { return "mt" }
   if ordinals.find(word) is some(index) { return in_digits(index + 1) }
   if round_ordinals.find(word) is some(index) { return in_digits(20 + 10 * index) }
-  if core.size > 1 and direction(word) is some(standard) { return standard }
+  if (core.size > 1 or word.size > 1) and direction(word) is some(standard) { return standard }
   street_kind(word) else word
+}
+
+// "(NW end)" is "(Northwest end)", but a single letter stays as it is.
+fn standard_district(district: Str) -> Text {
+  plain_words(district)
+    .map(word => if word.size > 1 and direction(word) is some(full) { full } else { word })
+    .join(" ")
 }
 
 const ordinals: List<Text> = [
