@@ -191,8 +191,9 @@ other. A town file that breaks any is refused, and so is a command that names a 
 checks are only tested.
 
 ## What's only tested
-- Reading the files and their phrases: abbreviations, sides, ends, weeks and which heading gives
-  them, days, exceptions, house numbers and units, and that each `owed` line reaches its street.
+- Reading the files and their phrases: spaces, comments, full stops, abbreviations, sides, ends,
+  weeks and which heading gives them, days, exceptions, house numbers and units, and that each
+  `owed` line reaches its street.
 - That all that was read is handed to the proved steps, and that all they find is printed.
 - The exit code, except where a limit or an `owed` line is raised.
 - The words and counts of the report and of `visits`, including the order of the runs and of the
@@ -208,5 +209,6 @@ home, down to the weeks, lines and limits that they name. Those towns have flats
 limits in every unit, `owed` lines, headings with several days, and lines that have exceptions or
 take their weeks from a heading. Names are compared with a model of their own, and every
 abbreviation is tried against the others of its sort. The paired report is compared, line by line,
-with a model that tries every two runs of the plain one. A script checks a city of a million homes,
-which takes a few seconds.
+with a model that tries every two runs of the plain one. The towns are also checked with full stops,
+every kind of space and invisible characters put in, which mustn't change their faults. A script
+checks a city of a million homes, which takes a few seconds.
