@@ -9,24 +9,21 @@ None.
 2. A home is served twice only when one service has more visits in a week than the home is owed
    (and at least two), or two on one day. Visits in alternating weeks never count as duplicates.
 3. A home is reported whenever it's sent a truck that's over a limit of its lane, and only then.
-4. The two sides of a street are judged separately: a line for one side does nothing for the other.
-5. The reported runs contain every affected address and no unaffected one. An entry for both sides
-   contains every listed home, odd or even, from its first number to its last.
-6. An ambiguous street name is raised, and its line is given no homes.
-7. `check` never says "No faults." while a limit on a street with listed homes covers none of them,
+4. A home that gets just what it's owed is never called skipped, served twice or not owed. One
+   that's owed none of a service is never skipped or served twice for it, and any visit is reported
+   as not owed.
+5. The two sides of a street are judged separately: a line for one side does nothing for the other.
+6. The reported runs contain every affected address and no unaffected one. An entry for both sides
+   means every listed home, odd or even, from its first number to its last, so `--paired` keeps two
+   runs apart if that would take in a home that's in neither.
+7. `--paired` only joins runs whose faults, services and quoted lines are the same. It changes
+   nothing in the summary, the exit code or what's raised above the streets.
+8. An ambiguous street name is raised, and its line is given no homes.
+9. `check` never says "No faults." while a limit on a street with listed homes covers none of them,
    and never raises a limit that covers one. The same goes for an `owed` line and where it wins.
-8. A home that gets just what it's owed is never called skipped, served twice or not owed.
-9. A home that's owed none of a service is never skipped or served twice for it, and any visit is
-   reported as not owed.
 10. An `owed` line changes no fault of another service, or of a home that it doesn't cover.
 11. A line never visits a home that it excepts, and no suggestion says that it does.
-12. Files with no `owed` line, `except`, list of days or several visits a week get the same answers
-    as they did before those could be written.
-13. Runs whose faults, services or quoted lines differ never share an entry.
-14. `--paired` changes nothing in the summary, the exit code or what's raised above the streets.
-15. `--paired` keeps two runs apart if their joint range would take in a listed home that's in
-    neither. So a run that faces two that read like it is paired with neither.
-16. The kind of space in a line of the town file or a sheet, or a full stop that ends a limit, an
+12. The kind of space in a line of the town file or a sheet, or a full stop that ends a limit, an
     `owed` line or a route line, never changes which homes have which faults.
 
 ## Other rules
@@ -103,4 +100,5 @@ None.
 - A run ends wherever the details change, such as the weeks missed or the lines that clash.
 - The summary counts a home once for each kind of fault, even if both services have it.
 - Runs face each other by their numbers alone, so `--paired` keeps `odd 1-3` and `even 6-8` apart
-  even if there's no 4 or 5, and joins `odd 7B` with `even 8`.
+  even if there's no 4 or 5, and joins `odd 7B` with `even 8`. A run that faces two that read like
+  it is paired with neither.
