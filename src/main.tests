@@ -7,6 +7,39 @@ const example_addresses: Str = embed "../example/addresses.csv"
 const example_routes: Str = embed "../example/routes.txt"
 const example_report: Str = embed "../example/report.txt"
 
+// What a command finds in its folder. Each of `others` is a file's name and its text.
+pub data Files { town: Text, addresses: Text, routes: Text, others: List<(Text, Text)> = [] }
+
+// The first three files, as a command names them.
+pub const paths: Str = "town.txt addresses.csv routes.txt"
+
+// Runs the program on a new machine that has just these files.
+pub fn Files.run(self, arguments: Str) -> CommandResult {
+  var result = CommandResult {}
+  @on_machine(() => { result = run_command(arguments) })
+  result
+}
+
+fn Files.on_machine(self, scene: fn()) {
+  scenarios.run(main, autostart: false, () => {
+    write_file("town.txt", @town)
+    write_file("addresses.csv", @addresses)
+    write_file("routes.txt", @routes)
+    for (name, text) in @others { write_file(name, text) }
+    scene()
+  })
+}
+
+// `homes` has each street's house numbers, with spaces between them.
+pub fn address_list(homes: [(Str, Str)]) -> Text {
+  var rows = "number,street\n"
+  for (street, numbers) in homes {
+    for number in numbers.words() { rows.add("{number},{street}\n") }
+  }
+
+  rows
+}
+
 const files: Str = "town.txt addresses.csv routes.txt"
 
 fn with_example(scene: fn()) {
@@ -728,250 +761,6 @@ fn write_files(town_file: Str, homes: [(Str, Str)], sheet: Str) {
   write_file("town.txt", town_file)
   write_file("addresses.csv", rows)
   write_file("routes.txt", sheet)
-}
-
-test "a fault on both sides is one entry with --paired, and two without" with scenarios {
-  with_example(() => {
-    town_file = """
-      collect trash every week
-      truck Packer: 2.5 m wide
-      street Mill Street
-      """
-    sheet = """
-      Route 1: trash, Monday, truck Packer
-        Mill Street from the start to 15
-        Mill Street from 11 to the end
-      """
-    write_files(town_file, [("Mill Street", "9 10 11 12 14 15 16 17")], sheet)
-    stdout = """
-      Mill Street
-        both sides 11-15 (4 homes): SERVED TWICE, trash comes more than once every week
-          routes.txt:2 (Route 1, Monday): Mill Street from the start to 15
-          routes.txt:3 (Route 1, Monday): Mill Street from 11 to the end
-
-      Checked trash for 8 homes over a 1-week cycle.
-      Homes skipped: 0. Served twice: 4. Sent an unsuitable truck: 0.
-      Route lines not placed: 0.
-
-      """
-    expect run_command("check {files} --paired") == CommandResult { exit_code: 1, stdout }
-
-    unpaired = """
-      Mill Street
-        odd 11-15 (2 homes): SERVED TWICE, trash comes more than once every week
-          routes.txt:2 (Route 1, Monday): Mill Street from the start to 15
-          routes.txt:3 (Route 1, Monday): Mill Street from 11 to the end
-        even 12-14 (2 homes): SERVED TWICE, trash comes more than once every week
-          routes.txt:2 (Route 1, Monday): Mill Street from the start to 15
-          routes.txt:3 (Route 1, Monday): Mill Street from 11 to the end
-
-      Checked trash for 8 homes over a 1-week cycle.
-      Homes skipped: 0. Served twice: 4. Sent an unsuitable truck: 0.
-      Route lines not placed: 0.
-
-      """
-    expect run_command("check {files}") == CommandResult { exit_code: 1, stdout: unpaired }
-  })
-}
-
-test "--paired may come first, and a pair keeps its letters and counts its flats" with scenarios {
-  with_example(() => {
-    town_file = """
-      collect trash every week
-      truck Packer: 2.5 m wide
-      street Cooper Alley
-      """
-    sheet = """
-      Route 1: trash, Monday, truck Packer
-        Coper Alley
-      """
-    write_files(town_file, [("Cooper Alley", "7 8 8 9 10 10A")], sheet)
-    stdout = """
-      Route lines that couldn't be placed, and so serve nobody
-        routes.txt:2 (Route 1, Monday): Coper Alley
-          there's no street called "Coper Alley"; perhaps Cooper Alley
-
-      Cooper Alley
-        both sides 7-10A (6 homes): SKIPPED, trash is never collected
-          routes.txt:2 (Route 1, Monday): Coper Alley
-            couldn't be placed, but would cover homes here
-
-      Checked trash for 6 homes over a 1-week cycle.
-      Homes skipped: 6. Served twice: 0. Sent an unsuitable truck: 0.
-      Route lines not placed: 1.
-
-      """
-    expect run_command("check --paired {files}") == CommandResult { exit_code: 1, stdout }
-  })
-}
-
-test "a pair stands where its odd run would, among the runs that aren't paired" with scenarios {
-  with_example(() => {
-    town_file = """
-      collect trash every week
-      truck Packer: 2.5 m wide
-      street Mill Street
-        owed no trash at 1
-        owed no trash at 4
-        owed no trash from 7 to 8
-        limit 2.2 m wide from 10 to the end
-      """
-    sheet = """
-      Route 1: trash, Monday, truck Packer
-        Mill Street
-      """
-    write_files(town_file, [("Mill Street", "1 2 3 4 5 6 7 8 9 10 11 12 13")], sheet)
-    stdout = """
-      Mill Street
-        odd 1 (1 home): NOT OWED, trash is collected
-          routes.txt:2 (Route 1, Monday): Mill Street
-        both sides 7-8 (2 homes): NOT OWED, trash is collected
-          routes.txt:2 (Route 1, Monday): Mill Street
-        both sides 10-13 (4 homes): UNSUITABLE TRUCK for trash
-          routes.txt:2 (Route 1, Monday): Mill Street
-            truck Packer is 2.5 m wide, but the limit is 2.2 m wide (town file, line 7)
-        even 4 (1 home): NOT OWED, trash is collected
-          routes.txt:2 (Route 1, Monday): Mill Street
-
-      Checked trash for 13 homes over a 1-week cycle.
-      Homes skipped: 0. Served twice: 0. Sent an unsuitable truck: 4.
-      Homes served but not owed: 4.
-      Route lines not placed: 0.
-
-      """
-    expect run_command("check {files} --paired") == CommandResult { exit_code: 1, stdout }
-  })
-}
-
-test "runs that quote different lines aren't paired" with scenarios {
-  with_example(() => {
-    town_file = """
-      collect trash every week
-      collect recycling every week
-      truck Packer: 2.5 m wide
-      street Mill Street
-        limit 2.2 m wide
-      """
-    sheet = """
-      Route 1: trash, Monday, truck Packer
-        odd numbers on Mill Street
-        even numbers on Mill Street
-      """
-    write_files(town_file, [("Mill Street", "1 2 3 4")], sheet)
-    stdout = """
-      Mill Street
-        odd 1-3 (2 homes): UNSUITABLE TRUCK for trash
-          routes.txt:2 (Route 1, Monday): odd numbers on Mill Street
-            truck Packer is 2.5 m wide, but the limit is 2.2 m wide (town file, line 5)
-        both sides 1-4 (4 homes): SKIPPED, recycling is never collected
-          no recycling line comes near
-        even 2-4 (2 homes): UNSUITABLE TRUCK for trash
-          routes.txt:3 (Route 1, Monday): even numbers on Mill Street
-            truck Packer is 2.5 m wide, but the limit is 2.2 m wide (town file, line 5)
-
-      Checked trash and recycling for 4 homes over a 1-week cycle.
-      Homes skipped: 4. Served twice: 0. Sent an unsuitable truck: 4.
-      Route lines not placed: 0.
-
-      """
-    expect run_command("check {files} --paired") == CommandResult { exit_code: 1, stdout }
-  })
-}
-
-test "nor are runs with different suggestions, far apart or on different streets" with scenarios {
-  with_example(() => {
-    town_file = """
-      collect trash every week
-      truck Packer: 2.5 m wide
-      street Mill Street
-      street Oak Lane
-      street Elm Road
-      street Ash Road
-      """
-    sheet = """
-      Route 1: trash, Monday, truck Packer
-        Mill Street from 1 to 3 except 3
-      """
-    write_files(
-      town_file,
-      [
-        ("Mill Street", "1 2 3 4"),
-        ("Oak Lane", "1 3 6 8"),
-        ("Elm Road", "1 3"),
-        ("Ash Road", "2 4"),
-      ],
-      sheet,
-    )
-    stdout = """
-      Mill Street
-        odd 3 (1 home): SKIPPED, trash is never collected
-          routes.txt:2 (Route 1, Monday): Mill Street from 1 to 3 except 3
-            leaves these homes out
-        even 4 (1 home): SKIPPED, trash is never collected
-          routes.txt:2 (Route 1, Monday): Mill Street from 1 to 3 except 3
-            stops next to these homes
-
-      Oak Lane
-        odd 1-3 (2 homes): SKIPPED, trash is never collected
-          no trash line comes near
-        even 6-8 (2 homes): SKIPPED, trash is never collected
-          no trash line comes near
-
-      Elm Road
-        odd 1-3 (2 homes): SKIPPED, trash is never collected
-          no trash line comes near
-
-      Ash Road
-        even 2-4 (2 homes): SKIPPED, trash is never collected
-          no trash line comes near
-
-      Checked trash for 12 homes over a 1-week cycle.
-      Homes skipped: 10. Served twice: 0. Sent an unsuitable truck: 0.
-      Route lines not placed: 0.
-
-      """
-    expect run_command("check {files} --paired") == CommandResult { exit_code: 1, stdout }
-  })
-}
-
-test "--paired leaves a clean report alone, and visits refuses it" with scenarios {
-  with_example(() => {
-    town_file = """
-      collect trash every week
-      truck Packer: 2.5 m wide
-      street Mill Street
-      """
-    sheet = """
-      Route 1: trash, Monday, truck Packer
-        Mill Street
-      """
-    write_files(town_file, [("Mill Street", "1 2")], sheet)
-    stdout = """
-      Checked trash for 2 homes over a 1-week cycle.
-      No faults.
-
-      """
-    expect run_command("check {files} --paired") == CommandResult { stdout }
-
-    result = run_command("visits {files} --paired")
-    expect result.exit_code == 2 and result.stdout == "" and result.stderr.contains("unknown")
-  })
-}
-
-test "runs aren't paired if the entry would blame a home that has no fault" with scenarios {
-  with_example(() => {
-    town_file = """
-      collect trash every week
-      truck Packer: 2.5 m wide
-      street Mill Street
-        limit 2.2 m wide
-      """
-    sheet = "Route 1: trash, Monday, truck Packer\nMill Street except {each(2, 3, 4, 5, 6)}"
-    write_files(town_file, [("Mill Street", "1 2 3 4 5 6 7")], sheet)
-    unpaired = run_command("check {files}")
-    expect unpaired.stdout.contains("Sent an unsuitable truck: 6.")
-    expect run_command("check {files} --paired") == unpaired
-  })
 }
 
 test "the help describes --paired" with scenarios {
