@@ -40,6 +40,11 @@ pub fn address_list(homes: [(Str, Str)]) -> Text {
   rows
 }
 
+// The first lines of a town file and a sheet, where one 26 t truck takes the trash every week.
+pub const town_top: Str = "collect trash every week\ntruck Big: 26 t\n"
+pub const mill_town: Str = "collect trash every week\ntruck Big: 26 t\nstreet Mill Street\n"
+pub const big_route: Str = "Route 1: trash, Monday, truck Big\n"
+
 const files: Str = "town.txt addresses.csv routes.txt"
 
 fn with_example(scene: fn()) {
@@ -233,74 +238,6 @@ fn write_town(streets: Str, homes: Str, route_lines: Str) {
   write_file("routes.txt", "Route 1: trash, Monday, truck Packer\n{route_lines}\n")
 }
 
-test "a limit that covers no home is raised, unless its street has none" with scenarios {
-  with_example(() => {
-    streets = """
-      street Mill Street
-        limit 7.5 t from 1010 to 1050
-      street Quarry Track
-        limit 3 t
-      """
-    write_town(streets, "101,Mill Street\n103,Mill Street\n105,Mill Street", "Mill Street")
-    stdout = """
-      Limits that cover no listed home, and so stop no truck
-        Mill Street (town file, line 4): limit 7.5 t from 1010 to 1050
-
-      Checked trash for 3 homes over a 1-week cycle.
-      Homes skipped: 0. Served twice: 0. Sent an unsuitable truck: 0.
-      Route lines not placed: 0.
-      Limits that cover no home: 1.
-
-      """
-    expect run_command("check {files}") == CommandResult { exit_code: 1, stdout }
-
-    listing = """
-      Mill Street
-        odd 101-105 (3 homes)
-          week 1: trash on Monday (Route 1)
-
-      The visits repeat after 1 week.
-
-      """
-    expect run_command("visits {files}") == CommandResult { stdout: listing }
-  })
-}
-
-test "such limits come after the unplaced lines and before the streets" with scenarios {
-  with_example(() => {
-    streets = """
-      street Mill Street
-        the 5 at 100 odd, 108 even
-        End Road at 120
-        limit 7.5 t on the even side from the 5 to End Road
-        limit 7.5 t on the odd side from the 5 to End Road
-        limit 40 t from End Road to End Road
-      """
-    write_town(streets, "101,Mill Street\n102,Mill Street", "Mill Street\nNowhere Road")
-    stdout = """
-      Route lines that couldn't be placed, and so serve nobody
-        routes.txt:3 (Route 1, Monday): Nowhere Road
-          there's no street called "Nowhere Road"
-
-      Limits that cover no listed home, and so stop no truck
-        Mill Street (town file, line 6): limit 7.5 t on the even side from the 5 to End Road
-        Mill Street (town file, line 8): limit 40 t from End Road to End Road
-
-      Mill Street
-        odd 101 (1 home): UNSUITABLE TRUCK for trash
-          routes.txt:2 (Route 1, Monday): Mill Street
-            truck Packer is 26 t, but the limit is 7.5 t (town file, line 7)
-
-      Checked trash for 2 homes over a 1-week cycle.
-      Homes skipped: 0. Served twice: 0. Sent an unsuitable truck: 1.
-      Route lines not placed: 1.
-      Limits that cover no home: 2.
-
-      """
-    expect run_command("check {files}") == CommandResult { exit_code: 1, stdout }
-  })
-}
-
 test "a crossing that a range would take for a house number has to be renamed" with scenarios {
   with_example(() => {
     stop = each("", ".", "..")  // A range ignores full stops, so "to 9." ends at a house too.
@@ -355,84 +292,6 @@ test "each sheet counts once, or each name that's repeated as typed is refused o
       == repeated.map(name => "{name}: this sheet is named twice").sorted()
     expect (result.exit_code == 2) == not repeated.is_empty()
     expect result.stdout.count("): Elm Road") == if repeated.is_empty() { typed.size } else { 0 }
-  })
-}
-
-test "an ambiguous line is suggested only for its candidates" with scenarios {
-  with_example(() => {
-    streets = "street Mill Street\nstreet Mill Lane\nstreet Hill Street"
-    write_town(streets, "1,Mill Lane\n1,Hill Street", "Mill")
-    stdout = """
-      Route lines that couldn't be placed, and so serve nobody
-        routes.txt:2 (Route 1, Monday): Mill
-          "Mill" is ambiguous: it could be Mill Street or Mill Lane
-
-      Mill Lane
-        odd 1 (1 home): SKIPPED, trash is never collected
-          routes.txt:2 (Route 1, Monday): Mill
-            couldn't be placed, but would cover homes here
-
-      Hill Street
-        odd 1 (1 home): SKIPPED, trash is never collected
-          no trash line comes near
-
-      Checked trash for 2 homes over a 1-week cycle.
-      Homes skipped: 2. Served twice: 0. Sent an unsuitable truck: 0.
-      Route lines not placed: 1.
-
-      """
-    expect run_command("check {files}") == CommandResult { exit_code: 1, stdout }
-  })
-}
-
-test "a line with a lost end isn't taken for a misspelling of another street" with scenarios {
-  with_example(() => {
-    streets = "street Mill Street\nstreet Hill Street"
-    write_town(streets, "1,Mill Street\n1,Hill Street", "Mill Street from 1 to the ford")
-    stdout = """
-      Route lines that couldn't be placed, and so serve nobody
-        routes.txt:2 (Route 1, Monday): Mill Street from 1 to the ford
-          "the ford" doesn't cross Mill Street
-
-      Mill Street
-        odd 1 (1 home): SKIPPED, trash is never collected
-          routes.txt:2 (Route 1, Monday): Mill Street from 1 to the ford
-            couldn't be placed
-
-      Hill Street
-        odd 1 (1 home): SKIPPED, trash is never collected
-          no trash line comes near
-
-      Checked trash for 2 homes over a 1-week cycle.
-      Homes skipped: 2. Served twice: 0. Sent an unsuitable truck: 0.
-      Route lines not placed: 1.
-
-      """
-    expect run_command("check {files}") == CommandResult { exit_code: 1, stdout }
-  })
-}
-
-test "a street's own nearby lines come before a namesake's" with scenarios {
-  with_example(() => {
-    write_town(
-      "street Mill Street\nstreet Mill Lane",
-      "1,Mill Street\n3,Mill Street\n5,Mill Street\n1,Mill Lane",
-      "Mill Lane\nMill Street from 1 to 3",
-    )
-    stdout = """
-      Mill Street
-        odd 5 (1 home): SKIPPED, trash is never collected
-          routes.txt:3 (Route 1, Monday): Mill Street from 1 to 3
-            stops next to these homes
-          routes.txt:2 (Route 1, Monday): Mill Lane
-            names a similar street
-
-      Checked trash for 4 homes over a 1-week cycle.
-      Homes skipped: 1. Served twice: 0. Sent an unsuitable truck: 0.
-      Route lines not placed: 0.
-
-      """
-    expect run_command("check {files}") == CommandResult { exit_code: 1, stdout }
   })
 }
 
@@ -769,9 +628,6 @@ test "the help describes --paired" with scenarios {
     expect help.contains("--paired") and help.contains("both sides of a street as one entry")
   })
 }
-
-const mill_town: Str = "collect trash every week\ntruck Big: 26 t\nstreet Mill Street\n"
-const big_route: Str = "Route 1: trash, Monday, truck Big\n"
 
 test "a mistyped owed line or limit doesn't pass as a crossing" with scenarios {
   with_example(() => {
