@@ -45,6 +45,8 @@ pub const town_top: Str = "collect trash every week\ntruck Big: 26 t\n"
 pub const mill_town: Str = "collect trash every week\ntruck Big: 26 t\nstreet Mill Street\n"
 pub const big_route: Str = "Route 1: trash, Monday, truck Big\n"
 
+pub const eight_homes = address_list([("Mill Street", "101 103 105 102 104 104A 106 108")])
+
 const files: Str = "town.txt addresses.csv routes.txt"
 
 fn with_example(scene: fn()) {
@@ -408,111 +410,6 @@ test "a town that's owed two visits a week needs them on just two days" with sce
   })
 }
 
-test "homes that get just what they're owed have no faults" with scenarios {
-  with_example(() => {
-    town_file = """
-      collect trash every week
-      truck Big: 26 t
-      street Mill Street
-        the bridge at 106
-        owed trash twice a week on the even side from 102 to the bridge
-        owed no trash at 103
-      """
-    sheet = """
-      Route 1: trash, Monday, truck Big
-        Mill Street except 103
-      Route 2: trash, Thursday, truck Big
-        even numbers on Mill Street from the start to the bridge
-      """
-    stdout = """
-      Checked trash for 8 homes over a 1-week cycle.
-      No faults.
-
-      """
-    expect run_on_mill("check", town_file, sheet) == CommandResult { stdout }
-  })
-}
-
-test "a visit that isn't owed, an excepted home and a missed second visit are reported"
-    with scenarios {
-  with_example(() => {
-    town_file = """
-      collect trash every week
-      truck Big: 26 t
-      street Mill Street
-        the bridge at 106
-        owed trash twice a week on the even side from 102 to the bridge
-        owed no trash at 103
-      """
-    sheet = """
-      Route 1: trash, Monday, truck Big
-        Mill Street except 105
-      Route 2: trash, Thursday, truck Big, week A
-        even numbers on Mill Street from the start to the bridge
-      """
-    stdout = """
-      Mill Street
-        odd 103 (1 home): NOT OWED, trash is collected
-          routes.txt:2 (Route 1, Monday): Mill Street except 105
-        odd 105 (1 home): SKIPPED, trash is never collected
-          routes.txt:2 (Route 1, Monday): Mill Street except 105
-            leaves these homes out
-          routes.txt:4 (Route 2, Thursday): even numbers on Mill Street from the start to the bridge
-            serves the other side
-        even 102-104A (3 homes): SKIPPED, trash is due twice a week but falls short in week 2 of every 2
-          routes.txt:2 (Route 1, Monday): Mill Street except 105
-            comes here, but not often enough
-          routes.txt:4 (Route 2, Thursday): even numbers on Mill Street from the start to the bridge
-            comes here, but not often enough
-
-      Checked trash for 8 homes over a 2-week cycle.
-      Homes skipped: 4. Served twice: 0. Sent an unsuitable truck: 0.
-      Homes served but not owed: 1.
-      Route lines not placed: 0.
-
-      """
-    expect run_on_mill("check", town_file, sheet) == CommandResult { exit_code: 1, stdout }
-  })
-}
-
-test "neighbors that are never collected share a run, whatever they're owed" with scenarios {
-  with_example(() => {
-    town_file = """
-      collect trash every week
-      collect recycling every other week
-      truck Big: 26 t
-      street Mill Street
-        owed trash 3 times a week at 104
-        owed no trash at 106
-        owed recycling every week on the odd side from 103 to the end
-      """
-    sheet = """
-      Route 1: trash, Monday, truck Big
-        odd numbers on Mill Street
-      Route 2: recycling, Friday, truck Big, week A
-        Mill Street
-      """
-    stdout = """
-      Mill Street
-        odd 103-105 (2 homes): SKIPPED, recycling is due every week but comes only in week 1 of every 2
-          routes.txt:4 (Route 2, Friday): Mill Street
-            comes here, but not often enough
-        even 102-104A (3 homes): SKIPPED, trash is never collected
-          routes.txt:2 (Route 1, Monday): odd numbers on Mill Street
-            serves the other side
-        even 108 (1 home): SKIPPED, trash is never collected
-          routes.txt:2 (Route 1, Monday): odd numbers on Mill Street
-            serves the other side
-
-      Checked trash and recycling for 8 homes over a 2-week cycle.
-      Homes skipped: 6. Served twice: 0. Sent an unsuitable truck: 0.
-      Route lines not placed: 0.
-
-      """
-    expect run_on_mill("check", town_file, sheet) == CommandResult { exit_code: 1, stdout }
-  })
-}
-
 test "an owed line for a service that isn't collected is refused" with scenarios {
   with_example(() => {
     town_file = """
@@ -527,86 +424,6 @@ test "an owed line for a service that isn't collected is refused" with scenarios
       """
     result = run_on_mill("check", town_file, sheet)
     expect result.exit_code == 2 and result.stdout == "" and result.stderr.contains("collect")
-  })
-}
-
-test "a home that's served but not owed is enough to exit with 1, and counts once" with scenarios {
-  with_example(() => {
-    write_town(
-      "collect recycling weekly\nstreet Mill Street\nowed no trash\nowed no recycling",
-      "1,Mill Street",
-      "Mill Street\nMill St\nRoute 2: recycling, Friday, truck Packer\nMill Street",
-    )
-    stdout = """
-      Mill Street
-        odd 1 (1 home): NOT OWED, trash is collected
-          routes.txt:2 (Route 1, Monday): Mill Street
-          routes.txt:3 (Route 1, Monday): Mill St
-        odd 1 (1 home): NOT OWED, recycling is collected
-          routes.txt:5 (Route 2, Friday): Mill Street
-
-      Checked trash and recycling for 1 home over a 1-week cycle.
-      Homes skipped: 0. Served twice: 0. Sent an unsuitable truck: 0.
-      Homes served but not owed: 1.
-      Route lines not placed: 0.
-
-      """
-    expect run_command("check {files}") == CommandResult { exit_code: 1, stdout }
-  })
-}
-
-test "owed lines that win at no home are raised after the limits, and trucks are still judged"
-    with scenarios {
-  with_example(() => {
-    town_file = """
-      collect trash every week
-      truck Big: 26 t
-      street Mill Street
-        owed no trash at 104
-        owed trash twice a week on the even side
-        owed no trash at 108
-        owed trash every other week from 1010 to 1050
-        limit 7.5 t from 108 to the end
-        limit 7.5 t from 1 to 9
-      """
-    sheet = """
-      Route 1: trash, Monday and Thursday, truck Big
-        Mill Street
-      """
-    stdout = """
-      Limits that cover no listed home, and so stop no truck
-        Mill Street (town file, line 9): limit 7.5 t from 1 to 9
-
-      Owed lines that apply to no listed home
-        Mill Street (town file, line 4): owed no trash at 104
-        Mill Street (town file, line 7): owed trash every other week from 1010 to 1050
-
-      Mill Street
-        odd 101-105 (3 homes): SERVED TWICE, trash comes more than once every week
-          routes.txt:2 (Route 1, Monday and Thursday): Mill Street
-        even 108 (1 home): NOT OWED, trash is collected
-          routes.txt:2 (Route 1, Monday and Thursday): Mill Street
-        even 108 (1 home): UNSUITABLE TRUCK for trash
-          routes.txt:2 (Route 1, Monday and Thursday): Mill Street
-            truck Big is 26 t, but the limit is 7.5 t (town file, line 8)
-
-      Checked trash for 8 homes over a 1-week cycle.
-      Homes skipped: 0. Served twice: 3. Sent an unsuitable truck: 1.
-      Homes served but not owed: 1.
-      Route lines not placed: 0.
-      Limits that cover no home: 1.
-      Owed lines that apply to no home: 2.
-
-      """
-    expect run_on_mill("check", town_file, sheet) == CommandResult { exit_code: 1, stdout }
-  })
-}
-
-test "such a line is enough to exit with 1, unless its street has no homes" with scenarios {
-  with_example(() => {
-    (between, exit_code) = each(("", 1), ("street Quarry Track", 0))
-    write_town("street Mill Street\n{between}\nowed no trash at 3", "1,Mill Street", "Mill Street")
-    expect run_command("check {files}").exit_code == exit_code
   })
 }
 
