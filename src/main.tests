@@ -2,11 +2,6 @@
 import server/scenarios { CommandResult, run_command, start_command, write_file }
 import ./worlds { BusyWorld, World }
 
-const example_town: Str = embed "../example/town.txt"
-const example_addresses: Str = embed "../example/addresses.csv"
-const example_routes: Str = embed "../example/routes.txt"
-const example_report: Str = embed "../example/report.txt"
-
 // What a command finds in its folder. Each of `others` is a file's name and its text.
 pub data Files { town: Text, addresses: Text, routes: Text, others: List<(Text, Text)> = [] }
 
@@ -47,6 +42,17 @@ pub const big_route: Str = "Route 1: trash, Monday, truck Big\n"
 
 pub const eight_homes = address_list([("Mill Street", "101 103 105 102 104 104A 106 108")])
 
+const example_town: Str = embed "../example/town.txt"
+const example_addresses: Str = embed "../example/addresses.csv"
+const example_routes: Str = embed "../example/routes.txt"
+const example_report: Str = embed "../example/report.txt"
+
+pub const example = Files {
+  town: example_town,
+  addresses: example_addresses,
+  routes: example_routes,
+}
+
 const files: Str = "town.txt addresses.csv routes.txt"
 
 fn with_example(scene: fn()) {
@@ -68,22 +74,6 @@ test "the example's faults are reported" with scenarios {
   })
 }
 
-test "sheets are checked together, and alternating weeks make up a weekly service" with scenarios {
-  with_example(() => {
-    write_file("town.txt", "collect trash weekly\ntruck T: 9 t\nstreet Oak Road")
-    write_file("addresses.csv", "number,street\n1,Oak Road")
-    write_file("routes.txt", "A: trash, Monday, truck T, week A\nOak Road")
-    write_file("more.txt", "B: trash, Monday, truck T, week B\nOak Road")
-    expect run_command("check {files} more.txt")
-      == CommandResult { stdout: "Checked trash for 1 home over a 2-week cycle.\nNo faults.\n" }
-
-    // A line that can't be placed is a fault even when no home suffers for it.
-    write_file("stray.txt", "C: trash, Monday, truck T\nElm \u{1b}[2JRoad")
-    result = run_command("check {files} more.txt stray.txt")
-    expect result.exit_code == 1 and result.stdout.contains("called \"Elm \u{fffd}[2JRoad\"")
-  })
-}
-
 test "mistakes in the files are listed together, and nothing is reported" with scenarios {
   with_example(() => {
     write_file("addresses.csv", "number,street\n1,Elm Road")
@@ -95,56 +85,6 @@ test "mistakes in the files are listed together, and nothing is reported" with s
 
       """
     expect run_command("check {files} lost.txt") == CommandResult { exit_code: 2, stderr }
-  })
-}
-
-test "a street's visits are listed for each week of the cycle" with scenarios {
-  with_example(() => {
-    write_file(
-      "routes.txt",
-      """
-        Green: recycling, Friday, truck Mini, week B
-          Cooper Alley from 1 to 3
-          Cooper Alley from 4 to 5
-        Gray: trash, Monday, truck Mini
-          odds on Cooper Alley
-        """,
-    )
-    stdout = """
-      Cooper Alley
-        odd 1-5 (3 homes)
-          week 1: trash on Monday (Gray)
-          week 2: trash on Monday (Gray), recycling on Friday (Green)
-        odd 7 (1 home)
-          week 1: trash on Monday (Gray)
-          week 2: trash on Monday (Gray)
-        even 2 (1 home)
-          week 1: nothing
-          week 2: recycling on Friday (Green)
-        even 6 (1 home)
-          week 1: nothing
-          week 2: nothing
-
-      The visits repeat after 2 weeks.
-
-      """
-    expect run_command("visits {files} --street cooper") == CommandResult { stdout }
-  })
-}
-
-test "visits lists every street and the lines left out, and doesn't guess" with scenarios {
-  with_example(() => {
-    all = run_command("visits {files}").stdout
-    expect all.contains("\"Mill\" is ambiguous")
-    expect all.contains(
-      "Mill Lane\n  odd 1-3 (2 homes)\n    week 1: recycling on Tuesday (Route 3)\n"
-    )
-    expect run_command("visits {files} --street Mill") == CommandResult {
-      exit_code: 2,
-      stderr: "--street \"Mill\" could be Mill Street or Mill Lane\n",
-    }
-
-    expect run_command("visits {files} --street Elm").exit_code == 2
   })
 }
 
@@ -329,84 +269,6 @@ test "a day that's repeated in a heading is refused" with scenarios {
       """
     result = run_on_mill("check", town_file, sheet)
     expect result.exit_code == 2 and result.stdout == "" and result.stderr.contains("twice")
-  })
-}
-
-test "visits follows the days and the exceptions" with scenarios {
-  with_example(() => {
-    town_file = """
-      collect trash every week
-      truck Big: 26 t
-      street Mill Street
-        the bridge at 106
-      """
-    sheet = """
-      Route 1: trash, Friday, Monday and Wednesday, truck Big
-        Mill Street from 101 to 108 except 104, 105 and 200, week B
-      """
-    stdout = """
-      Mill Street
-        odd 101-103 (2 homes)
-          week 1: nothing
-          week 2: trash on Monday (Route 1), trash on Wednesday (Route 1), trash on Friday (Route 1)
-        odd 105 (1 home)
-          week 1: nothing
-          week 2: nothing
-        even 102 (1 home)
-          week 1: nothing
-          week 2: trash on Monday (Route 1), trash on Wednesday (Route 1), trash on Friday (Route 1)
-        even 104-104A (2 homes)
-          week 1: nothing
-          week 2: nothing
-        even 106-108 (2 homes)
-          week 1: nothing
-          week 2: trash on Monday (Route 1), trash on Wednesday (Route 1), trash on Friday (Route 1)
-
-      The visits repeat after 2 weeks.
-
-      """
-    expect run_on_mill("visits", town_file, sheet) == CommandResult { stdout }
-  })
-}
-
-test "a town that's owed two visits a week needs them on just two days" with scenarios {
-  with_example(() => {
-    town_file = """
-      collect trash twice a week
-      truck Big: 26 t
-      street Mill Street
-      """
-    sheet = """
-      Route 1: trash, Thursday and Monday, truck Big
-        odd numbers on Mill Street
-      Route 2: trash, Monday, truck Big
-        even numbers on Mill Street
-        even numbers on Mill Street from 102 to 104
-      Route 3: trash, Saturday, truck Big, week B
-        odd numbers on Mill Street from 105 to the end
-      """
-    stdout = """
-      Mill Street
-        odd 105 (1 home): SERVED TWICE, trash is due twice a week but has a spare visit in week 2 of every 2
-          routes.txt:2 (Route 1, Monday and Thursday): odd numbers on Mill Street
-          routes.txt:7 (Route 3, Saturday): odd numbers on Mill Street from 105 to the end
-        even 102-108 (5 homes): SKIPPED, trash is due twice a week but falls short every week
-          routes.txt:4 (Route 2, Monday): even numbers on Mill Street
-            comes here, but not often enough
-          routes.txt:5 (Route 2, Monday): even numbers on Mill Street from 102 to 104
-            comes here, but not often enough
-          routes.txt:2 (Route 1, Monday and Thursday): odd numbers on Mill Street
-            serves the other side
-        even 102-104A (3 homes): SERVED TWICE, trash is due twice a week but has a spare visit every week
-          routes.txt:4 (Route 2, Monday): even numbers on Mill Street
-          routes.txt:5 (Route 2, Monday): even numbers on Mill Street from 102 to 104
-
-      Checked trash for 8 homes over a 2-week cycle.
-      Homes skipped: 5. Served twice: 4. Sent an unsuitable truck: 0.
-      Route lines not placed: 0.
-
-      """
-    expect run_on_mill("check", town_file, sheet) == CommandResult { exit_code: 1, stdout }
   })
 }
 
