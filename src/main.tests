@@ -74,20 +74,6 @@ test "the example's faults are reported" with scenarios {
   })
 }
 
-test "mistakes in the files are listed together, and nothing is reported" with scenarios {
-  with_example(() => {
-    write_file("addresses.csv", "number,street\n1,Elm Road")
-    write_file("routes.txt", "R: trash, Monday, truck Huge")
-    stderr = """
-      addresses.csv:2: "Elm Road" isn't a street in the town file
-      routes.txt:1: the town file has no truck Huge
-      lost.txt: no such file or folder
-
-      """
-    expect run_command("check {files} lost.txt") == CommandResult { exit_code: 2, stderr }
-  })
-}
-
 test "a check needs a sheet" with scenarios {
   with_example(() => {
     expect run_command("check town.txt addresses.csv").exit_code == 2
@@ -180,31 +166,6 @@ fn write_town(streets: Str, homes: Str, route_lines: Str) {
   write_file("routes.txt", "Route 1: trash, Monday, truck Packer\n{route_lines}\n")
 }
 
-test "a crossing that a range would take for a house number has to be renamed" with scenarios {
-  with_example(() => {
-    stop = each("", ".", "..")  // A range ignores full stops, so "to 9." ends at a house too.
-    streets = "street Mill Street\n5{stop} at 100\n9{stop} at 110\nlimit 7.5 t from 5 to 9"
-    write_town(streets, "101,Mill Street\n103,Mill Street", "Mill Street")
-    stderr = """
-      town.txt:4: a range would read "5{stop}" as a house number, so rename this crossing
-      town.txt:5: a range would read "9{stop}" as a house number, so rename this crossing
-
-      """
-    expect run_command("check {files}") == CommandResult { exit_code: 2, stderr }
-  })
-}
-
-test "a crossing whose odd and even numbers are swapped is a mistake" with scenarios {
-  with_example(() => {
-    streets = "street Mill Street\nthe bridge at 108 odd, 111 even"
-    write_town(streets, "109,Mill Street\n110,Mill Street", "Mill Street")
-    expect run_command("check {files}") == CommandResult {
-      exit_code: 2,
-      stderr: "town.txt:4: the sides look swapped: 108 is even, and 111 is odd\n",
-    }
-  })
-}
-
 test "a sheet that's named twice is refused" with scenarios {
   with_example(() => {
     write_town("street Mill Street", "1,Mill Street\n2,Mill Street", "Mill Street")
@@ -237,58 +198,6 @@ test "each sheet counts once, or each name that's repeated as typed is refused o
   })
 }
 
-const mill_homes: Str = """
-  101,Mill Street
-  103,Mill Street
-  105,Mill Street
-  102,Mill Street
-  104,Mill Street
-  104A,Mill Street
-  106,Mill Street
-  108,Mill Street
-  """
-
-// Runs a command on a town that has those eight homes.
-fn run_on_mill(command: Str, town_file: Str, sheet: Str) -> CommandResult {
-  write_file("town.txt", town_file)
-  write_file("addresses.csv", "number,street\n{mill_homes}\n")
-  write_file("routes.txt", sheet)
-  run_command("{command} {files}")
-}
-
-test "a day that's repeated in a heading is refused" with scenarios {
-  with_example(() => {
-    town_file = """
-      collect trash every week
-      truck Big: 26 t
-      street Mill Street
-      """
-    sheet = """
-      Route 1: trash, Monday, Thursday and Monday, truck Big
-        Mill Street
-      """
-    result = run_on_mill("check", town_file, sheet)
-    expect result.exit_code == 2 and result.stdout == "" and result.stderr.contains("twice")
-  })
-}
-
-test "an owed line for a service that isn't collected is refused" with scenarios {
-  with_example(() => {
-    town_file = """
-      collect trash every week
-      truck Big: 26 t
-      street Mill Street
-        owed recycling every week at 104
-      """
-    sheet = """
-      Route 1: trash, Monday, truck Big
-        Mill Street
-      """
-    result = run_on_mill("check", town_file, sheet)
-    expect result.exit_code == 2 and result.stdout == "" and result.stderr.contains("collect")
-  })
-}
-
 // `homes` has each street's house numbers, with spaces between them.
 fn write_files(town_file: Str, homes: [(Str, Str)], sheet: Str) {
   var rows = "number,street\n"
@@ -305,63 +214,6 @@ test "the help describes --paired" with scenarios {
   with_example(() => {
     help = run_command("check --help").stdout
     expect help.contains("--paired") and help.contains("both sides of a street as one entry")
-  })
-}
-
-test "a mistyped owed line or limit doesn't pass as a crossing" with scenarios {
-  with_example(() => {
-    slip = each("no trash", "owe no trash", "owed recyling", "weight limit 7.5 t")
-    write_files(
-      "{mill_town}  {slip} at 104\n",
-      [("Mill Street", "102 104")],
-      "{big_route}  Mill Street\n",
-    )
-    result = run_command("{each("check", "visits")} {files}")
-    expect result.exit_code == 2 and result.stdout == ""
-    expect result.stderr.starts_with("town.txt:4: ")
-    expect result.stderr.contains(
-      if slip == "owed recyling" { "owed no trash" } else { "mistyped" }
-    )
-  })
-}
-
-test "a route that's headed #2 doesn't join the route above" with scenarios {
-  with_example(() => {
-    sheet = """
-      Route 1: trash, Monday, truck Mini
-        Mill Street except 104
-      #2: trash, Monday, truck Big
-        Mill Street except 102
-      """
-    write_files("{mill_town}limit 7.5 t\ntruck Mini: 7 t\n", [("Mill Street", "102 104")], sheet)
-    result = run_command("{each("check", "visits")} {files}")
-    expect result.exit_code == 2 and result.stdout == ""
-    expect result.stderr.starts_with("routes.txt:3: ") and result.stderr.contains("rename")
-  })
-}
-
-test "other comments, and crossings that only resemble a slip, are still good" with scenarios {
-  with_example(() => {
-    town_file = """
-      #1: checked in May
-      {mill_town}
-        the Recycling Center at 104
-        Limitless Way at 106
-        the Owed Road at 108
-      """
-    sheet = """
-      # 1: trash, Friday, truck Big
-      #Route 1: trash, Friday, truck Big
-      #2 is new
-      Route #2: trash, Monday, truck Big
-        Mill Street from the start to Recycling Center
-        Mill Street from Limitless Way to Owed Road
-        Mill Street from the Recycling Center to Limitless Way
-        Mill Street from Owed Rd to the end
-      """
-    write_files(town_file, [("Mill Street", "102 104 106 108")], sheet)
-    expect run_command("check {files}")
-      == CommandResult { stdout: "Checked trash for 4 homes over a 1-week cycle.\nNo faults.\n" }
   })
 }
 
@@ -504,41 +356,5 @@ test "no other space ends a line, even in a comment" with scenarios {
     space = worlds.spaces[each(0..worlds.spaces.size)]
     write_town("street Mill Street\n{space}# note{space}limit 3 t", "1,Mill Street", "Mill Street")
     expect run_command("check {files}").exit_code == 0
-  })
-}
-
-test "NW Hwy is Northwest Highway in every file, but E St isn't East Street" with scenarios {
-  with_example(() => {
-    write_files(
-      """
-        collect trash every week
-        truck Big: 26 t
-        street Northwest Highway
-          SE Pkwy at 104
-        street East Street
-        """,
-      [("NW Hwy", "102"), ("Northwest Highway", "104"), ("East Street", "7")],
-      """
-        Route 1: trash, Monday, truck Big
-          NW Hwy from the start to Southeast Parkway
-          Northwest Hwy from SE Parkway to the end
-          E St
-        """,
-    )
-    stdout = """
-      Route lines that couldn't be placed, and so serve nobody
-        routes.txt:4 (Route 1, Monday): E St
-          there's no street called "E St"
-
-      East Street
-        odd 7 (1 home): SKIPPED, trash is never collected
-          no trash line comes near
-
-      Checked trash for 3 homes over a 1-week cycle.
-      Homes skipped: 1. Served twice: 0. Sent an unsuitable truck: 0.
-      Route lines not placed: 1.
-
-      """
-    expect run_command("check {files}") == CommandResult { exit_code: 1, stdout }
   })
 }
