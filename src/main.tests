@@ -198,99 +198,10 @@ test "each sheet counts once, or each name that's repeated as typed is refused o
   })
 }
 
-// `homes` has each street's house numbers, with spaces between them.
-fn write_files(town_file: Str, homes: [(Str, Str)], sheet: Str) {
-  var rows = "number,street\n"
-  for (street, numbers) in homes {
-    for number in numbers.words() { rows.add("{number},{street}\n") }
-  }
-
-  write_file("town.txt", town_file)
-  write_file("addresses.csv", rows)
-  write_file("routes.txt", sheet)
-}
-
 test "the help describes --paired" with scenarios {
   with_example(() => {
     help = run_command("check --help").stdout
     expect help.contains("--paired") and help.contains("both sides of a street as one entry")
-  })
-}
-
-test "a full stop doesn't move a limit's end to a crossing" with scenarios {
-  with_example(() => {
-    (crossing, end) = each(("North End at 104", "the end"), ("Highway 104 at 104", "104"))
-    town_file = """
-      collect trash every week
-      truck Big: 26 t
-      truck Mini: 7 t
-      street Mill Street
-        {crossing}
-        limit 7.5 t from 102 to {end}.
-      """
-    sheet = """
-      Route 1: trash, Monday, truck Big
-        Mill Street except 102
-      Route 2: trash, Monday, truck Mini
-        Mill Street except 104
-      """
-    write_files(town_file, [("Mill Street", "102 104")], sheet)
-    stdout = """
-      Mill Street
-        even 104 (1 home): UNSUITABLE TRUCK for trash
-          routes.txt:2 (Route 1, Monday): Mill Street except 102
-            truck Big is 26 t, but the limit is 7.5 t (town file, line 6)
-
-      Checked trash for 2 homes over a 1-week cycle.
-      Homes skipped: 0. Served twice: 0. Sent an unsuitable truck: 1.
-      Route lines not placed: 0.
-
-      """
-    expect run_command("check {files}") == CommandResult { exit_code: 1, stdout }
-  })
-}
-
-test "nor an owed line's or a route line's, which is quoted with it" with scenarios {
-  with_example(() => {
-    town_file = """
-      {mill_town}
-        Highway 104 at 104
-        North End at 106
-        owed trash twice a week from 102 to 104.
-        owed no trash at 108.
-      """
-    sheet = """
-      Route 1: trash, Monday, truck Big
-        Mill Street from 102 to the end., every week
-      Route 2: trash, Thursday, truck Big
-        Mill Street from the start to 102
-      """
-    write_files(town_file, [("Mill Street", "102 104 106 108")], sheet)
-    stdout = """
-      Mill Street
-        even 104 (1 home): SKIPPED, trash is due twice a week but falls short every week
-          routes.txt:2 (Route 1, Monday): Mill Street from 102 to the end., every week
-            comes here, but not often enough
-          routes.txt:4 (Route 2, Thursday): Mill Street from the start to 102
-            stops next to these homes
-        even 108 (1 home): NOT OWED, trash is collected
-          routes.txt:2 (Route 1, Monday): Mill Street from 102 to the end., every week
-
-      Checked trash for 4 homes over a 1-week cycle.
-      Homes skipped: 1. Served twice: 0. Sent an unsuitable truck: 0.
-      Homes served but not owed: 1.
-      Route lines not placed: 0.
-
-      """
-    expect run_command("check {files}") == CommandResult { exit_code: 1, stdout }
-  })
-}
-
-test "a limit or an owed line that's raised is quoted with its full stop" with scenarios {
-  with_example(() => {
-    line = each("limit 7.5 t from 1. to 9.", "owed no trash at 9.")
-    write_town("street Mill Street\n{line}", "102,Mill Street", "Mill Street")
-    expect run_command("check {files}").stdout.contains("(town file, line 4): {line}\n")
   })
 }
 
@@ -316,45 +227,10 @@ test "full stops in a range or after a line change only how it's quoted" (
   })
 }
 
-test "a line that's pasted in with wide or invisible spaces still counts" with scenarios {
-  with_example(() => {
-    limit = "\u{feff}limit\u{202f}7.5\u{202f}t from 200 to 2\u{200b}10"
-    write_files(
-      "{mill_town}\u{2003}owed no trash at 104\n{limit}\n",
-      [("Mill\u{200b} Street", "102"), ("Mill Street", "104")],
-      "{big_route}\u{3000}even\u{2002}numbers on Mill Street\u{200b}\n",
-    )
-    stdout = """
-      Limits that cover no listed home, and so stop no truck
-        Mill Street (town file, line 5): limit 7.5 t from 200 to 210
-
-      Mill Street
-        even 104 (1 home): NOT OWED, trash is collected
-          routes.txt:2 (Route 1, Monday): even numbers on Mill Street
-
-      Checked trash for 2 homes over a 1-week cycle.
-      Homes skipped: 0. Served twice: 0. Sent an unsuitable truck: 0.
-      Homes served but not owed: 1.
-      Route lines not placed: 0.
-      Limits that cover no home: 1.
-
-      """
-    expect run_command("check {files}") == CommandResult { exit_code: 1, stdout }
-  })
-}
-
 test "the kind of space changes nothing, nor do invisible characters" (world: World, seed: u64)
     with scenarios {
   with_example(() => {
     expect check_rewritten(world, file => worlds.with_odd_spaces(file, seed))
       == check_rewritten(world, file => copy file)
-  })
-}
-
-test "no other space ends a line, even in a comment" with scenarios {
-  with_example(() => {
-    space = worlds.spaces[each(0..worlds.spaces.size)]
-    write_town("street Mill Street\n{space}# note{space}limit 3 t", "1,Mill Street", "Mill Street")
-    expect run_command("check {files}").exit_code == 0
   })
 }
