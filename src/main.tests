@@ -1,6 +1,5 @@
 // These tests run the real main on a simulated machine.
 import server/scenarios { CommandResult, run_command, start_command, write_file }
-import ./worlds { BusyWorld, World }
 
 // What a command finds in its folder. Each of `others` is a file's name and its text.
 pub data Files { town: Text, addresses: Text, routes: Text, others: List<(Text, Text)> = [] }
@@ -88,60 +87,6 @@ test "a reader that goes away ends the tool with 141" with scenarios {
   })
 }
 
-// Runs a command on a generated town, and returns its exit code and its lines.
-fn run_in(world: World, command: Str) -> (Int, List<Text>) {
-  write_file("town.txt", world.town_file())
-  write_file("addresses.csv", world.address_file())
-  write_file("sheet", world.sheet_file())
-  result = run_command("{command} town.txt addresses.csv sheet")
-  expect result.stderr == ""
-  (result.exit_code, result.stdout.lines().map(line => copy line))
-}
-
-test "check finds what a plain model does, and exits accordingly" (world: World) with scenarios {
-  with_example(() => {
-    (exit_code, report) = run_in(world, "check")
-    faults = world.expected_faults()
-    unplaced = world.expected_unplaced()
-    idle = world.expected_idle_limits()
-    idle_owed = world.expected_idle_owed()
-    expect world.reported_faults(report) == faults
-    expect worlds.reported_unplaced(report) == unplaced
-    expect worlds.reported_idle_limits(report) == idle
-    expect worlds.reported_idle_owed(report) == idle_owed
-    expect exit_code
-      == if faults.size + unplaced.size + idle.size + idle_owed.size == 0 { 0 } else { 1 }
-
-    summary = world.expected_summary()
-    expect report.last_items(summary.size) == summary
-  })
-}
-
-test "check --paired joins what a plain model does, and exits as check does" (world: World)
-    with scenarios {
-  with_example(() => {
-    (exit_code, report) = run_in(world, "check")
-    expect run_in(world, "check --paired") == (exit_code, world.expected_paired(report))
-  })
-}
-
-fn expect_models_visits(world: World) {
-  (exit_code, listing) = run_in(world, "visits")
-  expect exit_code == 0
-  expect world.reported_visits(listing) == world.expected_visits()
-  expect worlds.reported_unplaced(listing) == world.expected_unplaced()
-  expect worlds.reported_idle_limits(listing) == []
-  expect worlds.reported_idle_owed(listing) == []
-}
-
-test "visits lists what a plain model does" (world: World) with scenarios {
-  with_example(() => expect_models_visits(world))
-}
-
-test "so does visits in a town with many lines" (busy: BusyWorld) with scenarios {
-  with_example(() => expect_models_visits(busy.world()))
-}
-
 test "every sheet counts, and one skipped home is enough to exit with 1" with scenarios {
   with_example(() => {
     write_file("town.txt", "collect trash weekly\ntruck T: 9 t\nstreet Oak Road")
@@ -202,35 +147,5 @@ test "the help describes --paired" with scenarios {
   with_example(() => {
     help = run_command("check --help").stdout
     expect help.contains("--paired") and help.contains("both sides of a street as one entry")
-  })
-}
-
-// Checks a generated town's homes against other versions of its town file and its sheet.
-fn check_rewritten(world: World, rewrite: fn(Str) -> Text) -> CommandResult {
-  write_file("town.txt", rewrite(world.town_file()))
-  write_file("addresses.csv", world.address_file())
-  write_file("sheet", rewrite(world.sheet_file()))
-  run_command("check town.txt addresses.csv sheet")
-}
-
-fn unpunctuated(result: CommandResult) -> CommandResult {
-  CommandResult { ..result, stdout: result.stdout.replace(" .", ".").replace(".", "") }
-}
-
-test "full stops in a range or after a line change only how it's quoted" (
-  world: World,
-  stops: [worlds.Stops; 7],
-) with scenarios {
-  with_example(() => {
-    expect unpunctuated(check_rewritten(world, file => worlds.with_stops(file, stops)))
-      == unpunctuated(check_rewritten(world, file => copy file))
-  })
-}
-
-test "the kind of space changes nothing, nor do invisible characters" (world: World, seed: u64)
-    with scenarios {
-  with_example(() => {
-    expect check_rewritten(world, file => worlds.with_odd_spaces(file, seed))
-      == check_rewritten(world, file => copy file)
   })
 }

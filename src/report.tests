@@ -11,7 +11,7 @@ fn report_on(
   sample = town.read(town_file)
   checked = Survey {
     frontages: addresses.read(address_file, sample.street_names()),
-    plan: plan.make(sample, sheets.read("sheet", sheet_file, sample)),
+    plan: plan.make(sample, sheets.read("routes.txt", sheet_file, sample)),
     town: sample,
   }
 

@@ -388,7 +388,7 @@ fn Job.citation(self) -> Text {
   is_assumed =
     @interval() > 1 and (@entry.weeks.first_week() else @heading.weeks.first_week()) is none
   note = if is_assumed { ", assumed to start in week 1" } else { "" }
-  "sheet:{@line_number} ({@route}, {@heading.days.shown}{note}): {@entry.line()}"
+  "routes.txt:{@line_number} ({@route}, {@heading.days.shown}{note}): {@entry.line()}"
 }
 
 // Block 0 lies between landmarks 0 and 1.
@@ -652,7 +652,7 @@ pub fn World.expected_unplaced(self) -> List<Text> {
 }
 
 pub fn reported_unplaced(output: [Text]) -> List<Text> {
-  output.filter(line => line.starts_with("  sheet:")).map(line => copy line.trim())
+  output.filter(line => line.starts_with("  routes.txt:")).map(line => copy line.trim())
 }
 
 // Returns the limits that miss every home of a street that has some, as they should be quoted.
