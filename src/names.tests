@@ -137,7 +137,7 @@ test "a direction of two letters is its full word anywhere, but a lone letter is
   )
 }
 
-test "so it is in a district, and in a name that's shortened" {
+test "NE, NW, SE and SW match their full words in a district and in a shortened name" {
   (short, full) =
     each(("NE", "Northeast"), ("NW", "Northwest"), ("SE", "Southeast"), ("SW", "Southwest"))
   expect search("Elm Cres ({short} end)", ["Elm Crescent ({full} end)"]) == :one(0)
@@ -281,7 +281,7 @@ test "a search of a town agrees with the model" (picks: List<u16>) {
   expect_models_searches(picks.map(pick => signs[Int(pick) % signs.size]))
 }
 
-test "so does a search of a landmark and any one street" {
+test "a search of a landmark and any one street agrees with the model" {
   for street in signs {
     expect_models_searches([landmark("", "Park", "(Docks)"), street])
   }

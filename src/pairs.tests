@@ -19,7 +19,7 @@ test "runs that overlap are joined, from the lowest number to the highest" {
   expect joined([2, 3, 3, 4], [1, 5]) == "both sides 2-4 (4 homes)"
 }
 
-test "so are runs that follow on, whichever side is first" {
+test "runs that follow on are joined, whichever side is first" {
   expect joined([7, 8], [6, 9]) == "both sides 7-8 (2 homes)"
   expect joined([8, 9], [7, 10]) == "both sides 8-9 (2 homes)"
 }

@@ -66,6 +66,6 @@ test "a range ends at the crossing that it names, unless the name was taken" {
   expect_found_or_refused(each("0", "start", "Start", "end", "END", "bridge"))
 }
 
-test "so does a range to a crossing with a number in its name" (number: u32) {
+test "a range ends at a crossing with a number in its name, or it was refused" (number: u32) {
   expect_found_or_refused("{number}")
 }

@@ -37,7 +37,7 @@ test "the report names just the homes, weeks and lines that a plain model does" 
   expect_models_report(world)
 }
 
-test "so does the report on a town with many lines" (busy: BusyWorld) {
+test "the report on a town with many lines names just what a plain model does" (busy: BusyWorld) {
   expect_models_report(busy.world())
 }
 
@@ -51,7 +51,7 @@ test "the runs that are paired are a plain model's, and no other line changes" (
   expect_models_pairs(busy.world())
 }
 
-test "so they are on a street with many runs that read alike" (patchy: PatchyWorld) {
+test "a street with many runs that read alike is paired as in a plain model" (patchy: PatchyWorld) {
   expect_models_pairs(patchy.world())
 }
 

@@ -26,7 +26,7 @@ test "a home can be due up to seven visits a week, which isn't a choice of weeks
   expect read_timing("twice a week") is none
 }
 
-test "other phrases are refused" {
+test "a phrase that isn't a choice of weeks is refused" {
   phrase = each(
     "",
     "monthly",

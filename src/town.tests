@@ -54,7 +54,7 @@ test "a crossing whose name starts with Street doesn't take the limits below it"
     == [("Mill Street", 1, 1), ("Stop at Joe's", 1, 0)]
 }
 
-test "a slip in such a crossing's numbers is a mistake, and doesn't begin a street" {
+test "a slip in the numbers of a crossing called Street Road is a mistake, and begins no street" {
   expect mistakes_in("{start}Street Road at 111 odd\nlimit 3 t")
     == [`4: expected numbers such as "at 100" or "at 141 odd, 128 even"`]
 }
