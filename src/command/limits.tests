@@ -77,3 +77,36 @@ test "limits that cover no home come after the unplaced lines and before the str
     """
   expect files.run("check {paths}") == CommandResult { exit_code: 1, stdout }
 }
+
+test "a truck is compared exactly with a limit in other units" {
+  town = """
+    collect trash every week
+    truck Big: 8 ft wide, 13 tons
+    street Mill Street
+      limit 26000 lb
+      limit 2.438 m wide on the odd side from 1 to 3
+      limit 2.439 m wide from 5 to the end
+      limit 11793 kg on the even side
+    """
+  routes = """
+    Route 1: trash, Monday, truck Big
+      Mill Street
+    """
+  addresses = address_list([("Mill Street", "1 3 5 2")])
+  files = Files { town, addresses, routes }
+  stdout = """
+    Mill Street
+      odd 1-3 (2 homes): UNSUITABLE TRUCK for trash
+        routes.txt:2 (Route 1, Monday): Mill Street
+          truck Big is 8 ft wide, but the limit is 2.438 m wide (town file, line 5)
+      even 2 (1 home): UNSUITABLE TRUCK for trash
+        routes.txt:2 (Route 1, Monday): Mill Street
+          truck Big is 13 tons, but the limit is 11793 kg (town file, line 7)
+
+    Checked trash for 4 homes over a 1-week cycle.
+    Homes skipped: 0. Served twice: 0. Sent an unsuitable truck: 3.
+    Route lines not placed: 0.
+
+    """
+  expect files.run("check {paths}") == CommandResult { exit_code: 1, stdout }
+}

@@ -184,3 +184,28 @@ test "an owed line that wins at no home exits with 1, unless its street has no h
 
   expect files.run("check {paths}").exit_code == exit_code
 }
+
+test "an owed line for 104 covers 104A too, and a street with no homes is never mentioned" {
+  town = """
+    collect trash every week
+    truck Big: 26 t
+    street Mill Street
+      owed no trash at 104
+    street Quarry Track
+      limit 3 t
+      owed trash twice a week
+    """
+  routes = """
+    Route 1: trash, Monday, truck Big
+      Mill Street except 104
+      Quarry Track
+    """
+  addresses = address_list([("Mill Street", "102 104 104A")])
+  files = Files { town, addresses, routes }
+  stdout = """
+    Checked trash for 3 homes over a 1-week cycle.
+    No faults.
+
+    """
+  expect files.run("check {paths}") == CommandResult { stdout }
+}

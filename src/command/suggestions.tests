@@ -86,3 +86,36 @@ test "a street's own nearby lines come before a namesake's" {
     """
   expect files.run("check {paths}") == CommandResult { exit_code: 1, stdout }
 }
+
+test "a spreadsheet's flats and halves share a run, with the nearest line suggested first" {
+  town = """
+    collect trash every week
+    truck Big: 26 t
+    street Mill Street
+    """
+  routes = """
+    Route 1: trash, Monday, truck Big
+      Mill Street from 18 to the end
+      Mill Street from 16 to 14
+    """
+  rows = [
+    "Flat;Street;NUMBER", ";Mill St;12 1/2", ";Mill St;12-a", "1;Mill St;12", "2;Mill St;12", ";;",
+    ";Mill St;14", ";Mill St;16", ";Mill St;18",
+  ]
+  addresses = "{rows.join("\r\n")}\r\n"
+  files = Files { town, addresses, routes }
+  stdout = """
+    Mill Street
+      even 12-12½ (4 homes): SKIPPED, trash is never collected
+        routes.txt:3 (Route 1, Monday): Mill Street from 16 to 14
+          stops next to these homes
+        routes.txt:2 (Route 1, Monday): Mill Street from 18 to the end
+          stops 2 homes away
+
+    Checked trash for 7 homes over a 1-week cycle.
+    Homes skipped: 4. Served twice: 0. Sent an unsuitable truck: 0.
+    Route lines not placed: 0.
+
+    """
+  expect files.run("check {paths}") == CommandResult { exit_code: 1, stdout }
+}

@@ -1,6 +1,6 @@
 // What `visits` prints.
 import server/scenarios { CommandResult }
-import ../main { Files, eight_homes, example, paths }
+import ../main { Files, address_list, eight_homes, example, paths }
 
 with scenarios
 
@@ -82,4 +82,47 @@ test "visits follows the days and the exceptions" {
 
     """
   expect files.run("visits {paths}") == CommandResult { stdout }
+}
+
+test "--street needs a district to tell two streets of one name apart" {
+  town = """
+    collect trash every week
+    collect recycling every third week
+    truck Big: 26 t
+    street High Street (Docks)
+    street High Street (Hill)
+    """
+  routes = """
+    Route 1: trash, Monday, truck Big
+      High Street (Docks)
+      High Street (Hill)
+    Route 2: recycling, Friday, truck Big, every third week starting week 2
+      High St (Docks) from 3 to the end
+    """
+  addresses = address_list([
+    ("High St (Docks)", "1"),
+    ("High Street (Docks)", "3"),
+    ("High Street (Hill)", "2"),
+  ])
+  files = Files { town, addresses, routes }
+  stdout = """
+    High Street (Docks)
+      odd 1 (1 home)
+        week 1: trash on Monday (Route 1)
+        week 2: trash on Monday (Route 1)
+        week 3: trash on Monday (Route 1)
+      odd 3 (1 home)
+        week 1: trash on Monday (Route 1)
+        week 2: trash on Monday (Route 1), recycling on Friday (Route 2)
+        week 3: trash on Monday (Route 1)
+
+    The visits repeat after 3 weeks.
+
+    """
+  expect files.run("visits {paths} --street 'High (docks)'") == CommandResult { stdout }
+
+  expect files.run("visits {paths} --street 'High Street'") == CommandResult {
+    exit_code: 2,
+    stderr: "--street \"High Street\" could be High Street (Docks) or High Street (Hill)\n",
+  }
 }

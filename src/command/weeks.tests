@@ -1,6 +1,6 @@
 // What `check` says of the weeks and the days that trucks come.
 import server/scenarios { CommandResult }
-import ../main { Files, eight_homes, paths }
+import ../main { Files, address_list, eight_homes, paths }
 
 with scenarios
 
@@ -61,4 +61,49 @@ test "a town that's owed two visits a week needs them on just two days" {
 
     """
   expect files.run("check {paths}") == CommandResult { exit_code: 1, stdout }
+}
+
+test "a line that doesn't name its week is assumed to start in week 1, and is quoted so" {
+  town = """
+    collect trash every week
+    truck Big: 26 t
+    street Mill Street
+    """
+  north = """
+    Route 1: trash, Monday, truck Big, every other week
+      Mill Street
+    """
+  south = """
+    Route 2: trash, Thursday, truck Big
+      Mill Street from 1 to 1, week B
+      Mill Street from 3 to 3, week A
+    """
+  addresses = address_list([("Mill Street", "1 3")])
+  files = Files {
+    town,
+    addresses,
+    routes: "",
+    others: [("north.txt", north), ("south.txt", south)],
+  }
+
+  stdout = """
+    Mill Street
+      odd 3 (1 home): SKIPPED, trash is due every week but comes only in week 1 of every 2
+        north.txt:2 (Route 1, Monday, assumed to start in week 1): Mill Street
+          comes here, but not often enough
+        south.txt:3 (Route 2, Thursday): Mill Street from 3 to 3, week A
+          comes here, but not often enough
+        south.txt:2 (Route 2, Thursday): Mill Street from 1 to 1, week B
+          stops next to these homes
+      odd 3 (1 home): SERVED TWICE, trash comes more than once in week 1 of every 2
+        north.txt:2 (Route 1, Monday, assumed to start in week 1): Mill Street
+        south.txt:3 (Route 2, Thursday): Mill Street from 3 to 3, week A
+
+    Checked trash for 2 homes over a 2-week cycle.
+    Homes skipped: 1. Served twice: 1. Sent an unsuitable truck: 0.
+    Route lines not placed: 0.
+
+    """
+  expect files.run("check town.txt addresses.csv north.txt south.txt")
+    == CommandResult { exit_code: 1, stdout }
 }
