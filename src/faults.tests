@@ -1,7 +1,8 @@
 import ./sheets
+import ./town_file
 
 fn sample() -> town.Town {
-  town.read("""
+  town_file.read("""
     collect trash weekly
     collect recycling every other week
     truck Big: 26 t, 2.5 m wide

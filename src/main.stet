@@ -11,6 +11,7 @@ import ./report
 import ./sheets { RouteLine }
 import ./survey { IdleOwed, Survey }
 import ./town { Town }
+import ./town_file
 
 // Checks garbage route sheets against the address list.
 data Options { command: Command }
@@ -50,9 +51,9 @@ fn load<T: Owned>(file: cli.File, parse: fn(Str) -> T fails BadFile) -> T {
   }
 }
 
-fn refuse_repeats(sheet_files: [cli.File]) {
+fn refuse_repeats(sheet_paths: [cli.File]) {
   var counts = Map<Text, Int>(), messages = List<Text>()
-  for file in sheet_files { counts.increment(file.text()) }
+  for file in sheet_paths { counts.increment(file.text()) }
   for name, count in counts {
     if count > 1 { messages.push("{name}: this sheet is named twice") }
   }
@@ -60,18 +61,18 @@ fn refuse_repeats(sheet_files: [cli.File]) {
   if not messages.is_empty() { fail BadInput { messages } }
 }
 
-fn read_survey(town_file: cli.File, address_file: cli.File, sheet_files: [cli.File]) -> Survey {
-  refuse_repeats(sheet_files)
-  the_town = load(town_file, text => town.read(text))
+fn read_survey(town_path: cli.File, address_path: cli.File, sheet_paths: [cli.File]) -> Survey {
+  refuse_repeats(sheet_paths)
+  the_town = load(town_path, text => town_file.read(text))
 
   // The other files depend only on the town's, so the mistakes in all of them are given together.
   var messages = List<Text>(), lines = List<RouteLine>()
-  frontages = load(address_file, text => addresses.read(text, the_town.street_names())) catch bad {
+  frontages = load(address_path, text => addresses.read(text, the_town.street_names())) catch bad {
     messages += bad.messages
     []
   }
 
-  for file in sheet_files {
+  for file in sheet_paths {
     lines += load(file, text => sheets.read(file.text(), text, the_town)) catch bad {
       messages += bad.messages
       []
@@ -86,10 +87,10 @@ data Outcome { lines: List<Text>, exit_code: u8 }
 
 fn run(command: Command) -> Outcome {
   match command {
-    :check(town_file, address_file, sheet_files, options) =>
-      check(read_survey(town_file, address_file, sheet_files), options.paired)
-    :visits(town_file, address_file, sheet_files, options) => {
-      survey = read_survey(town_file, address_file, sheet_files)
+    :check(town_path, address_path, sheet_paths, options) =>
+      check(read_survey(town_path, address_path, sheet_paths), options.paired)
+    :visits(town_path, address_path, sheet_paths, options) => {
+      survey = read_survey(town_path, address_path, sheet_paths)
       street = options.street.map(name => choose_street(name, survey.town))
       Outcome { lines: calendar.lines(survey, street), exit_code: 0 }
     }

@@ -2,9 +2,10 @@ import random
 import ./addresses { Home }
 import ./plan
 import ./sheets
+import ./town_file
 
 fn survey_of(streets: Str, lines: Str) -> Survey {
-  sample = town.read("collect trash weekly\ncollect recycling weekly\ntruck T: 9 t\n{streets}")
+  sample = town_file.read("collect trash weekly\ncollect recycling weekly\ntruck T: 9 t\n{streets}")
   sheet = sheets.read("sheet", "R: trash, Monday, truck T\n{lines}", sample)
   Survey { town: sample, frontages: [], plan: plan.make(sample, sheet) }
 }

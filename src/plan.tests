@@ -1,5 +1,7 @@
+import ./town_file
+
 fn plan_of(lines: Str) -> Plan {
-  sample = town.read("""
+  sample = town_file.read("""
     collect trash weekly
     truck Big: 26 t
     street Mill Street
@@ -42,7 +44,7 @@ test "the cycle is as long as it takes every line to repeat" {
 
 // Returns where a line from the start to `name` ends, on a street that has these crossings.
 fn end_called(name: Str, crossings: Str) -> stretches.End? {
-  sample = town.read("collect trash weekly\ntruck Big: 26 t\nstreet Mill Street\n{crossings}")
+  sample = town_file.read("collect trash weekly\ntruck Big: 26 t\nstreet Mill Street\n{crossings}")
   sheet = "R: trash, Monday, truck Big\nMill Street from the start to {name}"
   make(sample, sheets.read("sheet", sheet, sample)).passes[0].first()?.stretch.high
 }

@@ -1,17 +1,18 @@
 import ./addresses
 import ./sheets
+import ./town_file
 import ./worlds { BusyWorld, PatchyWorld, World }
 
 fn report_on(
-  town_file: Str,
-  address_file: Str,
-  sheet_file: Str,
+  town_text: Str,
+  address_text: Str,
+  sheet_text: Str,
   is_paired: Bool = false,
 ) -> List<Text> {
-  sample = town.read(town_file)
+  sample = town_file.read(town_text)
   checked = Survey {
-    frontages: addresses.read(address_file, sample.street_names()),
-    plan: plan.make(sample, sheets.read("routes.txt", sheet_file, sample)),
+    frontages: addresses.read(address_text, sample.street_names()),
+    plan: plan.make(sample, sheets.read("routes.txt", sheet_text, sample)),
     town: sample,
   }
 

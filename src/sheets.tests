@@ -1,5 +1,7 @@
+import ./town_file
+
 fn read_sheet(file: Str) -> List<RouteLine> {
-  read("sheet", file, town.read("collect trash weekly\ntruck Big: 26 t\ntruck Mini: 3 t"))
+  read("sheet", file, town_file.read("collect trash weekly\ntruck Big: 26 t\ntruck Mini: 3 t"))
 }
 
 fn mistakes_in(file: Str) -> List<Text> {

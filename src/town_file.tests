@@ -1,3 +1,6 @@
+import ./schedule { Due }
+import ./stretches { HouseNumber, Stretch }
+
 const start: Str = "collect trash every week\ntruck Big: 26 t\nstreet Mill Street\n"
 
 fn mistakes_in(file: Str) -> List<Text> {
