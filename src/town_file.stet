@@ -5,21 +5,26 @@ import unicode
 import ./names { Name }
 import ./phrases { Mistake, Unreadable }
 import ./schedule
-import ./stretches { Boundary, Crossing, Range, Sides }
+import ./stretches { Boundary, Crossing, Range, Sides, Stretch }
 import ./town { Limit, Owed, Promise, Service, Street, Town }
 import ./trucks { Measure }
 
-// A limit waits until the file ends, since it may name crossings and affect trucks that come later.
-data WrittenLimit { street: Size, most: Measure, sides: Sides, range: Range, line: phrases.Line }
+// A limit or an owed line waits until the file ends, since the crossings, trucks and `collect` line
+// that it depends on may come later. `rule` is the most that's allowed, or what's promised.
+data Written<T> { rule: T, street: Size, sides: Sides, range: Range, line: phrases.Line }
 
-// So does an owed line, whose crossings and `collect` line may come later.
-data WrittenOwed { street: Size, promise: Promise, sides: Sides, range: Range, line: phrases.Line }
+fn Written.locate(self, town: Town) -> Stretch {
+  street = town.streets[@street]
+  @range.locate(@sides, street.crossings) catch lost {
+    fail Unreadable { why: lost.explain(street.name) }
+  }
+}
 
 type Reader {
   town: Town = Town {},
   street_lines: List<Int> = [],  // where each street was declared
-  limits: List<WrittenLimit> = [],
-  owed: List<WrittenOwed> = [],
+  limits: List<Written<Measure>> = [],
+  owed: List<Written<Promise>> = [],
 }
 
 // Fails with every mistake in the file.
@@ -244,12 +249,12 @@ fn read_boundary(text: Str) -> Boundary? {
 }
 
 // Reads "7.5 t" or "2 m wide on the odd side from 1 to the bridge".
-fn read_limit(text: Str, street: Size, line: phrases.Line) -> WrittenLimit {
+fn read_limit(text: Str, street: Size, line: phrases.Line) -> Written<Measure> {
   claim if succeeds { result.street == street and result.line == line }
 
   (before, range) = stretches.split_range(text)
   (measure, sides) = split_sides(before)
-  WrittenLimit { street, most: trucks.read_measure(measure), sides, range, line }
+  Written { rule: trucks.read_measure(measure), street, sides, range, line }
 }
 
 // Takes "on the odd side" off the end of a phrase.
@@ -260,7 +265,7 @@ fn split_sides(phrase: Str) -> (Text, Sides) {
   (before, sides)
 }
 
-fn add_limits(edit town: Town, limits: [WrittenLimit], edit mistakes: List<Mistake>) {
+fn add_limits(edit town: Town, limits: [Written<Measure>], edit mistakes: List<Mistake>) {
   claim mistakes.size >= (old mistakes).size
   claim if limit_count(old town) == 0 { gives_limited_sizes(town) }
   claim if mistakes.is_empty() {
@@ -274,32 +279,32 @@ fn add_limits(edit town: Town, limits: [WrittenLimit], edit mistakes: List<Mista
   }
 }
 
-fn add_limit(edit town: Town, written: WrittenLimit) {
+fn add_limit(edit town: Town, written: Written<Measure>) {
   claim if gives_limited_sizes(old town) { gives_limited_sizes(town) }
 
   // Without this, a truck whose size is unknown would pass for one that fits.
-  dimension = written.most.dimension
+  dimension = written.rule.dimension
   if town.trucks.first_where(truck => truck.measure(dimension) is none) is some(truck) {
     fail Unreadable { why: "this limits {dimension.name}, which truck {truck.name} doesn't give" }
   }
 
-  edit street = town.streets[written.street]
-  stretch = written.range.locate(written.sides, street.crossings) catch lost {
-    fail Unreadable { why: lost.explain(street.name) }
-  }
-
-  street.limits.push(Limit { most: written.most, stretch, line: written.line })
+  stretch = written.locate(town)
+  town.streets[written.street].limits.push(Limit {
+    most: written.rule,
+    stretch,
+    line: written.line,
+  })
 }
 
 // Reads "trash twice a week on the even side from 100 to the bridge" or "no trash at 104".
-fn read_owed(text: Str, street: Size, line: phrases.Line) -> WrittenOwed {
+fn read_owed(text: Str, street: Size, line: phrases.Line) -> Written<Promise> {
   (before, range) = split_range_or_house(text)
   (what, sides) = split_sides(before)
   promise = read_owed_promise(what) else fail Unreadable {
     why: "expected a line such as \"owed trash twice a week\" or \"owed no trash at 104\"",
   }
 
-  WrittenOwed { street, promise, sides, range, line }
+  Written { rule: promise, street, sides, range, line }
 }
 
 fn read_owed_promise(text: Str) -> Promise? {
@@ -319,22 +324,22 @@ fn split_range_or_house(phrase: Str) -> (Text, Range) {
   (rest, range)
 }
 
-fn add_owed_lines(edit town: Town, lines: [WrittenOwed], edit mistakes: List<Mistake>) {
+fn add_owed_lines(edit town: Town, lines: [Written<Promise>], edit mistakes: List<Mistake>) {
   for written in lines {
     add_owed(edit town, written) catch e { mistakes.push(e.at(written.line.number)) }
   }
 }
 
-fn add_owed(edit town: Town, written: WrittenOwed) {
-  service = written.promise.service
+fn add_owed(edit town: Town, written: Written<Promise>) {
+  service = written.rule.service
   if not town.collects(service) {
     fail Unreadable { why: "there's no \"collect\" line for {service.name}" }
   }
 
-  edit street = town.streets[written.street]
-  stretch = written.range.locate(written.sides, street.crossings) catch lost {
-    fail Unreadable { why: lost.explain(street.name) }
-  }
-
-  street.owed.push(Owed { promise: written.promise, stretch, line: written.line })
+  stretch = written.locate(town)
+  town.streets[written.street].owed.push(Owed {
+    promise: written.rule,
+    stretch,
+    line: written.line,
+  })
 }

@@ -6,7 +6,7 @@ spec fn is_limit(line: phrases.Line) -> Bool { classify(line.text) is :limit(_) 
 spec fn is_street(line: phrases.Line) -> Bool { classify(line.text) is :street(_) }
 
 // The limit that's written at `at`, for the last street that's declared above it.
-spec fn limit_at(lines: [phrases.Line], at: Int) -> WrittenLimit? {
+spec fn limit_at(lines: [phrases.Line], at: Int) -> Written<Measure>? {
   opaque
   line = try lines.get(at)
   street = try Size.of(lines[..at].count(above => is_street(above)) - 1)
@@ -19,10 +19,10 @@ spec fn limit_at(lines: [phrases.Line], at: Int) -> WrittenLimit? {
 
 spec fn limit_count(town: Town) -> Int { town.streets.sum(street => street.limits.size) }
 
-spec fn has_limit(town: Town, written: WrittenLimit) -> Bool {
+spec fn has_limit(town: Town, written: Written<Measure>) -> Bool {
   street = town.streets.get(written.street) else return false
   written.range.locate(written.sides, street.crossings) returns stretch
-    and street.limits.has(Limit { most: written.most, stretch, line: written.line })
+    and street.limits.has(Limit { most: written.rule, stretch, line: written.line })
 }
 
 spec fn gives_limited_sizes(town: Town) -> Bool {
