@@ -104,20 +104,31 @@ fn read_lines(lines: [phrases.Line], edit mistakes: List<Mistake>) -> Reader {
 type Entry = promise(Text) | truck(Text) | street(Text) | limit(Text) | owed(Text) | crossing(Text)
 
 fn classify(text: Str) -> Entry {
-  if phrases.after(text, "collect") is some(rest) { return :promise(rest) }
-  if phrases.after(text, "truck") is some(rest) { return :truck(rest) }
+  match split_keyword(without_ignored_stops(text)) {
+    ("collect", some(rest)) => :promise(rest)
+    ("truck", some(rest)) => :truck(rest)
 
-  // The first word alone decides, so that a slip such as "owed recyling at 104" isn't a crossing.
-  (first, after_first) = phrases.without_stops(text).cut(' ')
-  if first.lower_ascii() == "limit" { return :limit(after_first else "") }
-  if first.lower_ascii() == "owed" { return :owed(after_first else "") }
+    // The first word alone decides, so that a slip such as "owed recyling at 104" isn't a crossing.
+    ("limit", rest) => :limit(rest else "")
+    ("owed", rest) => :owed(rest else "")
 
-  // If "Street Road at 100" began a street, that would take the limits below it from the real one.
-  if phrases.after(text, "street") is some(rest) and not looks_like_crossing(text) {
-    return :street(rest)
+    // If "Street Road at 100" began a street, it would take the limits below it from the real one.
+    ("street", some(rest)) if not looks_like_crossing(text) => :street(rest)
+    else => :crossing(text)
   }
+}
 
-  :crossing(text)
+// Returns the first word in lower case, and any text after it.
+fn split_keyword(text: Str) -> (Text, Str?) {
+  (first, rest) = text.cut(' ')
+  (first.lower_ascii(), rest)
+}
+
+// A limit or an owed line means the same without the full stops that it ends with. Any other line
+// keeps them, as "street Mill St." does in its name.
+fn without_ignored_stops(text: Str) -> Str {
+  bare = phrases.without_stops(text)
+  if split_keyword(bare).0 is "limit" | "owed" { bare } else { text }
 }
 
 fn Reader.read_line(edit self, line: phrases.Line) {

@@ -265,3 +265,12 @@ test "a line that begins with Owed or Limit has that kind's messages, however it
   expect mistakes_in("{start}{each("limit", "LIMIT")}{rest}") is [only]
     and only.contains("isn't a size")
 }
+
+test "only a limit or an owed line loses the full stops at its end" {
+  stops = each(".", " .", ". .")
+  line = each("limit 3 t", "owed no trash", "limit", "owed")
+  expect mistakes_in("{start}{line}{stops}") == mistakes_in("{start}{line}")
+  expect read("{start}street Oak Rd{stops}").streets[1].name.text == "Oak Rd{stops}"
+  expect mistakes_in("{start}{each("collect recycling weekly", "truck Mini: 3 t")}{stops}").size
+    == 1
+}
