@@ -46,10 +46,10 @@ pub fn read(file: Str, streets: [Name]) -> List<Frontage> {
     fail BadFile { mistakes: [Mistake { line_number: e.line, why: "{e.kind.message()}" }] }
   }
 
-  split_sides(by_street)
+  frontages_of(by_street)
 }
 
-fn split_sides(by_street: [List<Home>]) -> List<Frontage> {
+fn frontages_of(by_street: [List<Home>]) -> List<Frontage> {
   // Every home is on a frontage of its own street, and the frontages have no more than those.
   claim every street, homes in by_street {
     every home in homes {

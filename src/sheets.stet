@@ -132,7 +132,7 @@ fn read_line(source: Str, text: Str, route: Route) -> RouteLine {
   (place, weeks) = rest.cut(',')
   timing = if weeks is some(phrase) { read_weeks(phrase.trim()) } else { route.timing }
   (sides_and_street, range) = stretches.split_range(place.trim())
-  (sides, street) = split_sides(sides_and_street)
+  (sides, street) = split_leading_sides(sides_and_street)
   RouteLine {
     source,
     text,
@@ -179,7 +179,8 @@ fn read_weeks(phrase: Str) -> Timing {
   }
 }
 
-fn split_sides(phrase: Str) -> (Sides, Text) {
+// Takes "odd numbers on" or "both sides of" off the start of a phrase.
+fn split_leading_sides(phrase: Str) -> (Sides, Text) {
   for keyword in ["on", "of"] {
     if phrases.around(phrase, keyword) is some((before, street))
         and stretches.read_sides(before) is some(sides) {

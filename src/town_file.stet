@@ -264,12 +264,12 @@ fn read_limit(text: Str, street: Size, line: phrases.Line) -> Written<Measure> {
   claim if succeeds { result.street == street and result.line == line }
 
   (before, range) = stretches.split_range(text)
-  (measure, sides) = split_sides(before)
+  (measure, sides) = split_trailing_sides(before)
   Written { rule: trucks.read_measure(measure), street, sides, range, line }
 }
 
 // Takes "on the odd side" off the end of a phrase.
-fn split_sides(phrase: Str) -> (Text, Sides) {
+fn split_trailing_sides(phrase: Str) -> (Text, Sides) {
   (before, sides_text) = phrases.around(phrase, "on") else return (phrase, :both)
   sides = stretches.read_sides(sides_text)
     else fail Unreadable { why: "expected \"on the odd side\" or \"on the even side\"" }
@@ -310,7 +310,7 @@ fn add_limit(edit town: Town, written: Written<Measure>) {
 // Reads "trash twice a week on the even side from 100 to the bridge" or "no trash at 104".
 fn read_owed(text: Str, street: Size, line: phrases.Line) -> Written<Promise> {
   (before, range) = split_range_or_house(text)
-  (what, sides) = split_sides(before)
+  (what, sides) = split_trailing_sides(before)
   promise = read_owed_promise(what) else fail Unreadable {
     why: "expected a line such as \"owed trash twice a week\" or \"owed no trash at 104\"",
   }
