@@ -9,7 +9,7 @@ import ./phrases { BadFile }
 import ./plan
 import ./report
 import ./sheets { RouteLine }
-import ./survey { IdleOwed, Survey }
+import ./survey { IdleLine, Survey }
 import ./town { Town }
 import ./town_file
 
@@ -99,17 +99,15 @@ fn run(command: Command) -> Outcome {
 
 fn check(survey: Survey, is_paired: Bool) -> Outcome {
   // A town never passes while a limit misses every home of its street.
-  claim every at, street in survey.town.streets {
-    every limit in street.limits {
-      if survey.is_idle(at, limit) {
-        result.exit_code == 1 and result.lines.last() != "No faults."
-      }
+  claim every idle: IdleLine {
+    if survey.is_idle_limit(idle.street, idle.at) {
+      result.exit_code == 1 and result.lines.last() != "No faults."
     }
   }
 
   // Nor while an owed line wins at none.
-  claim every idle: IdleOwed {
-    if survey.is_idle_owed(idle.street, idle.owed) {
+  claim every idle: IdleLine {
+    if survey.is_idle_owed(idle.street, idle.at) {
       result.exit_code == 1 and result.lines.last() != "No faults."
     }
   }

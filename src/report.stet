@@ -8,15 +8,15 @@ import ./phrases
 import ./plan { Pass, Unplaced }
 import ./schedule { Weeks }
 import ./sheets { RouteLine }
-import ./survey { Finding, IdleLimit, IdleOwed, Survey }
+import ./survey { Finding, IdleLine, Survey }
 import ./town { Service, Street, Town }
 import ./typos
 
 pub fn lines(
   survey: Survey,
   findings: [Finding],
-  idle_limits: [IdleLimit],
-  idle_owed: [IdleOwed],
+  idle_limits: [IdleLine],
+  idle_owed: [IdleLine],
   is_paired: Bool,
 ) -> List<Text> {
   var out = unplaced_lines(survey) + idle_lines(idle_limits, idle_owed, survey.town)
@@ -35,8 +35,8 @@ pub fn lines(
 pub fn is_clean(
   survey: Survey,
   findings: [Finding],
-  idle_limits: [IdleLimit],
-  idle_owed: [IdleOwed],
+  idle_limits: [IdleLine],
+  idle_owed: [IdleLine],
 ) -> Bool {
   findings.is_empty()
     and survey.plan.unplaced.is_empty()
@@ -58,11 +58,15 @@ pub fn unplaced_lines(survey: Survey) -> List<Text> {
   out
 }
 
-fn idle_lines(idle_limits: [IdleLimit], idle_owed: [IdleOwed], town: Town) -> List<Text> {
-  limits = idle_limits.map(idle => cite_town_line(town.streets[idle.street], idle.limit.line))
+fn idle_lines(idle_limits: [IdleLine], idle_owed: [IdleLine], town: Town) -> List<Text> {
+  limits = idle_limits.map(idle => {
+    street = town.streets[idle.street]
+    cite_town_line(street, street.limits[idle.at].line)
+  })
+
   owed = idle_owed.map(idle => {
     street = town.streets[idle.street]
-    cite_town_line(street, street.owed[idle.owed].line)
+    cite_town_line(street, street.owed[idle.at].line)
   })
 
   section("Limits that cover no listed home, and so stop no truck", limits)
@@ -195,8 +199,8 @@ fn describe_breaches(breaches: [Breach], passes: [Pass], street: Street, town: T
 fn summary(
   survey: Survey,
   findings: [Finding],
-  idle_limits: [IdleLimit],
-  idle_owed: [IdleOwed],
+  idle_limits: [IdleLine],
+  idle_owed: [IdleLine],
 ) -> List<Text> {
   services = survey.town.promises.map(promise => promise.service.name).join(" and ")
   homes = survey.home_count().with_noun("home", "homes")

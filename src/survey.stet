@@ -4,7 +4,7 @@ import ./faults { Fault }
 import ./plan { Plan }
 import ./runs { Run }
 import ./stretches { HouseNumber }
-import ./town { Limit, Promise, Service, Street, Town }
+import ./town { Promise, Service, Street, Town }
 
 // All that was read from the files.
 pub data Survey { town: Town, frontages: List<Frontage>, plan: Plan }
@@ -12,11 +12,9 @@ pub data Survey { town: Town, frontages: List<Frontage>, plan: Plan }
 // `frontage` is a position in the survey's frontages.
 pub data Finding { frontage: Size, service: Service, run: Run<Fault> }
 
-// A limit that covers none of its street's homes. `street` is a position in the town's streets.
-pub data IdleLimit { street: Size, limit: Limit }
-
-// An owed line that wins at none of its street's homes. `owed` is its position on that street.
-pub data IdleOwed { street: Size, owed: Size }
+// A limit or an owed line that does nothing for any of its street's homes. `street` is a position
+// in the town's streets, and `at` is one in that street's limits, or in its owed lines.
+pub data IdleLine { street: Size, at: Size }
 
 // Whether the rules give this very fault for a home, by its own street's passes, limits and owed
 // lines. `promise` is the town's.
@@ -148,38 +146,35 @@ fn Survey.fault_runs(self, frontage: Frontage, promise: Promise) -> List<Run<Fau
   skipped + twice + not_owed + unsuitable
 }
 
-// Whether the street has listed homes, and the limit covers none of them.
-pub spec fn Survey.is_idle(self, street: Int, limit: Limit) -> Bool {
-  (any frontage in @frontages { frontage.street == street and frontage.homes.size > 0 })
-    and every frontage in @frontages {
-      if frontage.street == street {
-        every home in frontage.homes { not limit.stretch.covers(home.number) }
-      }
+spec fn Survey.has_homes_on(self, street: Int) -> Bool {
+  any frontage in @frontages { frontage.street == street and frontage.homes.size > 0 }
+}
+
+// Whether the street has listed homes, and its limit at `at` covers none of them.
+pub spec fn Survey.is_idle_limit(self, street: Int, at: Int) -> Bool {
+  here = @town.streets.get(street) else return false
+  limit = here.limits.get(at) else return false
+  @has_homes_on(street) and every frontage in @frontages {
+    if frontage.street == street {
+      every home in frontage.homes { not limit.stretch.covers(home.number) }
     }
+  }
 }
 
 // Returns them in the order of the town file.
-pub fn Survey.idle_limits(self) -> List<IdleLimit> {
-  claim every at, street in @town.streets {
-    every limit in street.limits {
-      if @is_idle(at, limit) { result.has(IdleLimit { street: at, limit }) }
-    }
-  }
+pub fn Survey.idle_limits(self) -> List<IdleLine> {
+  claim every idle: IdleLine { result.has(idle) == @is_idle_limit(idle.street, idle.at) }
 
-  // A limit that covers a home is never raised, and nor is one on a street with no homes.
-  claim every idle in result {
-    @is_idle(idle.street, idle.limit)
-      and @town.streets.get(idle.street) is some(street)
-      and street.limits.has(idle.limit)
-  }
+  var found = List<IdleLine>()
+  for street_at, street in @town.streets {
+    invariant every idle in found { @is_idle_limit(idle.street, idle.at) }
 
-  var found = List<IdleLimit>()
-  for at, street in @town.streets {
     if street.limits.is_empty() { continue }  // This saves a search for its homes.
-    homes = @homes_on(at)
-    for limit in street.limits {
-      if not homes.is_empty() and not homes.any(home => limit.stretch.covers(home.number)) {
-        found.push(IdleLimit { street: at, limit })
+    homes = @homes_on(street_at)
+    if homes.is_empty() { continue }
+    for at, limit in street.limits {
+      if not homes.any(home => limit.stretch.covers(home.number)) {
+        found.push(IdleLine { street: street_at, at })
       }
     }
   }
@@ -187,32 +182,31 @@ pub fn Survey.idle_limits(self) -> List<IdleLimit> {
   found
 }
 
-// Whether the street has listed homes, and its owed line at `owed` wins at none of them.
-pub spec fn Survey.is_idle_owed(self, street: Int, owed: Int) -> Bool {
+// Whether the street has listed homes, and its owed line at `at` wins at none of them.
+pub spec fn Survey.is_idle_owed(self, street: Int, at: Int) -> Bool {
   here = @town.streets.get(street) else return false
-  service = here.owed.get(owed)?.promise.service else return false
-  (any frontage in @frontages { frontage.street == street and frontage.homes.size > 0 })
-    and every frontage in @frontages {
-      if frontage.street == street {
-        every home in frontage.homes { not here.wins(owed, service, home.number) }
-      }
+  service = here.owed.get(at)?.promise.service else return false
+  @has_homes_on(street) and every frontage in @frontages {
+    if frontage.street == street {
+      every home in frontage.homes { not here.wins(at, service, home.number) }
     }
+  }
 }
 
 // Returns them in the order of the town file.
-pub fn Survey.idle_owed(self) -> List<IdleOwed> {
-  claim every idle: IdleOwed { result.has(idle) == @is_idle_owed(idle.street, idle.owed) }
+pub fn Survey.idle_owed(self) -> List<IdleLine> {
+  claim every idle: IdleLine { result.has(idle) == @is_idle_owed(idle.street, idle.at) }
 
-  var found = List<IdleOwed>()
-  for at, street in @town.streets {
-    invariant every idle in found { @is_idle_owed(idle.street, idle.owed) }
+  var found = List<IdleLine>()
+  for street_at, street in @town.streets {
+    invariant every idle in found { @is_idle_owed(idle.street, idle.at) }
 
     if street.owed.is_empty() { continue }  // This saves a search for its homes.
-    homes = @homes_on(at)
+    homes = @homes_on(street_at)
     if homes.is_empty() { continue }
     winners = winners_among(homes, street)
-    for owed in 0..street.owed.size {
-      if not winners.has(owed) { found.push(IdleOwed { street: at, owed }) }
+    for at in 0..street.owed.size {
+      if not winners.has(at) { found.push(IdleLine { street: street_at, at }) }
     }
   }
 
