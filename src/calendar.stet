@@ -14,7 +14,7 @@ data Visit { day: Day, service: Service, route: Text, schedule: Schedule }
 // Lists one street, or all of them.
 pub fn lines(survey: Survey, only_street: Size?) -> List<Text> {
   cycle = survey.plan.cycle()
-  var out = report.unplaced_lines(survey)
+  var out = report.unplaced_lines(survey.plan.unplaced, survey.town)
   for sides in survey.frontages.chunks_by(frontage => frontage.street) {
     street = sides[0].street
     if only_street is some(wanted) and wanted != street { continue }

@@ -112,16 +112,10 @@ fn check(survey: Survey, is_paired: Bool) -> Outcome {
     }
   }
 
-  findings = survey.findings()
-  idle_limits = survey.idle_limits()
-  idle_owed = survey.idle_owed()
+  problems = survey.problems()
   Outcome {
-    lines: report.lines(survey, findings, idle_limits, idle_owed, is_paired),
-    exit_code: if report.is_clean(survey, findings, idle_limits, idle_owed) {
-      0
-    } else {
-      exit_faults
-    },
+    lines: report.lines(survey, problems, is_paired),
+    exit_code: if problems.is_empty() { 0 } else { exit_faults },
   }
 }
 

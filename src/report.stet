@@ -8,19 +8,15 @@ import ./phrases
 import ./plan { Pass, Unplaced }
 import ./schedule { Weeks }
 import ./sheets { RouteLine }
-import ./survey { Finding, IdleLine, Survey }
+import ./survey { Finding, Problems, Survey }
 import ./town { Service, Street, Town }
 import ./typos
 
-pub fn lines(
-  survey: Survey,
-  findings: [Finding],
-  idle_limits: [IdleLine],
-  idle_owed: [IdleLine],
-  is_paired: Bool,
-) -> List<Text> {
-  var out = unplaced_lines(survey) + idle_lines(idle_limits, idle_owed, survey.town)
-  for on_street in findings.chunks_by(finding => survey.frontages[finding.frontage].street) {
+pub fn lines(survey: Survey, problems: Problems, is_paired: Bool) -> List<Text> {
+  var out = unplaced_lines(problems.unplaced, survey.town) + idle_lines(problems, survey.town)
+  for on_street in problems.findings.chunks_by(
+    finding => survey.frontages[finding.frontage].street
+  ) {
     street = survey.frontages[on_street[0].frontage].street
     suspects = nearest.suspects(survey, street)
     out.push(survey.town.streets[street].name.text)
@@ -29,27 +25,15 @@ pub fn lines(
     out.push("")
   }
 
-  out + summary(survey, findings, idle_limits, idle_owed)
+  out + summary(survey, problems)
 }
 
-pub fn is_clean(
-  survey: Survey,
-  findings: [Finding],
-  idle_limits: [IdleLine],
-  idle_owed: [IdleLine],
-) -> Bool {
-  findings.is_empty()
-    and survey.plan.unplaced.is_empty()
-    and idle_limits.is_empty()
-    and idle_owed.is_empty()
-}
+pub fn unplaced_lines(all_unplaced: [Unplaced], town: Town) -> List<Text> {
+  if all_unplaced.is_empty() { return [] }
 
-pub fn unplaced_lines(survey: Survey) -> List<Text> {
-  if survey.plan.unplaced.is_empty() { return [] }
-
-  street_names = survey.town.street_names()
+  street_names = town.street_names()
   var out: List<Text> = ["Route lines that couldn't be placed, and so serve nobody"]
-  for unplaced in survey.plan.unplaced {
+  for unplaced in all_unplaced {
     out.push("  {cite(unplaced.line)}")
     out.push("    {explain_doubt(unplaced, street_names)}")
   }
@@ -58,13 +42,13 @@ pub fn unplaced_lines(survey: Survey) -> List<Text> {
   out
 }
 
-fn idle_lines(idle_limits: [IdleLine], idle_owed: [IdleLine], town: Town) -> List<Text> {
-  limits = idle_limits.map(idle => {
+fn idle_lines(problems: Problems, town: Town) -> List<Text> {
+  limits = problems.idle_limits.map(idle => {
     street = town.streets[idle.street]
     cite_town_line(street, street.limits[idle.at].line)
   })
 
-  owed = idle_owed.map(idle => {
+  owed = problems.idle_owed.map(idle => {
     street = town.streets[idle.street]
     cite_town_line(street, street.owed[idle.at].line)
   })
@@ -196,17 +180,13 @@ fn describe_breaches(breaches: [Breach], passes: [Pass], street: Street, town: T
   out
 }
 
-fn summary(
-  survey: Survey,
-  findings: [Finding],
-  idle_limits: [IdleLine],
-  idle_owed: [IdleLine],
-) -> List<Text> {
+fn summary(survey: Survey, problems: Problems) -> List<Text> {
   services = survey.town.promises.map(promise => promise.service.name).join(" and ")
   homes = survey.home_count().with_noun("home", "homes")
   checked = "Checked {services} for {homes} over a {survey.plan.cycle()}-week cycle."
-  if is_clean(survey, findings, idle_limits, idle_owed) { return [checked, "No faults."] }
+  if problems.is_empty() { return [checked, "No faults."] }
 
+  findings = problems.findings
   skipped = count_homes(findings, fault => fault is :skipped(_)).with_commas()
   twice = count_homes(findings, fault => fault is :served_twice(_, _, _)).with_commas()
   unsuitable = count_homes(findings, fault => fault is :unsuitable_truck(_)).with_commas()
@@ -219,13 +199,13 @@ fn summary(
     out.push("Homes served but not owed: {not_owed.with_commas()}.")
   }
 
-  out.push("Route lines not placed: {survey.plan.unplaced.size.with_commas()}.")
-  if not idle_limits.is_empty() {
-    out.push("Limits that cover no home: {idle_limits.size.with_commas()}.")
+  out.push("Route lines not placed: {problems.unplaced.size.with_commas()}.")
+  if not problems.idle_limits.is_empty() {
+    out.push("Limits that cover no home: {problems.idle_limits.size.with_commas()}.")
   }
 
-  if not idle_owed.is_empty() {
-    out.push("Owed lines that apply to no home: {idle_owed.size.with_commas()}.")
+  if not problems.idle_owed.is_empty() {
+    out.push("Owed lines that apply to no home: {problems.idle_owed.size.with_commas()}.")
   }
 
   out

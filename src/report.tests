@@ -16,7 +16,7 @@ fn report_on(
     town: sample,
   }
 
-  lines(checked, checked.findings(), checked.idle_limits(), checked.idle_owed(), is_paired)
+  lines(checked, checked.problems(), is_paired)
 }
 
 fn expect_models_report(world: World) {

@@ -1,7 +1,7 @@
 // Applies the rules to every side of every street.
 import ./addresses { Frontage, Home }
 import ./faults { Fault }
-import ./plan { Plan }
+import ./plan { Plan, Unplaced }
 import ./runs { Run }
 import ./stretches { HouseNumber }
 import ./town { Promise, Service, Street, Town }
@@ -15,6 +15,30 @@ pub data Finding { frontage: Size, service: Service, run: Run<Fault> }
 // A limit or an owed line that does nothing for any of its street's homes. `street` is a position
 // in the town's streets, and `at` is one in that street's limits, or in its owed lines.
 pub data IdleLine { street: Size, at: Size }
+
+// All that `check` reports, in the report's order.
+pub data Problems {
+  unplaced: [Unplaced],
+  idle_limits: List<IdleLine>,
+  idle_owed: List<IdleLine>,
+  findings: List<Finding>,
+}
+
+pub fn Problems.is_empty(self) -> Bool {
+  @unplaced.is_empty()
+    and @idle_limits.is_empty()
+    and @idle_owed.is_empty()
+    and @findings.is_empty()
+}
+
+pub fn Survey.problems(self) -> Problems {
+  Problems {
+    unplaced: @plan.unplaced,
+    idle_limits: @idle_limits(),
+    idle_owed: @idle_owed(),
+    findings: @findings(),
+  }
+}
 
 // Whether the rules give this very fault for a home, by its own street's passes, limits and owed
 // lines. `promise` is the town's.
@@ -63,7 +87,7 @@ pub proof fn owed_line_is_confined(
 }
 
 // Returns the faults by street, then by side, and then by house number.
-pub fn Survey.findings(self) -> List<Finding> {
+fn Survey.findings(self) -> List<Finding> {
   // Every fault of every home is in a run, for each service that's promised.
   claim every at, frontage in @frontages {
     every promise in @town.promises {
@@ -162,7 +186,7 @@ pub spec fn Survey.is_idle_limit(self, street: Int, at: Int) -> Bool {
 }
 
 // Returns them in the order of the town file.
-pub fn Survey.idle_limits(self) -> List<IdleLine> {
+fn Survey.idle_limits(self) -> List<IdleLine> {
   claim every idle: IdleLine { result.has(idle) == @is_idle_limit(idle.street, idle.at) }
 
   var found = List<IdleLine>()
@@ -194,7 +218,7 @@ pub spec fn Survey.is_idle_owed(self, street: Int, at: Int) -> Bool {
 }
 
 // Returns them in the order of the town file.
-pub fn Survey.idle_owed(self) -> List<IdleLine> {
+fn Survey.idle_owed(self) -> List<IdleLine> {
   claim every idle: IdleLine { result.has(idle) == @is_idle_owed(idle.street, idle.at) }
 
   var found = List<IdleLine>()
