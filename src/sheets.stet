@@ -40,16 +40,18 @@ type Heading = missing | unreadable | route(Route)
 pub fn read(file_name: Str, file: Str, town: Town) -> List<RouteLine> {
   var lines = List<RouteLine>(), mistakes = List<Mistake>(), heading: Heading = :missing
   for line in phrases.lines_and_comments(file) {
-    // If "#2: trash, Monday, truck Big" were a comment, its lines would join the route above.
-    may_be_heading = line.text.has(':') and line.text.get(1) is some(byte) and byte.is_digit()
-    if line.is_comment() and not may_be_heading { continue }
-
     {
-      if line.text.cut(':') is (name, some(details)) {
-        heading = :unreadable
-        heading = :route(read_route(name.trim(), details, town))
-      } else {
-        match heading {
+      match classify(line) {
+        :comment => {}
+        :unclear(why) => {
+          heading = :unreadable
+          fail why
+        }
+        :heading(name, details) => {
+          heading = :unreadable
+          heading = :route(read_route(name, details, town))
+        }
+        :route_line => match heading {
           :route(route) => lines.push(read_line("{file_name}:{line.number}", line.text, route))
           :unreadable => {}  // The sheet is already refused for that heading.
           :missing => fail Unreadable { why: "expected a heading such as {heading_example}" }
@@ -66,14 +68,24 @@ pub fn read(file_name: Str, file: Str, town: Town) -> List<RouteLine> {
 
 const heading_example: Str = "\"Route 1: trash, Monday, truck Big\""
 
-fn read_route(name: Str, details: Str, town: Town) -> Route {
-  if name.starts_with("#") {
-    fail Unreadable {
-      why: "this could be a heading or a comment: rename the route, as in \"Route {name}\", "
-        + "or put a space after the # of a comment",
-    }
-  }
+// What a line of a sheet is. An unclear one could be a heading or a comment.
+type Entry = comment | unclear(Unreadable) | heading(name: Str, details: Str) | route_line
 
+fn classify(line: phrases.Line) -> Entry {
+  (before, some(details)) = line.text.cut(':')
+    else return if line.is_comment() { :comment } else { :route_line }
+  name = before.trim()
+  if not line.is_comment() { return :heading(name, details) }
+  if not starts_with_digit(name.trim_prefix("#")) { return :comment }
+
+  // If "#2: trash, Monday, truck Big" were a comment, its lines would join the route above.
+  :unclear(Unreadable {
+    why: "this could be a heading or a comment: rename the route, as in \"Route {name}\", "
+      + "or put a space after the # of a comment",
+  })
+}
+
+fn read_route(name: Str, details: Str, town: Town) -> Route {
   var services = List<Service>(), days = List<Day>(), trucks = List<Size>()
   var timings = List<Timing>(), day_lists = 0, follows_day = false
   for clause in phrases.clauses(details) {
