@@ -115,10 +115,17 @@ fn read_rows(file: Str, streets: [Name]) -> List<List<Home>> {
   by_street
 }
 
+// Invisible characters are ignored in a street, so one that has nothing else counts as empty. They
+// aren't ignored in any other cell.
 fn is_blank(row: [Text], street_column: Size) -> Bool {
   for column, cell in row {
-    if cell.is_blank() { continue }
-    if column != street_column or not phrases.without_invisibles(cell).is_blank() { return false }
+    is_empty = if column == street_column {
+      phrases.without_invisibles(cell).is_blank()
+    } else {
+      cell.is_blank()
+    }
+
+    if not is_empty { return false }
   }
 
   true

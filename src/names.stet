@@ -157,6 +157,12 @@ table direction(word: Str) -> Text? {
   else                => none
 }
 
+// A single letter may be a name of its own, in a district or as a whole core. So E Street isn't
+// East Street, though NW Highway is Northwest Highway.
+fn direction_unless_letter(word: Str) -> Text? {
+  if word.size > 1 { direction(word) } else { none }
+}
+
 table street_kind(word: Str) -> Text? {
   "alley" or "aly"          => "alley"
   "avenue" or "ave" or "av" => "avenue"
@@ -179,8 +185,7 @@ table street_kind(word: Str) -> Text? {
   else                      => none
 }
 
-// Returns the one spelling of a word of a core. "St" is a saint at the start, and E Street isn't
-// East Street.
+// Returns the one spelling of a word of a core. "St" is a saint at the start.
 fn standard_word(core: [Text], at: Int) -> Text {
   word = core[at]
   if word is "saint" | "st" {
@@ -190,15 +195,13 @@ fn standard_word(core: [Text], at: Int) -> Text {
   if word == "mount" { return "mt" }
   if ordinals.find(word) is some(index) { return in_digits(index + 1) }
   if round_ordinals.find(word) is some(index) { return in_digits(20 + 10 * index) }
-  if (core.size > 1 or word.size > 1) and direction(word) is some(standard) { return standard }
-  street_kind(word) else word
+  as_direction = if core.size > 1 { direction(word) } else { direction_unless_letter(word) }
+  as_direction else street_kind(word) else word
 }
 
-// "(NW end)" is "(Northwest end)", but a single letter stays as it is.
+// "(NW end)" is "(Northwest end)".
 fn standard_district(district: Str) -> Text {
-  plain_words(district)
-    .map(word => if word.size > 1 and direction(word) is some(full) { full } else { word })
-    .join(" ")
+  plain_words(district).map(word => direction_unless_letter(word) else word).join(" ")
 }
 
 const ordinals: List<Text> = [
