@@ -39,30 +39,6 @@ spec fn visits(passes: [Pass], service: Service, number: HouseNumber, week: Int)
   })
 }
 
-fn weeks_with_at_least(count: Int, passes: [Pass], service: Service, number: HouseNumber) -> Weeks {
-  claim every week: Int {
-    schedule.happens_in(result, week) == (visits(passes, service, number, week) >= count)
-  }
-
-  // Every period divides the full cycle, so one cycle's weeks stand for all the others.
-  prove every week: Int {
-    visits(passes, service, number, week)
-      == visits(passes, service, number, week.floor_mod(full_cycle))
-  }
-
-  var schedules = List<Schedule>()
-  for at, pass in passes {
-    invariant every week in 0..full_cycle {
-      schedule.visits_in(schedules, week) == visits(passes[..at], service, number, week)
-    }
-
-    if not pass.serves(service, number) { continue }
-    schedules.grow_by(pass.line.route.days.size, pass.line.schedule)
-  }
-
-  schedule.weeks_with_at_least(count, schedules)
-}
-
 // How many of them come on one day of that week.
 spec fn visits_on(
   day: Day,
@@ -72,6 +48,59 @@ spec fn visits_on(
   week: Int,
 ) -> Int {
   passes.count(pass => is_visit(pass, service, number, week) and pass.line.route.days.has(day))
+}
+
+// The part of each week in which visits are counted.
+type During = whole_week | day(Day)
+
+spec fn visits_during(
+  during: During,
+  passes: [Pass],
+  service: Service,
+  number: HouseNumber,
+  week: Int,
+) -> Int {
+  match during {
+    :whole_week => visits(passes, service, number, week)
+    :day(day) => visits_on(day, passes, service, number, week)
+  }
+}
+
+// Returns the weeks in which the home has at least `count` visits during that part of the week.
+fn weeks_visited(
+  count: Int,
+  during: During,
+  passes: [Pass],
+  service: Service,
+  number: HouseNumber,
+) -> Weeks {
+  claim every week: Int {
+    schedule.happens_in(result, week)
+      == (visits_during(during, passes, service, number, week) >= count)
+  }
+
+  // Every period divides the full cycle, so one cycle's weeks stand for all the others.
+  prove every week: Int {
+    visits_during(during, passes, service, number, week)
+      == visits_during(during, passes, service, number, week.floor_mod(full_cycle))
+  }
+
+  var schedules = List<Schedule>()
+  for at, pass in passes {
+    invariant every week in 0..full_cycle {
+      schedule.visits_in(schedules, week)
+        == visits_during(during, passes[..at], service, number, week)
+    }
+
+    if not pass.serves(service, number) { continue }
+    days = pass.line.route.days
+    match during {
+      :whole_week => schedules.grow_by(days.size, pass.line.schedule)
+      :day(day) => if days.has(day) { schedules.push(pass.line.schedule) }
+    }
+  }
+
+  schedule.weeks_with_at_least(count, schedules)
 }
 
 // How many days of one week have at least `count` visits.
@@ -103,37 +132,12 @@ fn days_with_at_least(
         == Day.all[..at].count(done => visits_on(done, passes, service, number, week) >= count)
     }
 
-    for week, has_enough in weeks_on(day, count, passes, service, number) {
+    for week, has_enough in weeks_visited(count, :day(day), passes, service, number) {
       if has_enough { days[week] += 1 }
     }
   }
 
   days
-}
-
-// Returns the weeks that have at least `count` visits on this day.
-fn weeks_on(day: Day, count: Int, passes: [Pass], service: Service, number: HouseNumber) -> Weeks {
-  claim every week: Int {
-    schedule.happens_in(result, week) == (visits_on(day, passes, service, number, week) >= count)
-  }
-
-  prove every week: Int {
-    visits_on(day, passes, service, number, week)
-      == visits_on(day, passes, service, number, week.floor_mod(full_cycle))
-  }
-
-  var schedules = List<Schedule>()
-  for at, pass in passes {
-    invariant every week in 0..full_cycle {
-      schedule.visits_in(schedules, week) == visits_on(day, passes[..at], service, number, week)
-    }
-
-    if pass.serves(service, number) and pass.line.route.days.has(day) {
-      schedules.push(pass.line.schedule)
-    }
-  }
-
-  schedule.weeks_with_at_least(count, schedules)
 }
 
 // Whether nothing comes for `due` weeks, counting from week `first`.
@@ -210,7 +214,7 @@ pub fn skipped(passes: [Pass], promise: Promise, number: HouseNumber) -> Fault? 
     fault is :skipped(shortfall) and is_true_account(shortfall, passes, promise, number)
   }
 
-  visited = weeks_with_at_least(1, passes, promise.service, number)
+  visited = weeks_visited(1, :whole_week, passes, promise.service, number)
   shortfall: Shortfall = match promise.due {
     :once_in(due) => {
       proof gaps_are_waits(visited, due, passes, promise.service, number)
@@ -270,7 +274,7 @@ pub fn served_twice(passes: [Pass], promise: Promise, number: HouseNumber) -> Fa
     :nothing => return none
   }
 
-  var weeks = weeks_with_at_least(allowed + 1, passes, service, number)
+  var weeks = weeks_visited(allowed + 1, :whole_week, passes, service, number)
   if allowed > 1 {  // Otherwise two visits on one day are already too many.
     for week, days in days_with_at_least(2, passes, service, number) {
       if days > 0 { weeks[week] = true }
