@@ -1,4 +1,8 @@
-// The four things that can go wrong for a home. Each rule is given the passes along its street.
+// The four things that can go wrong for a home: `skipped`, `served_twice`, `not_owed` and
+// `unsuitable_truck`. Each is given the passes along the home's street, and stands below the terms
+// that its claims use.
+part faults_visits, faults_proofs
+
 import ./plan { Pass }
 import ./schedule { Period, Schedule, Times, Weeks, full_cycle }
 import ./sheets { Day }
@@ -21,125 +25,6 @@ pub type Shortfall =
 
 pub data Breach { pass: Size, limit: Size }
 
-spec fn is_sent_to(pass: Pass, service: Service, number: HouseNumber) -> Bool {
-  pass.line.route.service == service
-    and pass.stretch.covers(number)
-    and not pass.line.excepted.has(number)
-}
-
-spec fn is_visit(pass: Pass, service: Service, number: HouseNumber, week: Int) -> Bool {
-  is_sent_to(pass, service, number)
-    and (week - pass.line.schedule.start) % pass.line.schedule.period == 0
-}
-
-// How many trucks come for this home's trash, or its recycling, in one week.
-spec fn visits(passes: [Pass], service: Service, number: HouseNumber, week: Int) -> Int {
-  passes.sum(pass => {
-    if is_visit(pass, service, number, week) { pass.line.route.days.size } else { 0 }
-  })
-}
-
-// How many of them come on one day of that week.
-spec fn visits_on(
-  day: Day,
-  passes: [Pass],
-  service: Service,
-  number: HouseNumber,
-  week: Int,
-) -> Int {
-  passes.count(pass => is_visit(pass, service, number, week) and pass.line.route.days.has(day))
-}
-
-// The part of each week in which visits are counted.
-type During = whole_week | day(Day)
-
-spec fn visits_during(
-  during: During,
-  passes: [Pass],
-  service: Service,
-  number: HouseNumber,
-  week: Int,
-) -> Int {
-  match during {
-    :whole_week => visits(passes, service, number, week)
-    :day(day) => visits_on(day, passes, service, number, week)
-  }
-}
-
-// Returns the weeks in which the home has at least `count` visits during that part of the week.
-fn weeks_visited(
-  count: Int,
-  during: During,
-  passes: [Pass],
-  service: Service,
-  number: HouseNumber,
-) -> Weeks {
-  claim every week: Int {
-    schedule.happens_in(result, week)
-      == (visits_during(during, passes, service, number, week) >= count)
-  }
-
-  // Every period divides the full cycle, so one cycle's weeks stand for all the others.
-  prove every week: Int {
-    visits_during(during, passes, service, number, week)
-      == visits_during(during, passes, service, number, week.floor_mod(full_cycle))
-  }
-
-  var schedules = List<Schedule>()
-  for at, pass in passes {
-    invariant every week in 0..full_cycle {
-      schedule.visits_in(schedules, week)
-        == visits_during(during, passes[..at], service, number, week)
-    }
-
-    if not pass.serves(service, number) { continue }
-    days = pass.line.route.days
-    match during {
-      :whole_week => schedules.grow_by(days.size, pass.line.schedule)
-      :day(day) => if days.has(day) { schedules.push(pass.line.schedule) }
-    }
-  }
-
-  schedule.weeks_with_at_least(count, schedules)
-}
-
-// How many days of one week have at least `count` visits.
-spec fn days_with(
-  count: Int,
-  passes: [Pass],
-  service: Service,
-  number: HouseNumber,
-  week: Int,
-) -> Int {
-  Day.all.count(day => visits_on(day, passes, service, number, week) >= count)
-}
-
-// Returns how many days have at least `count` visits, for each week of the full cycle.
-fn days_with_at_least(
-  count: Int,
-  passes: [Pass],
-  service: Service,
-  number: HouseNumber,
-) -> [Int; full_cycle] {
-  claim every week: Int {
-    result[week.floor_mod(full_cycle)] == days_with(count, passes, service, number, week)
-  }
-
-  var days = [0; full_cycle]
-  for at, day in Day.all {
-    invariant every week: Int {
-      days[week.floor_mod(full_cycle)]
-        == Day.all[..at].count(done => visits_on(done, passes, service, number, week) >= count)
-    }
-
-    for week, has_enough in weeks_visited(count, :day(day), passes, service, number) {
-      if has_enough { days[week] += 1 }
-    }
-  }
-
-  days
-}
-
 // Whether nothing comes for `due` weeks, counting from week `first`.
 spec fn waits(
   due: Period,
@@ -157,32 +42,6 @@ spec fn is_let_down(passes: [Pass], promise: Promise, number: HouseNumber) -> Bo
     :once_in(due) => any first: Size { waits(due, passes, promise.service, number, first) }
     :days_a_week(due) => any week: Int { days_with(1, passes, promise.service, number, week) < due }
     :nothing => false
-  }
-}
-
-// One cycle's gaps stand for those of all time.
-proof fn gaps_are_waits(
-  visited: Weeks,
-  due: Period,
-  passes: [Pass],
-  service: Service,
-  number: HouseNumber,
-) {
-  require every week: Int {
-    schedule.happens_in(visited, week) == (visits(passes, service, number, week) >= 1)
-  }
-
-  claim (any first in 0..full_cycle { schedule.is_gap(visited, first, due) })
-    == any first: Size { waits(due, passes, service, number, first) }
-
-  // A home waits just where its visits have a gap, and each gap recurs in the first cycle.
-  prove every first: Size {
-    waits(due, passes, service, number, first) == schedule.is_gap(visited, first, due)
-  }
-
-  prove every first: Size {
-    schedule.is_gap(visited, first, due)
-      == schedule.is_gap(visited, first.floor_mod(full_cycle), due)
   }
 }
 
@@ -319,118 +178,6 @@ pub fn not_owed(passes: [Pass], promise: Promise, number: HouseNumber) -> Fault?
 
   if coming.is_empty() { return none }
   :not_owed(coming)
-}
-
-// Whether the home gets what it's promised and no more. If that's less than weekly, one of its
-// visits is in week `first`.
-spec fn gets_exactly(passes: [Pass], promise: Promise, number: HouseNumber, first: Size) -> Bool {
-  service = promise.service
-  every week: Int {
-    match promise.due {
-      :once_in(due) => visits(passes, service, number, week)
-        == if (week - first) % due == 0 { 1 } else { 0 }
-      :days_a_week(due) => visits(passes, service, number, week) == due
-        and days_with(1, passes, service, number, week) == due
-      :nothing => visits(passes, service, number, week) == 0
-    }
-  }
-}
-
-// A home that gets just what it's owed is never called skipped, served twice or not owed.
-pub proof fn exact_service_is_fine(
-  passes: [Pass],
-  promise: Promise,
-  number: HouseNumber,
-  first: Size,
-) {
-  require gets_exactly(passes, promise, number, first)
-
-  claim skipped(passes, promise, number) is none
-  claim served_twice(passes, promise, number) is none
-  claim not_owed(passes, promise, number) is none
-
-  // Any `due` weeks in a row have one of the visits.
-  if promise.due is :once_in(due) {
-    prove every from: Size { not waits(due, passes, promise.service, number, from) } by {
-      prove visits(passes, promise.service, number, from + (first - from).floor_mod(due)) == 1
-    }
-  }
-
-  // With as many days as visits, no day has two.
-  prove every week: Int { not has_spare(passes, promise, number, week) } by {
-    days_add_up(passes, promise.service, number, week)
-  }
-}
-
-// A home is reported if one week's visits all fall on too few days, however many lines make them.
-pub proof fn too_few_days_are_reported(
-  passes: [Pass],
-  promise: Promise,
-  number: HouseNumber,
-  week: Int,
-  days: [Day],
-) {
-  require promise.due is :days_a_week(due) and Day.all.count(day => days.has(day)) < due
-  require every pass in passes {
-    if is_visit(pass, promise.service, number, week) {
-      every day in pass.line.route.days { days.has(day) }
-    }
-  }
-
-  claim skipped(passes, promise, number) is not none
-
-  prove every day: Day {
-    if visits_on(day, passes, promise.service, number, week) >= 1 { days.has(day) }
-  }
-
-  prove days_with(1, passes, promise.service, number, week) <= Day.all.count(day => days.has(day))
-}
-
-// A week has just the visits of its seven days.
-proof fn days_add_up(passes: [Pass], service: Service, number: HouseNumber, week: Int) {
-  claim visits(passes, service, number, week)
-    == Day.all.sum(day => visits_on(day, passes, service, number, week))
-
-  if passes.last() is some(last) {
-    spec earlier = passes[..passes.size - 1]
-    spec days = last.line.route.days
-    days_add_up(earlier, service, number, week)
-    each_is_a_day(days)
-    prove every day: Day {
-      days.count(other => other == day) == if days.has(day) { 1 } else { 0 }
-    }
-
-    prove every day: Day {
-      visits_on(day, passes, service, number, week)
-        == visits_on(day, earlier, service, number, week)
-          + if is_visit(last, service, number, week) {
-            days.count(other => other == day)
-          } else {
-            0
-          }
-    }
-  }
-}
-
-proof fn each_is_a_day(days: [Day]) {
-  claim days.size == Day.all.sum(day => days.count(other => other == day))
-
-  if days.size > 0 { each_is_a_day(days[..days.size - 1]) }
-}
-
-// A home with one line in week A and another in week B is served twice only if a line has several
-// days, and skipped only if it's owed several visits a week.
-pub proof fn alternating_weeks_are_fine(a: Pass, b: Pass, promise: Promise, number: HouseNumber) {
-  require a.line.schedule == Schedule { period: 2, start: 0 }
-  require b.line.schedule == Schedule { period: 2, start: 1 }
-
-  claim if a.line.route.days.size == 1 and b.line.route.days.size == 1 {
-    served_twice([a, b], promise, number) is none
-  }
-
-  claim if a.serves(promise.service, number) and b.serves(promise.service, number) {
-    skipped([a, b], promise, number) is none or promise.due is :days_a_week(_)
-  }
 }
 
 spec fn is_breach(
