@@ -26,9 +26,9 @@ fn expect_models_report(world: World) {
   expect worlds.reported_idle_limits(report) == world.expected_idle_limits()
   expect worlds.reported_idle_owed(report) == world.expected_idle_owed()
   expect report.count(line => line.contains("is ambiguous"))
-    == world.jobs().count(job => job.entry.written == :ambiguous)
+    == world.route_lines().count(line => line.body.written == :ambiguous)
   expect report.count(line => line.contains("no street called"))
-    == world.jobs().count(job => job.entry.written == :unknown)
+    == world.route_lines().count(line => line.body.written == :unknown)
 
   summary = world.expected_summary()
   expect report.last_items(summary.size) == summary

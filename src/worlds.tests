@@ -39,10 +39,10 @@ pub table Written | text: Str     | means: Int? {
   unknown         | "Mill Road"   | none
 }
 
-table Hand | text: Str      | has_odd: Bool | has_even: Bool {
-  odd      | "odd numbers"  | true          | false
-  even     | "even numbers" | false         | true
-  both     | "both sides"   | true          | true
+table Sides | text: Str      | has_odd: Bool | has_even: Bool {
+  odd       | "odd numbers"  | true          | false
+  even      | "even numbers" | false         | true
+  both      | "both sides"   | true          | true
 }
 
 type Ends =
@@ -51,7 +51,7 @@ type Ends =
   | number_first(Number, Landmark)
   | landmark_first(Landmark, Number)
 
-data Part { hand: Hand, ends: Ends }
+data Stretch { sides: Sides, ends: Ends }
 
 table Aspect | big: Str     | mini: Str {
   weight     | "26 t"       | "16000 lb"
@@ -60,7 +60,7 @@ table Aspect | big: Str     | mini: Str {
   length     | "9 m long"   | "20 ft long"
 }
 
-// Which truck each limit bars was worked out by hand. Most are at or just under a truck's size.
+// Which truck each limit bars was worked out by sides. Most are at or just under a truck's size.
 table Bound | text: Str        | aspect: Aspect | bars_big: Bool | bars_mini: Bool {
   tonnes    | "7.5 t"          | :weight        | true           | false
   kilos     | "7257 kg"        | :weight        | true           | true
@@ -74,12 +74,11 @@ table Bound | text: Str        | aspect: Aspect | bars_big: Bool | bars_mini: Bo
   shorter   | "19.999 ft long" | :length        | true           | true
 }
 
-data Restriction { street: Which, bound: Bound, part: Part }
+data Limit { street: Which, bound: Bound, stretch: Stretch }
 
-type Homes = whole_street | house(Number) | along(Part)
+type Scope = whole_street | house(Number) | along(Stretch)
 
-// An owed line.
-data Deal { street: Which, is_trash: Bool, rate: Rate, homes: Homes }
+data OwedLine { street: Which, is_trash: Bool, rate: Rate, scope: Scope }
 
 type Choice =
   | unsaid
@@ -101,9 +100,12 @@ table Weekdays | written: Str                   | shown: Str {
 }
 
 pub data Heading { is_trash: Bool, is_big: Bool, days: Weekdays, weeks: Choice }
-pub data Entry { written: Written, part: Part, left_out: List<Number>, weeks: Choice }
-data Round { heading: Heading, entries: List<Entry> }
-type Rounds = List<Round> where it.size <= 6
+
+// What a route line itself says, apart from its heading.
+pub data LineBody { written: Written, stretch: Stretch, left_out: List<Number>, weeks: Choice }
+
+data Route { heading: Heading, bodies: List<LineBody> }
+type Routes = List<Route> where it.size <= 6
 
 // In the order that they stand in along a street. A second home with the same suffix is a flat.
 table Suffix | written: Str | shown: Str {
@@ -121,18 +123,18 @@ pub data World {
   extras: List<Address>,
   trash_due: TownRate,
   recycling_due: TownRate,
-  restrictions: List<Restriction>,
-  deals: List<Deal>,
-  rounds: Rounds,
+  limits: List<Limit>,
+  owed_lines: List<OwedLine>,
+  routes: Routes,
 }
 
 // A World is usually drawn with few lines, so that they seldom pile up on one home.
-pub data BusyWorld { base: World, rounds: [(Heading, [Entry; 8]); 5] }
+pub data BusyWorld { base: World, routes: [(Heading, [LineBody; 8]); 5] }
 
 pub fn BusyWorld.world(self) -> World {
   World {
     ..@base,
-    rounds: @rounds.map(((heading, entries)) => Round { heading, entries: copy entries[..] }),
+    routes: @routes.map(((heading, bodies)) => Route { heading, bodies: copy bodies[..] }),
   }
 }
 
@@ -143,30 +145,30 @@ pub data PatchyWorld { lots: [Lot; 12], extras: List<Address> }
 type Lot = vacant | owed | not_owed
 
 pub fn PatchyWorld.world(self) -> World {
-  var missing = List<Number>(), deals = List<Deal>()
+  var missing = List<Number>(), owed_lines = List<OwedLine>()
   for at, lot in @lots {
     if lot == :vacant { missing.push(at + 1) }
     if lot == :not_owed {
-      deals.push(Deal { street: 0, is_trash: true, rate: :nothing, homes: :house(at + 1) })
+      owed_lines.push(OwedLine { street: 0, is_trash: true, rate: :nothing, scope: :house(at + 1) })
     }
   }
 
   heading = Heading { is_trash: true, is_big: true, days: :monday, weeks: :unsaid }
-  part = Part { hand: :both, ends: :by_landmarks(0, 3) }
-  entry = Entry { written: :street, part, left_out: [], weeks: :unsaid }
+  stretch = Stretch { sides: :both, ends: :by_landmarks(0, 3) }
+  body = LineBody { written: :street, stretch, left_out: [], weeks: :unsaid }
   World {
     blocks: Blocks { odd: (2, 2), even: (2, 2) },
     missing,
     extras: @extras,
     trash_due: :weekly,
     recycling_due: :weekly,
-    restrictions: [],
-    deals,
-    rounds: [Round { heading, entries: [entry] }],
+    limits: [],
+    owed_lines,
+    routes: [Route { heading, bodies: [body] }],
   }
 }
 
-fn Part.range(self) -> Text {
+fn Stretch.range(self) -> Text {
   match @ends {
     :by_landmarks(a, b) => "from {landmarks[a]} to {landmarks[b]}"
     :by_numbers(a, b) => "from {a} to {b}"
@@ -186,65 +188,67 @@ pub fn World.town_file(self) -> Text {
     + "truck Mini: {Aspect.all.reversed().map(aspect => aspect.mini).join(", ")}\n"
   for at, street in streets {
     file.add("street {street}\n{crossings}\n")
-    for restriction in @restrictions {
-      if restriction.street == at { file.add("{restriction.line()}\n") }
+    for limit in @limits {
+      if limit.street == at { file.add("{limit.text()}\n") }
     }
 
-    for deal in @deals {
-      if deal.street == at { file.add("{deal.line()}\n") }
+    for owed in @owed_lines {
+      if owed.street == at { file.add("{owed.text()}\n") }
     }
   }
 
   file
 }
 
-fn Restriction.line(self) -> Text { "limit {@bound.text} on {@part.hand.text} {@part.range()}" }
+fn Limit.text(self) -> Text {
+  "limit {@bound.text} on {@stretch.sides.text} {@stretch.range()}"
+}
 
-// Returns a street's restrictions with their lines in the town file, where there are four lines at
+// Returns a street's limits with their lines in the town file, where there are four lines at
 // the top and three more for each street.
-fn World.restrictions_on(self, street: Int) -> List<(Int, Restriction)> {
+fn World.limits_on(self, street: Int) -> List<(Int, Limit)> {
   above = 4
     + 3 * (street + 1)
-    + @restrictions.count(restriction => restriction.street < street)
-    + @deals.count(deal => deal.street < street)
-  var found = List<(Int, Restriction)>()
-  for restriction in @restrictions {
-    if restriction.street == street { found.push((above + found.size + 1, restriction)) }
+    + @limits.count(limit => limit.street < street)
+    + @owed_lines.count(owed => owed.street < street)
+  var found = List<(Int, Limit)>()
+  for limit in @limits {
+    if limit.street == street { found.push((above + found.size + 1, limit)) }
   }
 
   found
 }
 
-fn Deal.service(self) -> Text {
+fn OwedLine.service(self) -> Text {
   if @is_trash { "trash" } else { "recycling" }
 }
 
-fn Deal.line(self) -> Text {
+fn OwedLine.text(self) -> Text {
   what = if @rate == :nothing { "no {@service()}" } else { "{@service()} {@rate.written}" }
-  match @homes {
+  match @scope {
     :whole_street => "owed {what}"
     :house(number) => "owed {what} at {number}"
-    :along(part) => "owed {what} on {part.hand.text} {part.range()}"
+    :along(stretch) => "owed {what} on {stretch.sides.text} {stretch.range()}"
   }
 }
 
-// Returns the position of the last deal that speaks of this home and service.
-fn World.deal_at(self, street: Int, number: Int, service: Str) -> Size? {
+// Returns the position of the last owed line that speaks of this home and service.
+fn World.owed_line_at(self, street: Int, number: Int, service: Str) -> Size? {
   var last: Size? = none
-  for at, deal in @deals {
-    covers = match deal.homes {
+  for at, owed in @owed_lines {
+    covers = match owed.scope {
       :whole_street => true
       :house(house) => house == number
-      :along(part) => @passes_by(part, number)
+      :along(stretch) => @passes_by(stretch, number)
     }
 
-    if deal.street == street and deal.service() == service and covers { last = at }
+    if owed.street == street and owed.service() == service and covers { last = at }
   }
 
   last
 }
 
-fn Restriction.bars(self, is_big: Bool) -> Bool {
+fn Limit.bars(self, is_big: Bool) -> Bool {
   if is_big { @bound.bars_big } else { @bound.bars_mini }
 }
 
@@ -270,20 +274,20 @@ pub fn World.address_file(self) -> Text {
 }
 
 // `id` tells flats apart.
-data Door { id: Text, number: Int, label: Text }
+data Home { id: Text, number: Int, label: Text }
 
 // Returns the homes that someone would pass on a walk up one side of a street.
-fn World.doors(self, street: Int, side: Str) -> List<Door> {
-  homes = @addresses()
-    .filter(home => home.street == street and (home.number % 2 == 1) == (side == "odd"))
-    .sorted_by(home => (home.number, Int(home.suffix)))
-  var doors = List<Door>()
-  for at, home in homes {
-    label = "{home.number}{home.suffix.shown}"
-    doors.push(Door { id: "{streets[street]} {label} #{at}", number: home.number, label })
+fn World.homes(self, street: Int, side: Str) -> List<Home> {
+  rows = @addresses()
+    .filter(row => row.street == street and (row.number % 2 == 1) == (side == "odd"))
+    .sorted_by(row => (row.number, Int(row.suffix)))
+  var homes = List<Home>()
+  for at, row in rows {
+    label = "{row.number}{row.suffix.shown}"
+    homes.push(Home { id: "{streets[street]} {label} #{at}", number: row.number, label })
   }
 
-  doors
+  homes
 }
 
 fn Choice.clause(self) -> Text {
@@ -322,8 +326,8 @@ fn Heading.truck(self) -> Text {
   if @is_big { "Big" } else { "Mini" }
 }
 
-fn Entry.line(self) -> Text {
-  var line = "{@part.hand.text} on {@written.text} {@part.range()}"
+fn LineBody.text(self) -> Text {
+  var line = "{@stretch.sides.text} on {@written.text} {@stretch.range()}"
   for at, number in @left_out {
     before = if at == 0 { " except" } else if at == @left_out.size - 1 { " and" } else { "," }
     line.add("{before} {number}")
@@ -334,61 +338,59 @@ fn Entry.line(self) -> Text {
 
 pub fn World.sheet_file(self) -> Text {
   var file = ""
-  for at, round in @rounds {
-    heading = round.heading
+  for at, route in @routes {
+    heading = route.heading
     file.add("R{at}: {heading.service()}, {heading.days.written}, truck {heading.truck()}")
     file.add("{heading.weeks.clause()}\n")
-    for entry in round.entries { file.add("{entry.line()}\n") }
+    for body in route.bodies { file.add("{body.text()}\n") }
   }
 
   file
 }
 
 // A line of the sheet, with the heading that it's under.
-pub data Job { line_number: Int, route: Text, heading: Heading, entry: Entry }
+pub data RouteLine { line_number: Int, route: Text, heading: Heading, body: LineBody }
 
-pub fn World.jobs(self) -> List<Job> {
-  var jobs = List<Job>()
-  for at, round in @rounds {
-    for entry in round.entries {
-      jobs.push(Job {
-        line_number: at + jobs.size + 2,
+pub fn World.route_lines(self) -> List<RouteLine> {
+  var lines = List<RouteLine>()
+  for at, route in @routes {
+    for body in route.bodies {
+      lines.push(RouteLine {
+        line_number: at + lines.size + 2,
         route: "R{at}",
-        heading: round.heading,
-        entry,
+        heading: route.heading,
+        body,
       })
     }
   }
 
-  jobs
+  lines
 }
 
-fn Job.interval(self) -> Int {
-  @entry.weeks.interval() else @heading.weeks.interval() else 1
-}
+fn RouteLine.interval(self) -> Int { @body.weeks.interval() else @heading.weeks.interval() else 1 }
 
-fn Job.comes_in(self, week: Int) -> Bool {
-  first = @entry.weeks.first_week() else @heading.weeks.first_week() else 0
+fn RouteLine.comes_in(self, week: Int) -> Bool {
+  first = @body.weeks.first_week() else @heading.weeks.first_week() else 0
   (week - first) % @interval() == 0
 }
 
 // Returns a week's visits, from Monday on.
-fn visits_in(week: Int, jobs: [Job]) -> List<(Text, Job)> {
-  var found = List<(Text, Job)>()
+fn visits_in(week: Int, lines: [RouteLine]) -> List<(Text, RouteLine)> {
+  var found = List<(Text, RouteLine)>()
   for day in weekdays {
-    for job in jobs {
-      if job.comes_in(week) and job.heading.days.written.contains(day) { found.push((day, job)) }
+    for line in lines {
+      if line.comes_in(week) and line.heading.days.written.contains(day) { found.push((day, line)) }
     }
   }
 
   found
 }
 
-fn Job.citation(self) -> Text {
+fn RouteLine.citation(self) -> Text {
   is_assumed =
-    @interval() > 1 and (@entry.weeks.first_week() else @heading.weeks.first_week()) is none
+    @interval() > 1 and (@body.weeks.first_week() else @heading.weeks.first_week()) is none
   note = if is_assumed { ", assumed to start in week 1" } else { "" }
-  "routes.txt:{@line_number} ({@route}, {@heading.days.shown}{note}): {@entry.line()}"
+  "routes.txt:{@line_number} ({@route}, {@heading.days.shown}{note}): {@body.text()}"
 }
 
 // Block 0 lies between landmarks 0 and 1.
@@ -398,18 +400,18 @@ fn World.block_of(self, number: Int) -> Int {
   if houses_before < first { 0 } else if houses_before < first + second { 1 } else { 2 }
 }
 
-fn World.passes_by(self, part: Part, number: Int) -> Bool {
+fn World.passes_by(self, stretch: Stretch, number: Int) -> Bool {
   is_odd = number % 2 == 1
-  if not (if is_odd { part.hand.has_odd } else { part.hand.has_even }) { return false }
+  if not (if is_odd { stretch.sides.has_odd } else { stretch.sides.has_even }) { return false }
 
   block = @block_of(number)
-  match part.ends {
+  match stretch.ends {
     :by_landmarks(a, b) => min(a, b) <= block < max(a, b)
     :by_numbers(a, b) => min(a, b) <= number <= max(a, b)
     :number_first(house, landmark) | :landmark_first(landmark, house) => {
       is_on_way_up = number >= house and block < landmark
       is_on_way_down = number <= house and block >= landmark
-      if part.hand != :both { return is_on_way_up or is_on_way_down }
+      if stretch.sides != :both { return is_on_way_up or is_on_way_down }
       if @block_of(house) < landmark { is_on_way_up } else { is_on_way_down }
     }
   }
@@ -419,35 +421,37 @@ const year: List<Int> = List.filled_by(52, week => week)
 
 // `words` are the fault's up to the weeks that it names, and `weeks` are those of the year.
 // `causes` are the lines under it. The suggestions for a skipped home aren't modeled.
-pub data Complaint { home: Text, words: Text, weeks: List<Int> = [], causes: List<Text> = [] }
+pub data Fault { home: Text, words: Text, weeks: List<Int> = [], causes: List<Text> = [] }
 
-Complaint is Ordered
+Fault is Ordered
 
-fn World.jobs_at(self, street: Int, door: Door) -> List<Job> {
-  @jobs()
-    .filter(job => job.entry.written.means == street and @passes_by(job.entry.part, door.number))
-    .filter(job => job.entry.left_out.all(number => number != door.number))
+fn World.lines_at(self, street: Int, home: Home) -> List<RouteLine> {
+  @route_lines()
+    .filter(
+      line => line.body.written.means == street and @passes_by(line.body.stretch, home.number)
+    )
+    .filter(line => line.body.left_out.all(number => number != home.number))
 }
 
-pub fn World.expected_faults(self) -> List<Complaint> {
-  var found = List<Complaint>()
+pub fn World.expected_faults(self) -> List<Fault> {
+  var found = List<Fault>()
   for street in 0..streets.size {
-    for door in @doors(street, "odd") + @doors(street, "even") {
-      jobs = @jobs_at(street, door)
+    for home in @homes(street, "odd") + @homes(street, "even") {
+      lines = @lines_at(street, home)
       for (service, usual) in [("trash", @trash_due), ("recycling", @recycling_due)] {
-        serving = jobs.filter(job => job.heading.service() == service)
-        due = if @deal_at(street, door.number, service) is some(at) {
-          @deals[at].rate
+        serving = lines.filter(line => line.heading.service() == service)
+        due = if @owed_line_at(street, home.number, service) is some(at) {
+          @owed_lines[at].rate
         } else {
           usual
         }
 
-        found += complaints(door.id, service, due, serving)
+        found += visit_faults(home.id, service, due, serving)
 
-        breaches = serving.flat_map(job => @breaches(job, street, door))
+        breaches = serving.flat_map(line => @breaches(line, street, home))
         if not breaches.is_empty() {
-          found.push(Complaint {
-            home: door.id,
+          found.push(Fault {
+            home: home.id,
             words: "UNSUITABLE TRUCK for {service}",
             causes: breaches,
           })
@@ -459,12 +463,12 @@ pub fn World.expected_faults(self) -> List<Complaint> {
   found.sorted()
 }
 
-// Returns what's wrong with how often these jobs come to a home.
-fn complaints(home: Str, service: Str, due: Rate, serving: [Job]) -> List<Complaint> {
+// Returns what's wrong with how often these lines come to a home.
+fn visit_faults(home: Str, service: Str, due: Rate, serving: [RouteLine]) -> List<Fault> {
   if due == :nothing {
     if serving.is_empty() { return [] }
-    causes = serving.map(job => job.citation())
-    return [Complaint { home, words: "NOT OWED, {service} is collected", causes }]
+    causes = serving.map(line => line.citation())
+    return [Fault { home, words: "NOT OWED, {service} is collected", causes }]
   }
 
   var visited = List<Int>(), short = List<Int>(), spare = List<Int>()
@@ -476,14 +480,14 @@ fn complaints(home: Str, service: Str, due: Rate, serving: [Job]) -> List<Compla
     if days.size > due.visits or days.size > different { spare.push(week) }
   }
 
-  var found = List<Complaint>()
+  var found = List<Fault>()
   owed = "{service} is due {due.shown} but"
   if visited.is_empty() {
-    found.push(Complaint { home, words: "SKIPPED, {service} is never collected" })
+    found.push(Fault { home, words: "SKIPPED, {service} is never collected" })
   } else if due.visits == 1 and longest_wait(visited) >= due.weeks {
-    found.push(Complaint { home, words: "SKIPPED, {owed} comes only", weeks: visited })
+    found.push(Fault { home, words: "SKIPPED, {owed} comes only", weeks: visited })
   } else if due.visits > 1 and not short.is_empty() {
-    found.push(Complaint { home, words: "SKIPPED, {owed} falls short", weeks: short })
+    found.push(Fault { home, words: "SKIPPED, {owed} falls short", weeks: short })
   }
 
   if not spare.is_empty() {
@@ -493,8 +497,9 @@ fn complaints(home: Str, service: Str, due: Rate, serving: [Job]) -> List<Compla
       "{owed} has a spare visit"
     }
 
-    causes = serving.filter(job => spare.any(week => job.comes_in(week))).map(job => job.citation())
-    found.push(Complaint { home, words: "SERVED TWICE, {problem}", weeks: spare, causes })
+    causes =
+      serving.filter(line => spare.any(week => line.comes_in(week))).map(line => line.citation())
+    found.push(Fault { home, words: "SERVED TWICE, {problem}", weeks: spare, causes })
   }
 
   found
@@ -510,31 +515,31 @@ fn longest_wait(visited: [Int]) -> Int {
   longest
 }
 
-// Returns the job's line and each limit that it breaks at this door, or nothing if it breaks none.
-fn World.breaches(self, job: Job, street: Int, door: Door) -> List<Text> {
+// Returns the route line and each limit that it breaks at this home, or nothing if it breaks none.
+fn World.breaches(self, line: RouteLine, street: Int, home: Home) -> List<Text> {
   var causes = List<Text>()
-  for (line_number, limit) in @restrictions_on(street) {
-    if not (limit.bars(job.heading.is_big) and @passes_by(limit.part, door.number)) { continue }
-    size = if job.heading.is_big { limit.bound.aspect.big } else { limit.bound.aspect.mini }
+  for (line_number, limit) in @limits_on(street) {
+    if not (limit.bars(line.heading.is_big) and @passes_by(limit.stretch, home.number)) { continue }
+    size = if line.heading.is_big { limit.bound.aspect.big } else { limit.bound.aspect.mini }
     causes.push(
-      "truck {job.heading.truck()} is {size}, but the limit is {limit.bound.text}"
+      "truck {line.heading.truck()} is {size}, but the limit is {limit.bound.text}"
         + " (town file, line {line_number})"
     )
   }
 
-  if not causes.is_empty() { causes.insert(0, job.citation()) }
+  if not causes.is_empty() { causes.insert(0, line.citation()) }
   causes
 }
 
 // Reads "odd 1-5A (3 homes)" as a person would, to mean every home from the first to the last.
-fn World.doors_in(self, street: Int, run: Str) -> List<Door> {
+fn World.homes_in(self, street: Int, run: Str) -> List<Home> {
   [side, labels, count, ..] = run.words().list() else panic("a run has those words")
   (from, to) = labels.cut('-')
-  doors = @doors(street, side)
-  first = doors.find_where(door => door.label == from) else panic("no home is {from}")
-  last = doors.find_last_where(door => door.label == (to else from)) else panic("none ends {run}")
+  homes = @homes(street, side)
+  first = homes.find_where(home => home.label == from) else panic("no home is {from}")
+  last = homes.find_last_where(home => home.label == (to else from)) else panic("none ends {run}")
   expect count == "({last - first + 1}"
-  doors[first..last + 1]
+  homes[first..last + 1]
 }
 
 // Takes off the weeks that a fault ends with, as in "in weeks 1, 2 of every 4".
@@ -562,29 +567,27 @@ fn runs_in(output: [Text]) -> List<(Int, Text, List<Text>)> {
   found
 }
 
-pub fn World.reported_faults(self, report: [Text]) -> List<Complaint> {
-  var found = List<Complaint>()
+pub fn World.reported_faults(self, report: [Text]) -> List<Fault> {
+  var found = List<Fault>()
   for (street, run, below) in runs_in(report) {
     (_, some(fault)) = run.cut_text("): ") else panic("a run has a fault")
     (words, weeks) = split_weeks(fault)
     causes: List<Text> = if words.starts_with("SKIPPED") { [] } else { below }
-    for door in @doors_in(street, run) {
-      found.push(Complaint { home: door.id, words, weeks, causes })
-    }
+    for home in @homes_in(street, run) { found.push(Fault { home: home.id, words, weeks, causes }) }
   }
 
   found.sorted()
 }
 
-// A complaint begins a run unless the home before has the same one.
+// A fault begins a run unless the home before has the same one.
 pub fn World.expected_run_count(self) -> Int {
   faults = @expected_faults()
   var count = faults.size
   for street in 0..streets.size {
-    for doors in [@doors(street, "odd"), @doors(street, "even")] {
-      for at in 1..doors.size {
+    for homes in [@homes(street, "odd"), @homes(street, "even")] {
+      for at in 1..homes.size {
         count -= faults.count(fault => {
-          fault.home == doors[at].id and faults.has(Complaint { ..fault, home: doors[at - 1].id })
+          fault.home == homes[at].id and faults.has(Fault { ..fault, home: homes[at - 1].id })
         })
       }
     }
@@ -598,18 +601,18 @@ pub fn reported_run_count(report: [Text]) -> Int { report.count(line => is_run(l
 // Returns text such as "both sides 1-4 (4 homes)", if the runs face each other and someone who read
 // it would take it to mean just their homes.
 fn World.both_sides(self, street: Int, odd_run: Str, even_run: Str) -> Text? {
-  (odd, even) = (@doors_in(street, odd_run), @doors_in(street, even_run))
+  (odd, even) = (@homes_in(street, odd_run), @homes_in(street, even_run))
   (odd_from, odd_to) = (odd[0].number, odd[odd.size - 1].number)
   (even_from, even_to) = (even[0].number, even[even.size - 1].number)
   overlaps = max(odd_from, even_from) <= min(odd_to, even_to)
   if not (overlaps or odd_from == even_to + 1 or even_from == odd_to + 1) { return none }
 
-  doors = (odd + even).sorted_by(door => door.number)
-  (first, last) = (doors[0], doors[doors.size - 1])
-  meant = (@doors(street, "odd") + @doors(street, "even")).filter(
-    door => first.number <= door.number <= last.number
+  homes = (odd + even).sorted_by(home => home.number)
+  (first, last) = (homes[0], homes[homes.size - 1])
+  meant = (@homes(street, "odd") + @homes(street, "even")).filter(
+    home => first.number <= home.number <= last.number
   )
-  if not meant.all(door => doors.has(door)) { return none }
+  if not meant.all(home => homes.has(home)) { return none }
   "both sides {first.label}-{last.label} ({meant.size} homes)"
 }
 
@@ -625,9 +628,9 @@ pub fn World.expected_paired(self, report: [Text]) -> List<Text> {
         continue
       }
 
-      homes = @both_sides(street, odd_run, even_run) else continue
+      block = @both_sides(street, odd_run, even_run) else continue
       expect headings[odd] == odd_run and headings[even] == even_run  // No run has two partners.
-      headings[odd] = "  {homes}:{fault}"
+      headings[odd] = "  {block}:{fault}"
       headings[even] = none
     }
   }
@@ -648,7 +651,7 @@ pub fn World.expected_paired(self, report: [Text]) -> List<Text> {
 
 // Returns the lines that should be raised, as they should be quoted.
 pub fn World.expected_unplaced(self) -> List<Text> {
-  @jobs().filter(job => job.entry.written.means is none).map(job => job.citation())
+  @route_lines().filter(line => line.body.written.means is none).map(line => line.citation())
 }
 
 pub fn reported_unplaced(output: [Text]) -> List<Text> {
@@ -660,9 +663,9 @@ pub fn World.expected_idle_limits(self) -> List<Text> {
   var found = List<Text>()
   for street, name in streets {
     homes = @addresses().filter(home => home.street == street)
-    for (line_number, limit) in @restrictions_on(street) {
-      if homes.is_empty() or homes.any(home => @passes_by(limit.part, home.number)) { continue }
-      found.push("{name} (town file, line {line_number}): {limit.line()}")
+    for (line_number, limit) in @limits_on(street) {
+      if homes.is_empty() or homes.any(home => @passes_by(limit.stretch, home.number)) { continue }
+      found.push("{name} (town file, line {line_number}): {limit.text()}")
     }
   }
 
@@ -673,18 +676,18 @@ pub fn reported_idle_limits(output: [Text]) -> List<Text> {
   output.filter(line => line.contains("): limit ")).map(line => copy line.trim())
 }
 
-// Returns the deals that decide nothing on a street that has homes, as they should be quoted.
+// Returns the owed lines that decide nothing on a street that has homes, as they should be quoted.
 pub fn World.expected_idle_owed(self) -> List<Text> {
   var found = List<Text>(), line_number = 4
   for street, name in streets {
     homes = @addresses().filter(home => home.street == street)
-    line_number += 3 + @restrictions_on(street).size
-    for at, deal in @deals {
-      if deal.street != street { continue }
+    line_number += 3 + @limits_on(street).size
+    for at, owed in @owed_lines {
+      if owed.street != street { continue }
       line_number += 1
-      wins = homes.any(home => @deal_at(street, home.number, deal.service()) == at)
+      wins = homes.any(home => @owed_line_at(street, home.number, owed.service()) == at)
       if homes.is_empty() or wins { continue }
-      found.push("{name} (town file, line {line_number}): {deal.line()}")
+      found.push("{name} (town file, line {line_number}): {owed.text()}")
     }
   }
 
@@ -697,9 +700,9 @@ pub fn reported_idle_owed(output: [Text]) -> List<Text> {
 
 // Returns the fewest weeks after which every placed line repeats.
 fn World.cycle(self) -> Int {
-  placed = @jobs().filter(job => job.entry.written.means is not none)
+  placed = @route_lines().filter(line => line.body.written.means is not none)
   var weeks = 1
-  while placed.any(job => weeks % job.interval() != 0) { weeks += 1 }
+  while placed.any(line => weeks % line.interval() != 0) { weeks += 1 }
   weeks
 }
 
@@ -736,15 +739,15 @@ pub fn World.expected_visits(self) -> List<(Text, List<Text>)> {
   cycle = @cycle()
   var found = List<(Text, List<Text>)>()
   for street in 0..streets.size {
-    for door in @doors(street, "odd") + @doors(street, "even") {
-      jobs = @jobs_at(street, door).sorted_by(job => not job.heading.is_trash)
+    for home in @homes(street, "odd") + @homes(street, "even") {
+      lines = @lines_at(street, home).sorted_by(line => not line.heading.is_trash)
       weeks = year[..cycle].map(week => {
-        visits = visits_in(week, jobs)
-          .map(((day, job)) => "{job.heading.service()} on {day} ({job.route})")
+        visits = visits_in(week, lines)
+          .map(((day, line)) => "{line.heading.service()} on {day} ({line.route})")
         "week {week + 1}: {if visits.is_empty() { "nothing" } else { visits.join(", ") }}"
       })
 
-      found.push((door.id, weeks))
+      found.push((home.id, weeks))
     }
   }
 
@@ -754,7 +757,7 @@ pub fn World.expected_visits(self) -> List<(Text, List<Text>)> {
 pub fn World.reported_visits(self, output: [Text]) -> List<(Text, List<Text>)> {
   var found = List<(Text, List<Text>)>()
   for (street, run, below) in runs_in(output) {
-    for door in @doors_in(street, run) { found.push((door.id, below)) }
+    for home in @homes_in(street, run) { found.push((home.id, below)) }
   }
 
   found
