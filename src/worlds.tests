@@ -177,46 +177,68 @@ fn Stretch.range(self) -> Text {
   }
 }
 
-pub fn World.town_file(self) -> Text {
-  odd = @blocks.odd
-  even = @blocks.even
-  crossings = "First Avenue at {2 * odd.0 + 1} odd, {2 * even.0 + 2} even\n"
-    + "the bridge at {2 * (odd.0 + odd.1) + 1} odd, {2 * (even.0 + even.1) + 2} even"
-  var file = "collect trash {@trash_due.written}\n"
-    + "collect recycling {@recycling_due.written}\n"
-    + "truck Big: {Aspect.all.map(aspect => aspect.big).join(", ")}\n"
-    + "truck Mini: {Aspect.all.reversed().map(aspect => aspect.mini).join(", ")}\n"
-  for at, street in streets {
-    file.add("street {street}\n{crossings}\n")
-    for limit in @limits {
-      if limit.street == at { file.add("{limit.text()}\n") }
+// A limit or an owed line is given by its position in the world's.
+type TownLine = limit(Size) | owed(Size) | other(Text)
+
+// The town file's layout, which gives both its text and its line numbers.
+fn World.town_lines(self) -> List<TownLine> {
+  (odd, even) = (@blocks.odd, @blocks.even)
+  var lines: List<TownLine> = [
+    :other("collect trash {@trash_due.written}"),
+    :other("collect recycling {@recycling_due.written}"),
+    :other("truck Big: {Aspect.all.map(aspect => aspect.big).join(", ")}"),
+    :other("truck Mini: {Aspect.all.reversed().map(aspect => aspect.mini).join(", ")}"),
+  ]
+  for street, name in streets {
+    lines += [
+      :other("street {name}"),
+      :other("First Avenue at {2 * odd.0 + 1} odd, {2 * even.0 + 2} even"),
+      :other("the bridge at {2 * (odd.0 + odd.1) + 1} odd, {2 * (even.0 + even.1) + 2} even"),
+    ]
+    for at, limit in @limits {
+      if limit.street == street { lines.push(:limit(at)) }
     }
 
-    for owed in @owed_lines {
-      if owed.street == at { file.add("{owed.text()}\n") }
+    for at, owed in @owed_lines {
+      if owed.street == street { lines.push(:owed(at)) }
     }
   }
 
-  file
+  lines
+}
+
+pub fn World.town_file(self) -> Text {
+  texts = @town_lines().map(line => match line {
+    :limit(at) => @limits[at].text()
+    :owed(at) => @owed_lines[at].text()
+    :other(text) => text
+  })
+
+  "{texts.join("\n")}\n"
+}
+
+// Returns the limits in the town file's order, each after its line number.
+fn World.numbered_limits(self) -> List<(Int, Limit)> {
+  var found = List<(Int, Limit)>()
+  for index, line in @town_lines() {
+    if line is :limit(at) { found.push((index + 1, @limits[at])) }
+  }
+
+  found
+}
+
+// Returns the owed lines' positions in the same way.
+fn World.numbered_owed_lines(self) -> List<(Int, Size)> {
+  var found = List<(Int, Size)>()
+  for index, line in @town_lines() {
+    if line is :owed(at) { found.push((index + 1, at)) }
+  }
+
+  found
 }
 
 fn Limit.text(self) -> Text {
   "limit {@bound.text} on {@stretch.sides.text} {@stretch.range()}"
-}
-
-// Returns a street's limits with their lines in the town file, where there are four lines at
-// the top and three more for each street.
-fn World.limits_on(self, street: Int) -> List<(Int, Limit)> {
-  above = 4
-    + 3 * (street + 1)
-    + @limits.count(limit => limit.street < street)
-    + @owed_lines.count(owed => owed.street < street)
-  var found = List<(Int, Limit)>()
-  for limit in @limits {
-    if limit.street == street { found.push((above + found.size + 1, limit)) }
-  }
-
-  found
 }
 
 fn OwedLine.service(self) -> Text {
@@ -436,6 +458,7 @@ fn World.lines_at(self, street: Int, home: Home) -> List<RouteLine> {
 pub fn World.expected_faults(self) -> List<Fault> {
   var found = List<Fault>()
   for street in 0..streets.size {
+    limits = @numbered_limits().filter(((_, limit)) => limit.street == street)
     for home in @homes(street, "odd") + @homes(street, "even") {
       lines = @lines_at(street, home)
       for (service, usual) in [("trash", @trash_due), ("recycling", @recycling_due)] {
@@ -448,7 +471,7 @@ pub fn World.expected_faults(self) -> List<Fault> {
 
         found += visit_faults(home.id, service, due, serving)
 
-        breaches = serving.flat_map(line => @breaches(line, street, home))
+        breaches = serving.flat_map(line => @breaches(line, limits, home))
         if not breaches.is_empty() {
           found.push(Fault {
             home: home.id,
@@ -516,9 +539,9 @@ fn longest_wait(visited: [Int]) -> Int {
 }
 
 // Returns the route line and each limit that it breaks at this home, or nothing if it breaks none.
-fn World.breaches(self, line: RouteLine, street: Int, home: Home) -> List<Text> {
+fn World.breaches(self, line: RouteLine, limits: [(Int, Limit)], home: Home) -> List<Text> {
   var causes = List<Text>()
-  for (line_number, limit) in @limits_on(street) {
+  for (line_number, limit) in limits {
     if not (limit.bars(line.heading.is_big) and @passes_by(limit.stretch, home.number)) { continue }
     size = if line.heading.is_big { limit.bound.aspect.big } else { limit.bound.aspect.mini }
     causes.push(
@@ -661,12 +684,10 @@ pub fn reported_unplaced(output: [Text]) -> List<Text> {
 // Returns the limits that miss every home of a street that has some, as they should be quoted.
 pub fn World.expected_idle_limits(self) -> List<Text> {
   var found = List<Text>()
-  for street, name in streets {
-    homes = @addresses().filter(home => home.street == street)
-    for (line_number, limit) in @limits_on(street) {
-      if homes.is_empty() or homes.any(home => @passes_by(limit.stretch, home.number)) { continue }
-      found.push("{name} (town file, line {line_number}): {limit.text()}")
-    }
+  for (line_number, limit) in @numbered_limits() {
+    homes = @addresses().filter(home => home.street == limit.street)
+    if homes.is_empty() or homes.any(home => @passes_by(limit.stretch, home.number)) { continue }
+    found.push("{streets[limit.street]} (town file, line {line_number}): {limit.text()}")
   }
 
   found
@@ -678,17 +699,13 @@ pub fn reported_idle_limits(output: [Text]) -> List<Text> {
 
 // Returns the owed lines that decide nothing on a street that has homes, as they should be quoted.
 pub fn World.expected_idle_owed(self) -> List<Text> {
-  var found = List<Text>(), line_number = 4
-  for street, name in streets {
-    homes = @addresses().filter(home => home.street == street)
-    line_number += 3 + @limits_on(street).size
-    for at, owed in @owed_lines {
-      if owed.street != street { continue }
-      line_number += 1
-      wins = homes.any(home => @owed_line_at(street, home.number, owed.service()) == at)
-      if homes.is_empty() or wins { continue }
-      found.push("{name} (town file, line {line_number}): {owed.text()}")
-    }
+  var found = List<Text>()
+  for (line_number, at) in @numbered_owed_lines() {
+    owed = @owed_lines[at]
+    homes = @addresses().filter(home => home.street == owed.street)
+    wins = homes.any(home => @owed_line_at(owed.street, home.number, owed.service()) == at)
+    if homes.is_empty() or wins { continue }
+    found.push("{streets[owed.street]} (town file, line {line_number}): {owed.text()}")
   }
 
   found
