@@ -1,7 +1,9 @@
 import ./addresses
 import ./sheets
 import ./town_file
-import ./worlds { BusyWorld, PatchyWorld, World }
+import ./worlds/drawn { BusyWorld, PatchyWorld, World }
+import ./worlds/pairing
+import ./worlds/reported
 
 fn report_on(
   town_text: Str,
@@ -21,10 +23,10 @@ fn report_on(
 
 fn expect_models_report(world: World) {
   report = report_on(world.town_file(), world.address_file(), world.sheet_file())
-  expect world.reported_faults(report) == world.expected_faults()
-  expect worlds.reported_run_count(report) == world.expected_run_count()
-  expect worlds.reported_idle_limits(report) == world.expected_idle_limits()
-  expect worlds.reported_idle_owed(report) == world.expected_idle_owed()
+  expect reported.faults(world, report) == world.expected_faults()
+  expect reported.run_count(report) == world.expected_run_count()
+  expect reported.idle_limits(report) == world.expected_idle_limits()
+  expect reported.idle_owed(report) == world.expected_idle_owed()
   expect report.count(line => line.contains("is ambiguous"))
     == world.route_lines().count(line => line.body.written == :ambiguous)
   expect report.count(line => line.contains("no street called"))
@@ -45,7 +47,7 @@ test "the report on a town with many lines names just what a plain model does" (
 fn expect_models_pairs(world: World) {
   unpaired = report_on(world.town_file(), world.address_file(), world.sheet_file())
   paired = report_on(world.town_file(), world.address_file(), world.sheet_file(), is_paired: true)
-  expect paired == world.expected_paired(unpaired)
+  expect paired == pairing.rewrite(world, unpaired)
 }
 
 test "the runs that are paired are a plain model's, and no other line changes" (busy: BusyWorld) {

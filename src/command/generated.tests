@@ -1,7 +1,10 @@
 // Both commands are run on generated towns, and compared with a plain model.
 import server/scenarios { CommandResult }
 import ../main { Files, paths }
-import ../worlds { BusyWorld, World }
+import ../worlds/drawn { BusyWorld, World }
+import ../worlds/noise
+import ../worlds/pairing
+import ../worlds/reported
 
 with scenarios
 
@@ -22,10 +25,10 @@ test "check finds what a plain model does, and exits accordingly" (world: World)
   unplaced = world.expected_unplaced()
   idle = world.expected_idle_limits()
   idle_owed = world.expected_idle_owed()
-  expect world.reported_faults(report) == faults
-  expect worlds.reported_unplaced(report) == unplaced
-  expect worlds.reported_idle_limits(report) == idle
-  expect worlds.reported_idle_owed(report) == idle_owed
+  expect reported.faults(world, report) == faults
+  expect reported.unplaced(report) == unplaced
+  expect reported.idle_limits(report) == idle
+  expect reported.idle_owed(report) == idle_owed
   expect exit_code
     == if faults.size + unplaced.size + idle.size + idle_owed.size == 0 { 0 } else { 1 }
 
@@ -35,16 +38,16 @@ test "check finds what a plain model does, and exits accordingly" (world: World)
 
 test "check --paired joins what a plain model does, and exits as check does" (world: World) {
   (exit_code, report) = output_of("check", world)
-  expect output_of("check --paired", world) == (exit_code, world.expected_paired(report))
+  expect output_of("check --paired", world) == (exit_code, pairing.rewrite(world, report))
 }
 
 fn expect_models_visits(world: World) {
   (exit_code, listing) = output_of("visits", world)
   expect exit_code == 0
-  expect world.reported_visits(listing) == world.expected_visits()
-  expect worlds.reported_unplaced(listing) == world.expected_unplaced()
-  expect worlds.reported_idle_limits(listing) == []
-  expect worlds.reported_idle_owed(listing) == []
+  expect reported.visits(world, listing) == world.expected_visits()
+  expect reported.unplaced(listing) == world.expected_unplaced()
+  expect reported.idle_limits(listing) == []
+  expect reported.idle_owed(listing) == []
 }
 
 test "visits lists what a plain model does" (world: World) { expect_models_visits(world) }
@@ -59,13 +62,13 @@ fn unpunctuated(result: CommandResult) -> CommandResult {
 
 test "full stops in a range or after a line change only how it's quoted" (
   world: World,
-  stops: [worlds.Stops; 7],
+  stops: [noise.Stops; 7],
 ) {
   plain = files_of(world)
   stopped = Files {
     ..plain,
-    town: worlds.with_stops(plain.town, stops),
-    routes: worlds.with_stops(plain.routes, stops),
+    town: noise.with_stops(plain.town, stops),
+    routes: noise.with_stops(plain.routes, stops),
   }
 
   expect unpunctuated(stopped.run("check {paths}")) == unpunctuated(plain.run("check {paths}"))
@@ -75,8 +78,8 @@ test "the kind of space changes nothing, nor do invisible characters" (world: Wo
   plain = files_of(world)
   spaced = Files {
     ..plain,
-    town: worlds.with_odd_spaces(plain.town, seed),
-    routes: worlds.with_odd_spaces(plain.routes, seed),
+    town: noise.with_odd_spaces(plain.town, seed),
+    routes: noise.with_odd_spaces(plain.routes, seed),
   }
 
   expect spaced.run("check {paths}") == plain.run("check {paths}")

@@ -1,7 +1,7 @@
 // Full stops, odd spaces and invisible characters, which change no fault.
 import server/scenarios { CommandResult }
 import ../main { Files, address_list, big_route, mill_town, paths }
-import ../worlds
+import ../worlds/noise
 
 with scenarios
 
@@ -110,7 +110,7 @@ test "a line that's pasted in with wide or invisible spaces still counts" {
 }
 
 test "no other space ends a line, even in a comment" {
-  space = worlds.spaces[each(0..worlds.spaces.size)]
+  space = noise.spaces[each(0..noise.spaces.size)]
   files = Files {
     town: "{mill_town}{space}# note{space}limit 3 t\n",
     addresses: address_list([("Mill Street", "1")]),

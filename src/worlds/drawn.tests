@@ -1,6 +1,5 @@
 // Makes up small towns, writes out their files, and works out what should be found in them with a
 // plain model that walks each street house by house for a year. It uses none of the program.
-import random
 
 type Number = Int where 1 <= it <= 12
 type Landmark = Int where 0 <= it <= 3
@@ -25,7 +24,7 @@ table Rate | written: Str     | shown: Str          | visits: Int | weeks: Int {
 // Only an owed line can promise nothing.
 type TownRate = Rate where it != :nothing
 
-const streets: List<Text> = ["Mill Street", "Mill Lane", "Quarry Track"]
+pub const streets: List<Text> = ["Mill Street", "Mill Lane", "Quarry Track"]
 
 // How many house numbers each side has in its first two blocks.
 data Blocks { odd: (Houses, Houses), even: (Houses, Houses) }
@@ -60,7 +59,7 @@ table Aspect | big: Str     | mini: Str {
   length     | "9 m long"   | "20 ft long"
 }
 
-// Which truck each limit bars was worked out by sides. Most are at or just under a truck's size.
+// Which truck each limit bars was worked out by hand. Most are at or just under a truck's size.
 table Bound | text: Str        | aspect: Aspect | bars_big: Bool | bars_mini: Bool {
   tonnes    | "7.5 t"          | :weight        | true           | false
   kilos     | "7257 kg"        | :weight        | true           | true
@@ -296,10 +295,10 @@ pub fn World.address_file(self) -> Text {
 }
 
 // `id` tells flats apart.
-data Home { id: Text, number: Int, label: Text }
+pub data Home { id: Text, number: Int, label: Text }
 
 // Returns the homes that someone would pass on a walk up one side of a street.
-fn World.homes(self, street: Int, side: Str) -> List<Home> {
+pub fn World.homes(self, street: Int, side: Str) -> List<Home> {
   rows = @addresses()
     .filter(row => row.street == street and (row.number % 2 == 1) == (side == "odd"))
     .sorted_by(row => (row.number, Int(row.suffix)))
@@ -439,7 +438,7 @@ fn World.passes_by(self, stretch: Stretch, number: Int) -> Bool {
   }
 }
 
-const year: List<Int> = List.filled_by(52, week => week)
+pub const year: List<Int> = List.filled_by(52, week => week)
 
 // `words` are the fault's up to the weeks that it names, and `weeks` are those of the year.
 // `causes` are the lines under it. The suggestions for a skipped home aren't modeled.
@@ -554,54 +553,6 @@ fn World.breaches(self, line: RouteLine, limits: [(Int, Limit)], home: Home) -> 
   causes
 }
 
-// Reads "odd 1-5A (3 homes)" as a person would, to mean every home from the first to the last.
-fn World.homes_in(self, street: Int, run: Str) -> List<Home> {
-  [side, labels, count, ..] = run.words().list() else panic("a run has those words")
-  (from, to) = labels.cut('-')
-  homes = @homes(street, side)
-  first = homes.find_where(home => home.label == from) else panic("no home is {from}")
-  last = homes.find_last_where(home => home.label == (to else from)) else panic("none ends {run}")
-  expect count == "({last - first + 1}"
-  homes[first..last + 1]
-}
-
-// Takes off the weeks that a fault ends with, as in "in weeks 1, 2 of every 4".
-fn split_weeks(fault: Str) -> (Text, List<Int>) {
-  if fault.strip_suffix(" every week") is some(before) { return (before, year) }
-  (words, some(phrase)) = fault.cut_text(" in week") else return (fault, [])
-  numbers = phrase.words().filter_map(word => word.trim_suffix(",").to_int())
-  length = numbers[numbers.size - 1]
-  (words, year.filter(week => numbers[..numbers.size - 1].has(week % length + 1)))
-}
-
-fn is_run(line: Str) -> Bool { line.starts_with("  odd ") or line.starts_with("  even ") }
-
-// Returns each run with its street, and the lines that are indented below it.
-fn runs_in(output: [Text]) -> List<(Int, Text, List<Text>)> {
-  var found = List<(Int, Text, List<Text>)>(), street = 0
-  for line in output {
-    street = streets.find(line) else street
-    if is_run(line) { found.push((street, line, [])) }
-    if line.starts_with("    ") and not found.is_empty() {
-      found[found.size - 1].2.push(line.trim())
-    }
-  }
-
-  found
-}
-
-pub fn World.reported_faults(self, report: [Text]) -> List<Fault> {
-  var found = List<Fault>()
-  for (street, run, below) in runs_in(report) {
-    (_, some(fault)) = run.cut_text("): ") else panic("a run has a fault")
-    (words, weeks) = split_weeks(fault)
-    causes: List<Text> = if words.starts_with("SKIPPED") { [] } else { below }
-    for home in @homes_in(street, run) { found.push(Fault { home: home.id, words, weeks, causes }) }
-  }
-
-  found.sorted()
-}
-
 // A fault begins a run unless the home before has the same one.
 pub fn World.expected_run_count(self) -> Int {
   faults = @expected_faults()
@@ -619,66 +570,9 @@ pub fn World.expected_run_count(self) -> Int {
   count
 }
 
-pub fn reported_run_count(report: [Text]) -> Int { report.count(line => is_run(line)) }
-
-// Returns text such as "both sides 1-4 (4 homes)", if the runs face each other and someone who read
-// it would take it to mean just their homes.
-fn World.both_sides(self, street: Int, odd_run: Str, even_run: Str) -> Text? {
-  (odd, even) = (@homes_in(street, odd_run), @homes_in(street, even_run))
-  (odd_from, odd_to) = (odd[0].number, odd[odd.size - 1].number)
-  (even_from, even_to) = (even[0].number, even[even.size - 1].number)
-  overlaps = max(odd_from, even_from) <= min(odd_to, even_to)
-  if not (overlaps or odd_from == even_to + 1 or even_from == odd_to + 1) { return none }
-
-  homes = (odd + even).sorted_by(home => home.number)
-  (first, last) = (homes[0], homes[homes.size - 1])
-  meant = (@homes(street, "odd") + @homes(street, "even")).filter(
-    home => first.number <= home.number <= last.number
-  )
-  if not meant.all(home => homes.has(home)) { return none }
-  "both sides {first.label}-{last.label} ({meant.size} homes)"
-}
-
-// Rewrites a report as --paired should, by trying every odd run with every even one.
-pub fn World.expected_paired(self, report: [Text]) -> List<Text> {
-  entries = runs_in(report)
-  var headings: List<Text?> = entries.map(((_, run, _)) => some(run))
-  for odd, (street, odd_run, odd_below) in entries {
-    for even, (even_street, even_run, even_below) in entries {
-      if not (odd_run.starts_with("  odd ") and even_run.starts_with("  even ")) { continue }
-      fault = odd_run.cut(':').1 else panic("a run has a fault")
-      if even_street != street or even_run.cut(':').1 != fault or even_below != odd_below {
-        continue
-      }
-
-      block = @both_sides(street, odd_run, even_run) else continue
-      expect headings[odd] == odd_run and headings[even] == even_run  // No run has two partners.
-      headings[odd] = "  {block}:{fault}"
-      headings[even] = none
-    }
-  }
-
-  var paired = List<Text>(), runs_seen = 0, is_dropped = false
-  for line in report {
-    if is_run(line) {
-      if headings[runs_seen] is some(heading) { paired.push(heading) }
-      is_dropped = headings[runs_seen] is none
-      runs_seen += 1
-    } else if not (is_dropped and line.starts_with("    ")) {
-      paired.push(line)
-    }
-  }
-
-  paired
-}
-
 // Returns the lines that should be raised, as they should be quoted.
 pub fn World.expected_unplaced(self) -> List<Text> {
   @route_lines().filter(line => line.body.written.means is none).map(line => line.citation())
-}
-
-pub fn reported_unplaced(output: [Text]) -> List<Text> {
-  output.filter(line => line.starts_with("  routes.txt:")).map(line => copy line.trim())
 }
 
 // Returns the limits that miss every home of a street that has some, as they should be quoted.
@@ -693,10 +587,6 @@ pub fn World.expected_idle_limits(self) -> List<Text> {
   found
 }
 
-pub fn reported_idle_limits(output: [Text]) -> List<Text> {
-  output.filter(line => line.contains("): limit ")).map(line => copy line.trim())
-}
-
 // Returns the owed lines that decide nothing on a street that has homes, as they should be quoted.
 pub fn World.expected_idle_owed(self) -> List<Text> {
   var found = List<Text>()
@@ -709,10 +599,6 @@ pub fn World.expected_idle_owed(self) -> List<Text> {
   }
 
   found
-}
-
-pub fn reported_idle_owed(output: [Text]) -> List<Text> {
-  output.filter(line => line.contains("): owed ")).map(line => copy line.trim())
 }
 
 // Returns the fewest weeks after which every placed line repeats.
@@ -769,70 +655,4 @@ pub fn World.expected_visits(self) -> List<(Text, List<Text>)> {
   }
 
   found
-}
-
-pub fn World.reported_visits(self, output: [Text]) -> List<(Text, List<Text>)> {
-  var found = List<(Text, List<Text>)>()
-  for (street, run, below) in runs_in(output) {
-    for home in @homes_in(street, run) { found.push((home.id, below)) }
-  }
-
-  found
-}
-
-pub table Stops | text: Str {
-  no_stop       | ""
-  one           | "."
-  three         | "..."
-  spaced        | " ."
-}
-
-// Puts the stops, in turn, after the numbers, starts and ends in a file's ranges, and at the end of
-// each limit, owed line and route line.
-pub fn with_stops(file: Str, stops: [Stops; 7]) -> Text {
-  var out = "", used = 0
-  for line in file.lines() {
-    if not (line.starts_with("limit ") or line.starts_with("owed ") or line.contains(" on ")) {
-      out.add("{line}\n")
-      continue
-    }
-
-    var is_in_range = false
-    for written in line.words() {
-      word = written.trim_suffix(",")
-      if word is "from" | "between" | "except" { is_in_range = word != "except" }
-      out.add(" {word}")
-      if is_in_range and (word is "start" | "end" or word.to_int() is not none) {
-        out.add(stops[used % 7].text)
-        used += 1
-      }
-
-      if word != written {
-        out.add(",")
-        is_in_range = false
-      }
-    }
-
-    out.add("{stops[used % 7].text}\n")
-    used += 1
-  }
-
-  out
-}
-
-// All of Unicode's White_Space but CR and LF, which end a line.
-pub const spaces: List<Char> = (
-  " \t\u{b}\u{c}\u{85}\u{a0}\u{1680}\u{2000}\u{2001}\u{2002}\u{2003}\u{2004}\u{2005}\u{2006}"
-    + "\u{2007}\u{2008}\u{2009}\u{200a}\u{2028}\u{2029}\u{202f}\u{205f}\u{3000}"
-).char_list()
-
-// Indents each line and swaps each space for one of any kind, and scatters invisible characters.
-pub fn with_odd_spaces(file: Str, seed: u64) -> Text {
-  var rng = random.new(seed), out = ""
-  for char in " {file.replace("\n", " \n ")}".chars {
-    if rng.below(8) == 0 { out.push_char(['\u{200b}', '\u{feff}'][rng.below(2)]) }
-    out.push_char(if char == ' ' { spaces[rng.below(spaces.size)] } else { char })
-  }
-
-  out
 }
