@@ -2,6 +2,7 @@ import ./addresses
 import ./sheets
 import ./town_file
 import ./worlds/drawn { BusyWorld, PatchyWorld, World }
+import ./worlds/expected
 import ./worlds/pairing
 import ./worlds/reported
 
@@ -23,16 +24,16 @@ fn report_on(
 
 fn expect_models_report(world: World) {
   report = report_on(world.town_file(), world.address_file(), world.sheet_file())
-  expect reported.faults(world, report) == world.expected_faults()
-  expect reported.run_count(report) == world.expected_run_count()
-  expect reported.idle_limits(report) == world.expected_idle_limits()
-  expect reported.idle_owed(report) == world.expected_idle_owed()
+  expect reported.faults(world, report) == expected.faults(world)
+  expect reported.run_count(report) == expected.run_count(world)
+  expect reported.idle_limits(report) == expected.idle_limits(world)
+  expect reported.idle_owed(report) == expected.idle_owed(world)
   expect report.count(line => line.contains("is ambiguous"))
     == world.route_lines().count(line => line.body.written == :ambiguous)
   expect report.count(line => line.contains("no street called"))
     == world.route_lines().count(line => line.body.written == :unknown)
 
-  summary = world.expected_summary()
+  summary = expected.summary(world)
   expect report.last_items(summary.size) == summary
 }
 

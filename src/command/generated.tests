@@ -2,6 +2,7 @@
 import server/scenarios { CommandResult }
 import ../main { Files, paths }
 import ../worlds/drawn { BusyWorld, World }
+import ../worlds/expected
 import ../worlds/noise
 import ../worlds/pairing
 import ../worlds/reported
@@ -21,10 +22,10 @@ fn output_of(command: Str, world: World) -> (Int, List<Text>) {
 
 test "check finds what a plain model does, and exits accordingly" (world: World) {
   (exit_code, report) = output_of("check", world)
-  faults = world.expected_faults()
-  unplaced = world.expected_unplaced()
-  idle = world.expected_idle_limits()
-  idle_owed = world.expected_idle_owed()
+  faults = expected.faults(world)
+  unplaced = expected.unplaced(world)
+  idle = expected.idle_limits(world)
+  idle_owed = expected.idle_owed(world)
   expect reported.faults(world, report) == faults
   expect reported.unplaced(report) == unplaced
   expect reported.idle_limits(report) == idle
@@ -32,7 +33,7 @@ test "check finds what a plain model does, and exits accordingly" (world: World)
   expect exit_code
     == if faults.size + unplaced.size + idle.size + idle_owed.size == 0 { 0 } else { 1 }
 
-  summary = world.expected_summary()
+  summary = expected.summary(world)
   expect report.last_items(summary.size) == summary
 }
 
@@ -44,8 +45,8 @@ test "check --paired joins what a plain model does, and exits as check does" (wo
 fn expect_models_visits(world: World) {
   (exit_code, listing) = output_of("visits", world)
   expect exit_code == 0
-  expect reported.visits(world, listing) == world.expected_visits()
-  expect reported.unplaced(listing) == world.expected_unplaced()
+  expect reported.visits(world, listing) == expected.visits(world)
+  expect reported.unplaced(listing) == expected.unplaced(world)
   expect reported.idle_limits(listing) == []
   expect reported.idle_owed(listing) == []
 }

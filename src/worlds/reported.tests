@@ -1,5 +1,6 @@
 // Reads the program's output back, as a person would, to compare it with the model's answers.
-import ./drawn { Fault, Home, World, streets, year }
+import ./drawn { Home, World, streets }
+import ./expected { Fault, year }
 
 pub fn faults(world: World, report: [Text]) -> List<Fault> {
   var found = List<Fault>()
