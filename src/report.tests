@@ -5,6 +5,7 @@ import ./worlds/drawn { BusyWorld, PatchyWorld, World }
 import ./worlds/expected
 import ./worlds/pairing
 import ./worlds/reported
+import ./worlds/written
 
 fn report_on(
   town_text: Str,
@@ -23,15 +24,16 @@ fn report_on(
 }
 
 fn expect_models_report(world: World) {
-  report = report_on(world.town_file(), world.address_file(), world.sheet_file())
+  report =
+    report_on(written.town_file(world), written.address_file(world), written.sheet_file(world))
   expect reported.faults(world, report) == expected.faults(world)
   expect reported.run_count(report) == expected.run_count(world)
   expect reported.idle_limits(report) == expected.idle_limits(world)
   expect reported.idle_owed(report) == expected.idle_owed(world)
   expect report.count(line => line.contains("is ambiguous"))
-    == world.route_lines().count(line => line.body.written == :ambiguous)
+    == written.route_lines(world).count(line => line.body.written == :ambiguous)
   expect report.count(line => line.contains("no street called"))
-    == world.route_lines().count(line => line.body.written == :unknown)
+    == written.route_lines(world).count(line => line.body.written == :unknown)
 
   summary = expected.summary(world)
   expect report.last_items(summary.size) == summary
@@ -46,8 +48,14 @@ test "the report on a town with many lines names just what a plain model does" (
 }
 
 fn expect_models_pairs(world: World) {
-  unpaired = report_on(world.town_file(), world.address_file(), world.sheet_file())
-  paired = report_on(world.town_file(), world.address_file(), world.sheet_file(), is_paired: true)
+  unpaired =
+    report_on(written.town_file(world), written.address_file(world), written.sheet_file(world))
+  paired = report_on(
+    written.town_file(world),
+    written.address_file(world),
+    written.sheet_file(world),
+    is_paired: true,
+  )
   expect paired == pairing.rewrite(world, unpaired)
 }
 

@@ -6,11 +6,16 @@ import ../worlds/expected
 import ../worlds/noise
 import ../worlds/pairing
 import ../worlds/reported
+import ../worlds/written
 
 with scenarios
 
 fn files_of(world: World) -> Files {
-  Files { town: world.town_file(), addresses: world.address_file(), routes: world.sheet_file() }
+  Files {
+    town: written.town_file(world),
+    addresses: written.address_file(world),
+    routes: written.sheet_file(world),
+  }
 }
 
 // Returns a command's exit code and its lines. A generated town has no mistakes.

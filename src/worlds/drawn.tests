@@ -1,13 +1,12 @@
-// Makes up small towns, writes out their files, and works out what should be found in them with a
-// plain model that walks each street house by house for a year. It uses none of the program.
+// The small towns that tests draw. In this folder, written.tests writes out their files,
+// expected.tests and pairing.tests model the answers, and reported.tests reads the program's. None
+// of them may use the program, or a slip in it would be on both sides of a comparison.
 
 type Number = Int where 1 <= it <= 12
 type Landmark = Int where 0 <= it <= 3
-type Interval = Int where 1 <= it <= 4
+pub type Interval = Int where 1 <= it <= 4
 type Which = Int where 0 <= it <= 2
 type Houses = Int where 0 <= it <= 3
-
-const landmarks: List<Text> = ["the start", "First Avenue", "the bridge", "the end"]
 
 // What a home is owed: so many visits in so many weeks.
 pub table Rate | written: Str     | shown: Str          | visits: Int | weeks: Int {
@@ -163,94 +162,8 @@ pub fn PatchyWorld.world(self) -> World {
   }
 }
 
-fn Stretch.range(self) -> Text {
-  match @ends {
-    :by_landmarks(a, b) => "from {landmarks[a]} to {landmarks[b]}"
-    :by_numbers(a, b) => "from {a} to {b}"
-    :number_first(a, b) => "from {a} to {landmarks[b]}"
-    :landmark_first(a, b) => "between {landmarks[a]} and {b}"
-  }
-}
-
-// A limit or an owed line is given by its position in the world's.
-type TownLine = limit(Size) | owed(Size) | other(Text)
-
-// The town file's layout, which gives both its text and its line numbers.
-fn World.town_lines(self) -> List<TownLine> {
-  (odd, even) = (@blocks.odd, @blocks.even)
-  var lines: List<TownLine> = [
-    :other("collect trash {@trash_due.written}"),
-    :other("collect recycling {@recycling_due.written}"),
-    :other("truck Big: {Aspect.all.map(aspect => aspect.big).join(", ")}"),
-    :other("truck Mini: {Aspect.all.reversed().map(aspect => aspect.mini).join(", ")}"),
-  ]
-  for street, name in streets {
-    lines += [
-      :other("street {name}"),
-      :other("First Avenue at {2 * odd.0 + 1} odd, {2 * even.0 + 2} even"),
-      :other("the bridge at {2 * (odd.0 + odd.1) + 1} odd, {2 * (even.0 + even.1) + 2} even"),
-    ]
-    for at, limit in @limits {
-      if limit.street == street { lines.push(:limit(at)) }
-    }
-
-    for at, owed in @owed_lines {
-      if owed.street == street { lines.push(:owed(at)) }
-    }
-  }
-
-  lines
-}
-
-pub fn World.town_file(self) -> Text {
-  texts = @town_lines().map(line => match line {
-    :limit(at) => @limits[at].text()
-    :owed(at) => @owed_lines[at].text()
-    :other(text) => text
-  })
-
-  "{texts.join("\n")}\n"
-}
-
-// Returns the limits in the town file's order, each after its line number.
-pub fn World.numbered_limits(self) -> List<(Int, Limit)> {
-  var found = List<(Int, Limit)>()
-  for index, line in @town_lines() {
-    if line is :limit(at) { found.push((index + 1, @limits[at])) }
-  }
-
-  found
-}
-
-// Returns the owed lines' positions in the same way.
-pub fn World.numbered_owed_lines(self) -> List<(Int, Size)> {
-  var found = List<(Int, Size)>()
-  for index, line in @town_lines() {
-    if line is :owed(at) { found.push((index + 1, at)) }
-  }
-
-  found
-}
-
-pub fn Limit.text(self) -> Text {
-  "limit {@bound.text} on {@stretch.sides.text} {@stretch.range()}"
-}
-
 pub fn OwedLine.service(self) -> Text {
   if @is_trash { "trash" } else { "recycling" }
-}
-
-pub fn OwedLine.text(self) -> Text {
-  what = if @rate == :nothing { "no {@service()}" } else { "{@service()} {@rate.written}" }
-  match @scope {
-    :whole_street => "owed {what}"
-    :house(number) => "owed {what} at {number}"
-    :along(stretch) => "owed {what} on {stretch.sides.text} {stretch.range()}"
-  }
-}
-
-fn how_often(interval: Interval) -> Text {
-  if interval == 1 { "every week" } else { "every {interval} weeks" }
 }
 
 // Number 6 always has a home, since an empty address list is refused. But Quarry Track has only the
@@ -263,11 +176,6 @@ pub fn World.addresses(self) -> List<Address> {
   }
 
   all
-}
-
-pub fn World.address_file(self) -> Text {
-  rows = @addresses().map(home => "{home.number}{home.suffix.written},{streets[home.street]}")
-  "number,street\n{rows.join("\n")}"
 }
 
 // `id` tells flats apart.
@@ -287,61 +195,10 @@ pub fn World.homes(self, street: Int, side: Str) -> List<Home> {
   homes
 }
 
-fn Choice.clause(self) -> Text {
-  match self {
-    :unsaid => ""
-    :every_so_often(interval) => ", {how_often(interval)}"
-    :starting(interval, delay) => ", {how_often(interval)} starting week {delay % interval + 1}"
-    :week_a => ", week A"
-    :week_b => ", week B"
-  }
-}
-
 pub fn Heading.service(self) -> Text {
   if @is_trash { "trash" } else { "recycling" }
 }
 
 pub fn Heading.truck(self) -> Text {
   if @is_big { "Big" } else { "Mini" }
-}
-
-pub fn LineBody.text(self) -> Text {
-  var line = "{@stretch.sides.text} on {@written.text} {@stretch.range()}"
-  for at, number in @left_out {
-    before = if at == 0 { " except" } else if at == @left_out.size - 1 { " and" } else { "," }
-    line.add("{before} {number}")
-  }
-
-  line + @weeks.clause()
-}
-
-pub fn World.sheet_file(self) -> Text {
-  var file = ""
-  for at, route in @routes {
-    heading = route.heading
-    file.add("R{at}: {heading.service()}, {heading.days.written}, truck {heading.truck()}")
-    file.add("{heading.weeks.clause()}\n")
-    for body in route.bodies { file.add("{body.text()}\n") }
-  }
-
-  file
-}
-
-// A line of the sheet, with the heading that it's under.
-pub data RouteLine { line_number: Int, route: Text, heading: Heading, body: LineBody }
-
-pub fn World.route_lines(self) -> List<RouteLine> {
-  var lines = List<RouteLine>()
-  for at, route in @routes {
-    for body in route.bodies {
-      lines.push(RouteLine {
-        line_number: at + lines.size + 2,
-        route: "R{at}",
-        heading: route.heading,
-        body,
-      })
-    }
-  }
-
-  lines
 }

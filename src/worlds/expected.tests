@@ -1,6 +1,7 @@
 // Works out what should be found in a generated town, with a plain model that walks each street
-// house by house for a year. It must use none of the program.
-import ./drawn { Choice, Home, Limit, Rate, RouteLine, Stretch, World, streets }
+// house by house for a year.
+import ./drawn { Choice, Home, Limit, Rate, Stretch, World, streets }
+import ./written { RouteLine }
 
 pub const year: List<Int> = List.filled_by(52, week => week)
 
@@ -13,7 +14,7 @@ Fault is Ordered
 pub fn faults(world: World) -> List<Fault> {
   var found = List<Fault>()
   for street in 0..streets.size {
-    limits = world.numbered_limits().filter(((_, limit)) => limit.street == street)
+    limits = written.numbered_limits(world).filter(((_, limit)) => limit.street == street)
     for home in world.homes(street, "odd") + world.homes(street, "even") {
       lines = world.lines_at(street, home)
       for (service, usual) in [("trash", world.trash_due), ("recycling", world.recycling_due)] {
@@ -132,19 +133,23 @@ pub fn run_count(world: World) -> Int {
 
 // Returns the lines that should be raised, as they should be quoted.
 pub fn unplaced(world: World) -> List<Text> {
-  world.route_lines().filter(line => line.body.written.means is none).map(line => line.citation())
+  written.route_lines(world)
+    .filter(line => line.body.written.means is none)
+    .map(line => line.citation())
 }
 
 // Returns the limits that miss every home of a street that has some, as they should be quoted.
 pub fn idle_limits(world: World) -> List<Text> {
   var found = List<Text>()
-  for (line_number, limit) in world.numbered_limits() {
+  for (line_number, limit) in written.numbered_limits(world) {
     homes = world.addresses().filter(home => home.street == limit.street)
     if homes.is_empty() or homes.any(home => world.passes_by(limit.stretch, home.number)) {
       continue
     }
 
-    found.push("{streets[limit.street]} (town file, line {line_number}): {limit.text()}")
+    found.push(
+      "{streets[limit.street]} (town file, line {line_number}): {written.limit_text(limit)}"
+    )
   }
 
   found
@@ -153,12 +158,12 @@ pub fn idle_limits(world: World) -> List<Text> {
 // Returns the owed lines that decide nothing on a street that has homes, as they should be quoted.
 pub fn idle_owed(world: World) -> List<Text> {
   var found = List<Text>()
-  for (line_number, at) in world.numbered_owed_lines() {
+  for (line_number, at) in written.numbered_owed_lines(world) {
     owed = world.owed_lines[at]
     homes = world.addresses().filter(home => home.street == owed.street)
     wins = homes.any(home => world.owed_line_at(owed.street, home.number, owed.service()) == at)
     if homes.is_empty() or wins { continue }
-    found.push("{streets[owed.street]} (town file, line {line_number}): {owed.text()}")
+    found.push("{streets[owed.street]} (town file, line {line_number}): {written.owed_text(owed)}")
   }
 
   found
@@ -193,7 +198,7 @@ pub fn summary(world: World) -> List<Text> {
 
 // Returns the fewest weeks after which every placed line repeats.
 fn World.cycle(self) -> Int {
-  placed = @route_lines().filter(line => line.body.written.means is not none)
+  placed = written.route_lines(self).filter(line => line.body.written.means is not none)
   var weeks = 1
   while placed.any(line => weeks % line.interval() != 0) { weeks += 1 }
   weeks
@@ -220,7 +225,7 @@ pub fn visits(world: World) -> List<(Text, List<Text>)> {
 }
 
 fn World.lines_at(self, street: Int, home: Home) -> List<RouteLine> {
-  @route_lines()
+  written.route_lines(self)
     .filter(
       line => line.body.written.means == street and @passes_by(line.body.stretch, home.number)
     )
@@ -312,5 +317,5 @@ fn RouteLine.citation(self) -> Text {
   is_assumed =
     @interval() > 1 and (@body.weeks.first_week() else @heading.weeks.first_week()) is none
   note = if is_assumed { ", assumed to start in week 1" } else { "" }
-  "routes.txt:{@line_number} ({@route}, {@heading.days.shown}{note}): {@body.text()}"
+  "routes.txt:{@line_number} ({@route}, {@heading.days.shown}{note}): {written.line_text(@body)}"
 }
