@@ -1,7 +1,7 @@
 import ./addresses
 import ./sheets
 import ./town_file
-import ./worlds/drawn { BusyWorld, PatchyWorld, World }
+import ./worlds/drawn { BusyWorld, OwedLine, PatchyWorld, World }
 import ./worlds/expected
 import ./worlds/pairing
 import ./worlds/reported
@@ -23,9 +23,17 @@ fn report_on(
   lines(checked, checked.problems(), is_paired)
 }
 
+fn report_of(world: World, is_paired: Bool = false) -> List<Text> {
+  report_on(
+    written.town_file(world),
+    written.address_file(world),
+    written.sheet_file(world),
+    is_paired,
+  )
+}
+
 fn expect_models_report(world: World) {
-  report =
-    report_on(written.town_file(world), written.address_file(world), written.sheet_file(world))
+  report = report_of(world)
   expect reported.faults(world, report) == expected.faults(world)
   expect reported.run_count(report) == expected.run_count(world)
   expect reported.idle_limits(report) == expected.idle_limits(world)
@@ -47,16 +55,24 @@ test "the report on a town with many lines names just what a plain model does" (
   expect_models_report(busy.world())
 }
 
+// A drawn town almost always has a fault.
+test "the report on a town with no faults ends as a plain model's does" {
+  served = PatchyWorld { lots: [:owed; 12], extras: [] }.world()
+  world = World {
+    ..served,
+    owed_lines: [
+      OwedLine { street: 0, is_trash: false, rate: :nothing, scope: :whole_street },
+      OwedLine { street: 1, is_trash: false, rate: :nothing, scope: :whole_street },
+      OwedLine { street: 1, is_trash: true, rate: :nothing, scope: :whole_street },
+    ],
+  }
+
+  expect expected.faults(world) == []
+  expect_models_report(world)
+}
+
 fn expect_models_pairs(world: World) {
-  unpaired =
-    report_on(written.town_file(world), written.address_file(world), written.sheet_file(world))
-  paired = report_on(
-    written.town_file(world),
-    written.address_file(world),
-    written.sheet_file(world),
-    is_paired: true,
-  )
-  expect paired == pairing.rewrite(world, unpaired)
+  expect report_of(world, is_paired: true) == pairing.rewrite(world, report_of(world))
 }
 
 test "the runs that are paired are a plain model's, and no other line changes" (busy: BusyWorld) {

@@ -136,7 +136,7 @@ pub fn BusyWorld.world(self) -> World {
 // number has no home, or one that's owed its visit, or one that isn't.
 pub data PatchyWorld { lots: [Lot; 12], extras: List<Address> }
 
-type Lot = vacant | owed | not_owed
+pub type Lot = vacant | owed | not_owed
 
 pub fn PatchyWorld.world(self) -> World {
   var missing = List<Number>(), owed_lines = List<OwedLine>()

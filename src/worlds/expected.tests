@@ -171,12 +171,13 @@ pub fn idle_owed(world: World) -> List<Text> {
 
 // Returns the lines that the report should end with.
 pub fn summary(world: World) -> List<Text> {
-  checked = "Checked trash and recycling for {world.addresses().size} homes over a {world.cycle()}-week cycle."
+  homes = world.addresses().size
+  checked = "Checked trash and recycling for {homes} homes over a {world.cycle()}-week cycle."
   found = faults(world)
   raised_lines = unplaced(world).size
   raised_limits = idle_limits(world).size
   raised_owed = idle_owed(world).size
-  if found.size + raised_lines + raised_limits + raised_owed == 0 { return [checked, "No found."] }
+  if found.size + raised_lines + raised_limits + raised_owed == 0 { return [checked, "No faults."] }
 
   [skipped, twice, truck, not_owed] = ["SKIPPED", "SERVED", "UNSUITABLE", "NOT OWED"].map(kind => {
     Set.of(found.filter(fault => fault.words.starts_with(kind)).map(fault => fault.home)).size
