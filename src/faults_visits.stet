@@ -46,8 +46,9 @@ spec fn visits_during(
   }
 }
 
-// Returns the weeks in which the home has at least `count` visits during that part of the week.
-fn weeks_visited(
+// Returns the weeks in which the home has at least `count` visits during that part of the week. It
+// runs several times for each home, and inlining lets each caller drop the match on `during`.
+inline fn weeks_visited(
   count: Int,
   during: During,
   passes: [Pass],
