@@ -1,7 +1,7 @@
 #!/bin/sh
 # Runs the built program, $PROGRAM, on the example, and checks its output and exit codes.
 set -eu
-cp "$(dirname "$0")"/../example/* .
+cp "$(dirname "$0")"/../example/*.* .
 
 # Runs the program, saves what it prints in the files out and err, and checks its exit code.
 expect_exit() {

@@ -10,6 +10,19 @@ test "the example's faults are reported" {
   expect example.run("check {paths}") == CommandResult { exit_code: 1, stdout: example_report }
 }
 
+const readme: Str = embed "../../README.md"
+const small_town: Str = embed "../../example/small/town.txt"
+const small_addresses: Str = embed "../../example/small/addresses.csv"
+const small_routes: Str = embed "../../example/small/routes.txt"
+
+test "README.md shows the small example's files and its report as they are" {
+  files = Files { town: small_town, addresses: small_addresses, routes: small_routes }
+  for text in [files.town, files.addresses, files.routes, files.run("check {paths}").stdout] {
+    indented = text.lines().map(line => if line.is_empty() { "" } else { "    {line}" })
+    expect readme.contains("\n\n{indented.join("\n")}\n\n")
+  }
+}
+
 test "the help describes --paired" {
   help = example.run("check --help").stdout
   expect help.contains("--paired") and help.contains("both sides of a street as one entry")
